@@ -1,0 +1,29 @@
+// A keyboard's pitches are fixed, so it plays each note on whichever key is nearest. Here and
+// everywhere else, a pitch is a whole number of cents above middle C.
+
+// `step` is the number of cents from one key to the next.
+pub table Keyboard | step: Int | label: Str {
+  twelve           | 100       | "12 steps"
+  twenty_four      | 50        | "24 steps"
+}
+
+// This says where the keys are without using the table, so that the claims check the table too.
+pub spec fn has_key(keyboard: Keyboard, pitch: Int) -> Bool {
+  keys_in_octave = if keyboard is :twelve { 12 } else { 24 }
+  pitch * keys_in_octave % 1200 == 0
+}
+
+// A pitch that's exactly halfway between two keys goes to the lower one.
+pub fn Keyboard.nearest_key(self, pitch: Int) -> Int {
+  claim has_key(self, result)
+  claim every key: Int {
+    if has_key(self, key) { (pitch - result).abs() <= (pitch - key).abs() }
+  }
+
+  claim 2 * (result - pitch) < @step
+
+  (pitch + @step / 2 - 1).floor_div(@step) * @step
+}
+
+// How far a pitch is above its nearest key. It's negative if the pitch is below.
+pub fn Keyboard.gap(self, pitch: Int) -> Int { pitch - @nearest_key(pitch) }
