@@ -1,0 +1,56 @@
+// The essay's made-up phrase, and what happens when it's moved or played on a keyboard.
+import ./keyboard { Keyboard }
+import ./scale { Degree, Scale }
+
+pub data Note { pitch: Int, beats: Int }
+pub data Phrase { notes: List<Note> }
+
+// Each note's degree and its length in beats. The tune winds up from home, leaps to the octave, and
+// lingers on the third note on its way back.
+const tune: List<(Degree, Int)> = [
+  (0, 2), (1, 1), (2, 2), (1, 1), (3, 1), (2, 1), (4, 3),
+  (7, 2), (6, 1), (5, 1), (4, 2), (3, 1), (2, 3), (1, 1), (0, 4),
+]
+
+pub fn Phrase.in_scale(scale: Scale, home: Int) -> Phrase {
+  Phrase {
+    notes: tune.map(((degree, beats)) => Note { pitch: home + scale.offsets[degree], beats }),
+  }
+}
+
+// Some pitches, one after another at an even pace.
+pub fn Phrase.walk(pitches: [Int]) -> Phrase {
+  Phrase { notes: pitches.map(pitch => Note { pitch, beats: 2 }) }
+}
+
+pub fn Phrase.pitches(self) -> List<Int> { @notes.map(note => note.pitch) }
+
+// How many beats go by before the note at `index` begins.
+pub fn Phrase.beats_before(self, index: Size) -> Int { @notes[..index].sum(note => note.beats) }
+
+pub fn Phrase.moved_to(self, start: Int) -> Phrase {
+  claim result.notes.size == @notes.size
+  claim if @notes.size > 0 { result.notes[0].pitch == start }
+  claim every i in 0..@notes.size { result.notes[i].beats == @notes[i].beats }
+
+  // Every interval is kept to the cent, and not only those between neighbors.
+  claim every i in 0..@notes.size {
+    every j in 0..@notes.size {
+      result.notes[j].pitch - result.notes[i].pitch == @notes[j].pitch - @notes[i].pitch
+    }
+  }
+
+  first = @notes.first() else return self
+  distance = start - first.pitch
+  Phrase { notes: @notes.map(note => Note { ..note, pitch: note.pitch + distance }) }
+}
+
+// A phrase can't drift: wherever it has been, moving it back gives the phrase that you began with.
+pub proof fn moving_back_restores(phrase: Phrase, elsewhere: Int) {
+  require phrase.notes.size > 0
+  claim phrase.moved_to(elsewhere).moved_to(phrase.notes[0].pitch) == phrase
+}
+
+pub fn Phrase.played_on(self, keyboard: Keyboard) -> Phrase {
+  Phrase { notes: @notes.map(note => Note { ..note, pitch: keyboard.nearest_key(note.pitch) }) }
+}

@@ -1,0 +1,24 @@
+fn sample() -> Phrase { Phrase.walk([1044, 0, 342, 204, 342, 490]) }
+
+test "the list has each note that's beyond the tolerance, once, from low to high" {
+  expect pitches_to_retune(sample(), :twelve, 0) == [204, 342, 490, 1044]
+  expect pitches_to_retune(sample(), :twenty_four, 6) == [342, 490]
+  expect pitches_to_retune(sample(), :twelve, 50).is_empty()
+  expect pitches_to_retune(Phrase.walk([]), :twelve, 0).is_empty()
+}
+
+test "a note that's exactly at the tolerance is left alone, whether it's high or low" {
+  expect pitches_to_retune(sample(), :twelve, 9) == [342, 490, 1044]
+  expect pitches_to_retune(sample(), :twelve, 10) == [342, 1044]
+  expect pitches_to_retune(sample(), :twelve, 42) == [1044]
+}
+
+test "after retuning, listed notes are exact and the rest are still on their keys" {
+  expect after_retuning(sample(), :twelve, 10).pitches() == [1044, 0, 342, 200, 342, 500]
+}
+
+test "a key is crowded by two different notes, and not by one that's repeated" {
+  expect crowded_keys(sample(), :twelve).is_empty()
+  expect crowded_keys(Phrase.walk([440, 0, 360, 440]), :twelve) == [400]
+  expect crowded_keys(Phrase.walk([440, 0, 360, 440]), :twenty_four).is_empty()
+}
