@@ -1,0 +1,78 @@
+// One note slides between two piano keys.
+import ../parts/essay { Chapter, Figure }
+import ../parts/keys { Piano }
+import ../parts/span { Span }
+import ../parts/string { Bead, Grip, OudString, Threads }
+import ../rules/keyboard { Keyboard }
+import ../rules/pitch { note_name }
+
+const e_flat = 300
+const e_natural = 400
+const c_to_f = Span { low: -50, high: 625 }
+
+var third = 342
+live pitches: List<Int> = [0, 200, @third, 500]
+
+pub view SlideChapter() {
+  <Chapter id="slide" title="A note with no key">
+    <p>
+      <i>"Ahlan wa sahlan"</i>
+      ", and welcome to the ensemble. We play " <i>"maqam"</i>
+      ", the Arabic system of melodic modes, and the third note of our first tune isn’t on your "
+      "piano. It lies in the crack between E♭ and E. That crack is one semitone wide, or a hundred "
+      <i>"cents"</i> " (¢), and an oud has no frets to keep a finger out of it."
+    </p>
+    <Figure
+      number={1}
+      caption="Drag the large bead along the string. The arrow keys then move it a cent at a time."
+    >
+      <Drawing/>
+      <p class="verdict">{verdict(@third)}</p>
+    </Figure>
+    <p>
+      "Near the middle, the note stops sounding like a sour major third or a hopeful minor one, and "
+      "becomes itself. We call it "
+      <i>"sikah"</i>
+      ", or E half-flat, written here as E½♭. The name "
+      "covers a small neighborhood. Where you stand in it depends on the tune, the city and who "
+      "taught you."
+    </p>
+  </Chapter>
+}
+
+view Drawing() {
+  <div>
+    <OudString>
+      for i, pitch in @pitches key i {
+        if i == 2 {
+          <Grip
+            span={c_to_f}
+            home={0}
+            offset={pitch}
+            reach={(e_flat, e_natural)}
+            label="The note between E♭ and E"
+            on.slide={slide_to(value)}
+          />
+        }
+        <Bead span={c_to_f} pitch={pitch} home={0}/>
+      }
+    </OudString>
+    <Threads span={c_to_f} pitches={@pitches} keyboard={:twelve}/>
+    <Piano span={c_to_f} pitches={@pitches}/>
+  </div>
+}
+
+fn slide_to(pitch: Int) { @third = pitch }
+
+fn verdict(pitch: Int) -> Text {
+  key = note_name(Keyboard.twelve.nearest_key(pitch))
+  gap = Keyboard.twelve.gap(pitch)
+  match gap {
+    0 => "You’re right on the piano’s {key}, so this time nothing is lost."
+    50 => "Exactly halfway. Our piano takes the lower key, {key}, 50 cents away."
+    else => {
+      side = if gap > 0 { "below" } else { "above" }
+      "The nearest a piano can get is {key}, {gap.abs().with_noun("cent", "cents")} {side} your note."
+    }
+  }
+}

@@ -1,0 +1,41 @@
+import test_tabs { css, open_tab }
+import ./reading { centers, is_same_pixel, shown }
+
+with test_tabs
+
+const slider = "The note between E♭ and E"
+
+test "the sliding note falls to whichever key is nearer" {
+  tab = open_tab("/")
+  expect shown(tab, "#slide .bead") == "C 0 | D 200 | E½♭ 342 | F 500"
+  expect shown(tab, "#slide .key.used") == "C | D | E♭ | F"
+  expect shown(tab, "#slide .verdict")
+    == "The nearest a piano can get is E♭, 42 cents below your note."
+
+  tab.type(slider, "399")
+  expect shown(tab, "#slide .key.used") == "C | D | E | F"
+  expect shown(tab, "#slide .threads text") == "1¢"
+  expect shown(tab, "#slide .verdict")
+    == "The nearest a piano can get is E, 1 cent above your note."
+
+  tab.type(slider, "350")
+  expect tab.is_visible("Exactly halfway. Our piano takes the lower key, E♭, 50 cents away.")
+  tab.type(slider, "400")
+  expect tab.is_visible("You’re right on the piano’s E, so this time nothing is lost.")
+  expect tab.count(css("#slide .threads .bent")) == 0
+}
+
+test "a bead that's dragged too far stops over the key, and the arrows bring it back" {
+  tab = open_tab("/")
+  string = css("#slide .string")
+  box = tab.bounding_box(string)
+  tab.point_at(string, centers(tab, "#slide .bead")[2] - box.x, box.height - 2.0)
+  tab.pointer_down()
+  tab.point_at(string, 5.0, 5.0)
+  tab.pointer_up()
+  expect tab.value(slider) == "300"
+  expect is_same_pixel(centers(tab, "#slide .bead")[2], centers(tab, "#slide .key.black.used")[0])
+
+  tab.press("right")
+  expect shown(tab, "#slide .bead") == "C 0 | D 200 | E♭ 301 | F 500"
+}

@@ -1,0 +1,43 @@
+.keys {
+  position: relative;
+  isolation: isolate;
+  height: 7rem;
+  overflow: hidden;
+  border-top: 4px solid #8c2f2a;
+  border-radius: 0 0 6px 6px;
+  user-select: none;
+}
+
+.key {
+  position: absolute;
+  top: 0;
+  height: 100%;
+  display: flex;
+  flex-direction: column;
+  align-items: center;
+  justify-content: end;
+  padding-bottom: 0.2rem;
+  border-inline: 1px solid var(--night);
+  border-radius: 0 0 6px 6px;
+  background: linear-gradient(#d5ccb9, var(--ivory) 18%);
+  color: #4d463c;
+  font-size: 0.8rem;
+  white-space: nowrap;
+}
+
+.key.black {
+  z-index: 1;
+  height: 60%;
+  border: 0;
+  background: linear-gradient(#05080c, #252d38);
+  box-shadow: 0 3px 4px #0007;
+  color: var(--haze);
+}
+
+.key.used::before { content: ""; width: 0.55rem; height: 0.55rem; margin-bottom: 0.15rem; border-radius: 50%; background: #2f7dc4; }
+.key.black.used::before { background: var(--steel); }
+
+@media (max-width: 40rem) {
+  .keys { height: 5.5rem; }
+  .key { font-size: 0.65rem; }
+}

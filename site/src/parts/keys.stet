@@ -1,0 +1,42 @@
+// A keyboard from above, drawn so that the back of each key is centered on its pitch.
+import ../rules/keyboard { Keyboard }
+import ../rules/pitch { is_black_key, note_name, octave }
+import ./span { Span }
+
+const black_key_width = 92
+
+// The keys that stand in for `pitches` are marked with a dot.
+pub view Piano(span: Span, pitches: List<Int>) {
+  live used = pitches.map(pitch => Keyboard.twelve.nearest_key(pitch))
+
+  <div class="keys" aria-hidden="true">
+    for key in span.keys(:twelve) {
+      (left, right) = edges(key)
+      <div
+        class="key"
+        class.black={is_black_key(key)}
+        class.used={@used.has(key)}
+        style.left="{span.percent(left)}%"
+        style.width="{span.share(right - left)}%"
+      >
+        if span.has(left + 40) and span.has(right - 40) { {note_name(key)} }
+      </div>
+    }
+  </div>
+}
+
+// The fronts of the white keys divide C to E in three, and F to B in four, as on a real piano.
+fn edges(key: Int) -> (Int, Int) {
+  (below, above) = match key.floor_mod(octave) {
+    0 => (50, 117)
+    200 => (83, 83)
+    400 => (117, 50)
+    500 => (50, 125)
+    700 => (75, 100)
+    900 => (100, 75)
+    1100 => (125, 50)
+    else => (black_key_width / 2, black_key_width / 2)
+  }
+
+  (key - below, key + above)
+}
