@@ -1,11 +1,17 @@
 // An essay on maqam for pianists, with a figure to play with in each chapter.
 import ./chapters/slide { SlideChapter }
+import ./parts/sound_bar { SoundBar }
+import ./sound/speaker { Speaker }
+import ./sound/synthesizer { Synthesizer }
+
+with Speaker = Synthesizer {}
 
 view Page() {
   <header class="masthead">
     <h1><em>"Between"</em>" the Piano Keys"</h1>
     <p>"A letter from a Cairo ensemble to the pianist who joins us on Thursday"</p>
   </header>
+  <SoundBar/>
   <main>
     <SlideChapter/>
   </main>

@@ -4,14 +4,18 @@ import ../parts/keys { Piano }
 import ../parts/span { Span }
 import ../parts/string { Bead, Grip, OudString, Threads }
 import ../rules/keyboard { Keyboard }
+import ../rules/phrase { Phrase }
 import ../rules/pitch { note_name }
+import ../sound/player { PlayButton }
 
+const figure = 1
 const e_flat = 300
 const e_natural = 400
 const c_to_f = Span { low: -50, high: 625 }
 
 var third = 342
 live pitches: List<Int> = [0, 200, @third, 500]
+live playhead = player.playhead(figure)
 
 pub view SlideChapter() {
   <Chapter id="slide" title="A note with no key">
@@ -23,11 +27,21 @@ pub view SlideChapter() {
       <i>"cents"</i> " (¢), and an oud has no frets to keep a finger out of it."
     </p>
     <Figure
-      number={1}
+      number={figure}
       caption="Drag the large bead along the string. The arrow keys then move it a cent at a time."
     >
       <Drawing/>
       <p class="verdict">{verdict(@third)}</p>
+      <div class="buttons">
+        walk = Phrase.walk(@pitches)
+        <PlayButton figure={figure} label="Play the four notes" phrase={walk}/>
+        <PlayButton
+          figure={figure}
+          label="Play the nearest keys"
+          phrase={walk.played_on(:twelve)}
+          is_keyed={true}
+        />
+      </div>
     </Figure>
     <p>
       "Near the middle, the note stops sounding like a sour major third or a hopeful minor one, and "
@@ -54,15 +68,18 @@ view Drawing() {
             on.slide={slide_to(value)}
           />
         }
-        <Bead span={c_to_f} pitch={pitch} home={0}/>
+        <Bead span={c_to_f} pitch={pitch} home={0} is_lit={@playhead?.index == i}/>
       }
     </OudString>
     <Threads span={c_to_f} pitches={@pitches} keyboard={:twelve}/>
-    <Piano span={c_to_f} pitches={@pitches}/>
+    <Piano span={c_to_f} pitches={@pitches} playhead={@playhead}/>
   </div>
 }
 
-fn slide_to(pitch: Int) { @third = pitch }
+fn slide_to(pitch: Int) {
+  @third = pitch
+  player.audition(pitch, 0)
+}
 
 fn verdict(pitch: Int) -> Text {
   key = note_name(Keyboard.twelve.nearest_key(pitch))

@@ -1,7 +1,9 @@
 import test_tabs { css, open_tab }
+import ../sound/listening { FakeSpeaker }
+import ../sound/speaker { Speaker }
 import ./reading { centers, is_same_pixel, shown }
 
-with test_tabs
+with test_tabs, Speaker = FakeSpeaker {}
 
 const slider = "The note between E♭ and E"
 

@@ -23,6 +23,7 @@
   color: #4d463c;
   font-size: 0.8rem;
   white-space: nowrap;
+  cursor: pointer;
 }
 
 .key.black {
@@ -36,6 +37,7 @@
 
 .key.used::before { content: ""; width: 0.55rem; height: 0.55rem; margin-bottom: 0.15rem; border-radius: 50%; background: #2f7dc4; }
 .key.black.used::before { background: var(--steel); }
+.key.lit, .key:active { background: var(--steel); color: var(--deep-night); }
 
 @media (max-width: 40rem) {
   .keys { height: 5.5rem; }

@@ -1,12 +1,15 @@
 // A keyboard from above, drawn so that the back of each key is centered on its pitch.
 import ../rules/keyboard { Keyboard }
 import ../rules/pitch { is_black_key, note_name, octave }
+import ../sound/player { Playhead }
+import ../sound/sound
 import ./span { Span }
 
 const black_key_width = 92
 
-// The keys that stand in for `pitches` are marked with a dot.
-pub view Piano(span: Span, pitches: List<Int>) {
+// The keys that stand in for `pitches` are marked with a dot. A key goes down only
+// when its own pitch is played, so none does for a note that falls between two.
+pub view Piano(span: Span, pitches: List<Int>, playhead: Playhead?) {
   live used = pitches.map(pitch => Keyboard.twelve.nearest_key(pitch))
 
   <div class="keys" aria-hidden="true">
@@ -16,6 +19,8 @@ pub view Piano(span: Span, pitches: List<Int>) {
         class="key"
         class.black={is_black_key(key)}
         class.used={@used.has(key)}
+        class.lit={playhead?.pitch == key}
+        on.click={sound.pluck(key)}
         style.left="{span.percent(left)}%"
         style.width="{span.share(right - left)}%"
       >

@@ -66,6 +66,7 @@
 }
 
 .grip:hover + .bead { box-shadow: 0 0 0 7px #f2bb5548; }
+.string .bead.lit { background: #fff6dd; box-shadow: 0 0 0 7px #f2bb5570, 0 0 26px 10px #f2bb5590; }
 .grip:focus-visible + .bead { outline: 2px solid var(--ivory); outline-offset: 3px; }
 
 .threads { display: block; width: 100%; height: 4rem; }

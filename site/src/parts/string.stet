@@ -8,8 +8,8 @@ pub view OudString(children: view()) {
 }
 
 // The bead's label counts cents from `home`.
-pub view Bead(span: Span, pitch: Int, home: Int) {
-  <div class="bead" style.left="{span.percent(pitch)}%">
+pub view Bead(span: Span, pitch: Int, home: Int, is_lit: Bool) {
+  <div class="bead" class.lit={is_lit} style.left="{span.percent(pitch)}%">
     <span class="tag"><b>{note_name(pitch)}</b>" "<small>"{pitch - home}"</small></span>
   </div>
 }
