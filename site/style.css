@@ -69,6 +69,7 @@ body { background: var(--paper); color: var(--ink); }
   font-variant-numeric: tabular-nums;
 }
 
+.figure :is(p, h3) { margin: 0; }
 .figure figcaption { font-size: 0.95rem; color: var(--haze); }
 .figure figcaption b { margin-right: 0.4em; color: var(--ivory); }
 .verdict { font: 1.25rem/1.4 var(--font-serif); }

@@ -1,4 +1,5 @@
 // One note slides between two piano keys.
+import ../parts/beating { Beating }
 import ../parts/essay { Chapter, Figure }
 import ../parts/keys { Piano }
 import ../parts/span { Span }
@@ -30,7 +31,13 @@ pub view SlideChapter() {
       number={figure}
       caption="Drag the large bead along the string. The arrow keys then move it a cent at a time."
     >
-      <Drawing/>
+      <div class="close-up">
+        <Drawing/>
+        <div class="panels">
+          <Beating pitch={@third} piano_key={e_flat}/>
+          <Beating pitch={@third} piano_key={e_natural}/>
+        </div>
+      </div>
       <p class="verdict">{verdict(@third)}</p>
       <div class="buttons">
         walk = Phrase.walk(@pitches)
@@ -50,6 +57,11 @@ pub view SlideChapter() {
       ", or E half-flat, written here as E½♭. The name "
       "covers a small neighborhood. Where you stand in it depends on the tune, the city and who "
       "taught you."
+    </p>
+    <p>
+      "If you double it on either key, the two pitches rub together and the sound throbs. The coral "
+      "shapes show one second of that beating. Like everything here, you can follow it with the "
+      "sound off."
     </p>
   </Chapter>
 }

@@ -1,5 +1,5 @@
 import test_tabs { css, open_tab }
-import ../sound/listening { FakeSpeaker }
+import ../sound/listening { FakeSpeaker, held }
 import ../sound/speaker { Speaker }
 import ./reading { centers, is_same_pixel, shown }
 
@@ -40,4 +40,16 @@ test "a bead that's dragged too far stops over the key, and the arrows bring it 
 
   tab.press("right")
   expect shown(tab, "#slide .bead") == "C 0 | D 200 | E♭ 301 | F 500"
+}
+
+test "the beating slows against one key as it quickens against the other" {
+  tab = open_tab("/")
+  expect shown(tab, ".beating p") == "7.6 beats a second | 10.9 beats a second"
+  tab.click("Hear it with E")
+  expect held() == [(342, 400)]
+
+  tab.type(slider, "300")
+  expect shown(tab, ".beating p") == "No beating: they agree | 18.5 beats a second"
+  steady = tab.attribute(css(".beating:first-child polygon"), "points") else panic("no shape")
+  expect steady.trim().split(' ').list().all(point => point.ends_with("20.0"))
 }

@@ -1,7 +1,7 @@
 .keys {
   position: relative;
   isolation: isolate;
-  height: 7rem;
+  height: var(--keys-height, 7.5rem);
   overflow: hidden;
   border-top: 4px solid #8c2f2a;
   border-radius: 0 0 6px 6px;
