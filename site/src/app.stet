@@ -1,4 +1,5 @@
 // An essay on maqam for pianists, with a figure to play with in each chapter.
+import ./chapters/build { BuildChapter }
 import ./chapters/slide { SlideChapter }
 import ./parts/sound_bar { SoundBar }
 import ./sound/speaker { Speaker }
@@ -11,8 +12,9 @@ view Page() {
     <h1><em>"Between"</em>" the Piano Keys"</h1>
     <p>"A letter from a Cairo ensemble to the pianist who joins us on Thursday"</p>
   </header>
-  <SoundBar/>
   <main>
+    <SoundBar/>
     <SlideChapter/>
+    <BuildChapter/>
   </main>
 }

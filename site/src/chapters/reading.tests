@@ -10,3 +10,17 @@ pub fn centers(tab: BrowserTab, selector: Str) -> List<F64> {
 }
 
 pub fn is_same_pixel(one: F64, other: F64) -> Bool { (one - other).abs() < 1.0 }
+
+// Several figures have a button with the same label, so this presses the one inside `parent`.
+pub fn press(tab: BrowserTab, parent: Str, label: Str) {
+  tab.click(css("{parent} button", text: label))
+}
+
+pub fn build_scale(tab: BrowserTab, lower: Str, upper: Str) {
+  press(tab, "[aria-label='Lower jins']", lower)
+  press(tab, "[aria-label='Upper jins']", upper)
+}
+
+pub fn note_slider(parent: Str, number: Int) -> Text {
+  css("{parent} [aria-label='Note {number} of the scale']")
+}

@@ -5,7 +5,9 @@ import ../sound/player { Playhead }
 import ../sound/sound
 import ./span { Span }
 
+// These widths are in cents.
 const black_key_width = 92
+const narrowest_named_key = 60
 
 // The keys that stand in for `pitches` are marked with a dot. A key goes down only
 // when its own pitch is played, so none does for a note that falls between two.
@@ -14,7 +16,8 @@ pub view Piano(span: Span, pitches: List<Int>, playhead: Playhead?) {
 
   <div class="keys" aria-hidden="true">
     for key in span.keys(:twelve) {
-      (left, right) = edges(key)
+      (left, right) = span.clip(edges(key))
+      if left == right { continue }
       <div
         class="key"
         class.black={is_black_key(key)}
@@ -24,7 +27,7 @@ pub view Piano(span: Span, pitches: List<Int>, playhead: Playhead?) {
         style.left="{span.percent(left)}%"
         style.width="{span.share(right - left)}%"
       >
-        if span.has(left + 40) and span.has(right - 40) { {note_name(key)} }
+        if right - left >= narrowest_named_key { {note_name(key)} }
       </div>
     }
   </div>

@@ -9,7 +9,10 @@ pub fn Span.percent(self, pitch: Int) -> F64 { @share(pitch - @low) }
 // The percentage of the drawing that an interval takes up.
 pub fn Span.share(self, cents: Int) -> F64 { 100.0 * F64(cents) / F64(@high - @low) }
 
-pub fn Span.has(self, pitch: Int) -> Bool { @low <= pitch <= @high }
+// The part of a range of pitch that shows.
+pub fn Span.clip(self, range: (Int, Int)) -> (Int, Int) {
+  (range.0.clamp(@low, @high), range.1.clamp(@low, @high))
+}
 
 // The keys that show, and one more at each end, since a white key is wider than its semitone.
 pub fn Span.keys(self, keyboard: Keyboard) -> List<Int> {

@@ -24,7 +24,7 @@ pub table offsets(jins: Jins, example: Example) -> List<Int> {
   :bayati   | :oud    => [0, 132, 294, 498]
   :bayati   | :singer => [0, 156, 294, 498]
   :bayati   | :paper  => [0, 150, 300, 500]
-  :hijaz    | :oud    => [0, 128, 378, 498]
+  :hijaz    | :oud    => [0, 122, 382, 498]
   :hijaz    | :singer => [0, 112, 390, 498]
   :hijaz    | :paper  => [0, 100, 400, 500]
   :nahawand | :oud    => [0, 204, 282, 498, 702]

@@ -1,0 +1,37 @@
+// The reader's scale on a string, where its inner notes can be slid.
+import ../rules/pitch { octave }
+import ../rules/scale { InnerDegree }
+import ../sound/player { Playhead }
+import ../tuning
+import ./span { Span }
+import ./string { Bead, Grip, OudString }
+
+pub live scale_span = Span { low: tuning.home - 65, high: tuning.home + octave + 65 }
+
+pub view ScaleString(playhead: Playhead?) {
+  <OudString>
+    for index, offset in tuning.notes.offsets key index {
+      if InnerDegree.of(index) is some(degree) {
+        <Grip
+          span={@scale_span}
+          home={tuning.home}
+          offset={offset}
+          reach={tuning.notes.reach(degree)}
+          label="Note {degree + 1} of the scale"
+          on.slide={slide(degree, value)}
+        />
+      }
+      <Bead
+        span={@scale_span}
+        pitch={tuning.home + offset}
+        home={tuning.home}
+        is_lit={playhead?.index == index}
+      />
+    }
+  </OudString>
+}
+
+fn slide(degree: InnerDegree, offset: Int) {
+  tuning.slide(degree, offset)
+  player.audition(tuning.pitches[degree], tuning.home)
+}

@@ -1,0 +1,49 @@
+// The scale that the reader has built, which every figure after the first one shares.
+import ./rules/jins { Example, Jins }
+import ./rules/maqam { Maqam }
+import ./rules/scale { InnerDegree, Scale }
+
+type Tuning { home: Int, scale: Scale }
+
+pub var chosen = Maqam { lower: :rast, upper: :rast }
+var last_example = Example.oud
+
+// The reader's own tuning of each maqam is kept, so that it can be compared with the examples.
+var own = Map<Maqam, Tuning>()
+var prefers_own = false
+
+pub live has_own = @own.has(@chosen)
+
+// It's none while the reader's own tuning is in use.
+pub live example: Example? = if @prefers_own and @has_own { none } else { @last_example }
+
+live current = if @prefers_own and @own.get(@chosen) is some(kept) {
+  kept
+} else {
+  Tuning {
+    home: jins.usual_home(@chosen.lower, @last_example),
+    scale: @chosen.scale(@last_example),
+  }
+}
+
+pub live home = @current.home
+pub live notes = @current.scale
+pub live pitches = @notes.pitches(@home)
+pub live title = if @chosen.name() is some(name) { "Maqam {name}" } else { "Your pairing" }
+
+pub fn choose_lower(lower: Jins) { @chosen = Maqam { ..@chosen, lower } }
+pub fn choose_upper(upper: Jins) { @chosen = Maqam { ..@chosen, upper } }
+
+pub fn choose_example(choice: Example) {
+  @last_example = choice
+  @prefers_own = false
+}
+
+pub fn choose_own() { @prefers_own = true }
+
+pub fn slide(degree: InnerDegree, offset: Int) {
+  var changed = @current
+  changed.scale.slide(degree, offset)
+  @own[@chosen] = changed
+  @prefers_own = true
+}
