@@ -1,5 +1,6 @@
 // An essay on maqam for pianists, with a figure to play with in each chapter.
 import ./chapters/build { BuildChapter }
+import ./chapters/melody { MelodyChapter }
 import ./chapters/slide { SlideChapter }
 import ./parts/sound_bar { SoundBar }
 import ./sound/speaker { Speaker }
@@ -16,5 +17,6 @@ view Page() {
     <SoundBar/>
     <SlideChapter/>
     <BuildChapter/>
+    <MelodyChapter/>
   </main>
 }

@@ -1,6 +1,7 @@
 // The scale that the reader has built, which every figure after the first one shares.
 import ./rules/jins { Example, Jins }
 import ./rules/maqam { Maqam }
+import ./rules/phrase { Phrase }
 import ./rules/scale { InnerDegree, Scale }
 
 type Tuning { home: Int, scale: Scale }
@@ -29,6 +30,7 @@ live current = if @prefers_own and @own.get(@chosen) is some(kept) {
 pub live home = @current.home
 pub live notes = @current.scale
 pub live pitches = @notes.pitches(@home)
+pub live melody = Phrase.in_scale(@notes, @home)
 pub live title = if @chosen.name() is some(name) { "Maqam {name}" } else { "Your pairing" }
 
 pub fn choose_lower(lower: Jins) { @chosen = Maqam { ..@chosen, lower } }

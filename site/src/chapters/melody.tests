@@ -1,0 +1,53 @@
+import test_tabs { BrowserTab, css, open_tab, wait }
+import ../sound/listening { FakeSpeaker, plucked }
+import ../sound/speaker { Speaker }
+import ./reading { build_scale, is_same_pixel, press, shown }
+
+with test_tabs, Speaker = FakeSpeaker {}
+
+const as_tuned: List<Int> = [
+  0, 204, 342, 204, 498, 342, 702, 1200, 1044, 906, 702, 498, 342, 204, 0,
+]
+
+const on_piano: List<Int> = [
+  0, 200, 300, 200, 500, 300, 700, 1200, 1000, 900, 700, 500, 300, 200, 0,
+]
+
+test "the phrase is played as it's tuned, and then on the nearest keys" {
+  tab = open_tab("/")
+  tab.click("Play the phrase")
+  wait(1s)
+  expect shown(tab, ".slot.lit") == "E½♭" and shown(tab, ".stripe.lit") == ""
+  wait(6s)
+  tab.click("Play it on a piano")
+  wait(1s)
+  expect shown(tab, ".stripe.lit") == "E♭4"
+  wait(6s)
+  expect plucked() == as_tuned + on_piano
+}
+
+test "the verdict names the piano's worst miss" {
+  tab = open_tab("/")
+  expect tab.is_visible("The piano misses B½♭ the most, by 44 cents.")
+  press(tab, "#melody", "Our singer")
+  expect tab.is_visible("The piano misses E½♭ the most, by 38 cents.")
+  press(tab, "#melody", "On paper")
+  build_scale(tab, "Nahawand", "Hijaz")
+  expect tab.is_visible("In this tuning every note is on a key, so the piano loses nothing.")
+}
+
+fn heights(tab: BrowserTab, target: Str) -> List<F64> {
+  tab.bounding_boxes(target).map(box => box.y + box.height / 2.0)
+}
+
+test "each note and each key is drawn at its own height among the stripes" {
+  tab = open_tab("/")
+  low_c = heights(tab, css("#melody .stripe", text: "C4"))[0]
+  high_c = heights(tab, css("#melody .stripe", text: "C5"))[0]
+  for (mark, pitches) in [("note", as_tuned), ("keyed", on_piano)] {
+    drawn = heights(tab, css("#melody .slot .{mark}"))
+    for i, pitch in pitches {
+      expect is_same_pixel(drawn[i], low_c + (high_c - low_c) * F64(pitch) / 1200.0)
+    }
+  }
+}

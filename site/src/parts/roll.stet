@@ -1,0 +1,77 @@
+// A phrase as a piano roll. Time runs to the right, and each stripe is a key.
+import ../rules/keyboard { Keyboard }
+import ../rules/phrase { Phrase }
+import ../rules/pitch { exact_name, is_black_key, key_name, note_name, semitone }
+import ../sound/player { Playhead }
+import ./span { Span }
+
+// `children` are drawn over the stripes.
+pub view Roll(span: Span, phrase: Phrase, playhead: Playhead?, children: view()) {
+  <div class="roll">
+    <Stripes span={span} playhead={playhead}/>
+    <div class="plot">
+      <div role="img" aria-label="The phrase: {phrase.pitches().map(exact_name).join(", ")}">
+        for index, note in phrase.notes key index {
+          <TimeSlot phrase={phrase} index={index} is_lit={playhead?.index == index}>
+            <NoteMarks
+              span={span}
+              pitch={note.pitch}
+              playing={if playhead?.index == index { playhead?.pitch } else { none }}
+            />
+          </TimeSlot>
+        }
+      </div>
+      children()
+    </div>
+  </div>
+}
+
+view Stripes(span: Span, playhead: Playhead?) {
+  for key in span.keys(:twelve) {
+    <div
+      class="stripe"
+      class.black={is_black_key(key)}
+      class.lit={playhead?.pitch == key}
+      aria-hidden="true"
+      style.bottom="{span.percent(key - semitone / 2)}%"
+      style.height="{span.share(semitone)}%"
+    >
+      <span>{key_name(key)}</span>
+    </div>
+  }
+}
+
+view TimeSlot(phrase: Phrase, index: Size, is_lit: Bool = false, children: view()) {
+  live beat_width = 100.0 / F64(phrase.beats_before(phrase.notes.size))
+
+  <div
+    class="slot"
+    class.lit={is_lit}
+    style.left="{@beat_width * F64(phrase.beats_before(index))}%"
+    style.width="{@beat_width * F64(phrase.notes[index].beats)}%"
+  >
+    children()
+  </div>
+}
+
+// The note, its nearest key and the gap between them. Whichever is `playing` is lit.
+view NoteMarks(span: Span, pitch: Int, playing: Int?) {
+  live nearest = Keyboard.twelve.nearest_key(pitch)
+
+  <div
+    class="gap"
+    style.bottom="{span.percent(min(pitch, @nearest))}%"
+    style.height="{span.share((pitch - @nearest).abs())}%"
+  ></div>
+  <div class="keyed" class.lit={playing == @nearest} style.bottom="{span.percent(@nearest)}%"></div>
+  <div class="note" class.lit={playing == pitch} style.bottom="{span.percent(pitch)}%"></div>
+  <span class="name" style.bottom="{span.percent(max(pitch, @nearest))}%">{note_name(pitch)}</span>
+}
+
+pub view Legend() {
+  <ul class="legend">
+    <li><i class="note"></i>"The note as tuned"</li>
+    <li><i class="keyed"></i>"Its nearest piano key"</li>
+    <li><i class="gap"></i>"What’s lost"</li>
+  </ul>
+}
