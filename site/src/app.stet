@@ -1,5 +1,6 @@
 // An essay on maqam for pianists, with a figure to play with in each chapter.
 import ./chapters/build { BuildChapter }
+import ./chapters/compare { CompareChapter }
 import ./chapters/melody { MelodyChapter }
 import ./chapters/slide { SlideChapter }
 import ./parts/sound_bar { SoundBar }
@@ -18,5 +19,6 @@ view Page() {
     <SlideChapter/>
     <BuildChapter/>
     <MelodyChapter/>
+    <CompareChapter/>
   </main>
 }

@@ -1,7 +1,7 @@
 // A scale is built from note groups that overlap.
 import ../parts/choices { Choices, TuningChoices }
 import ../parts/essay { Chapter, Figure }
-import ../parts/keys { Piano }
+import ../parts/keys { Keys }
 import ../parts/scale_string { ScaleString }
 import ../parts/string { Threads }
 import ../rules/jins { Jins }
@@ -89,7 +89,7 @@ view Drawing() {
     }
     <ScaleString playhead={@playhead}/>
     <Threads span={@span} pitches={tuning.pitches} keyboard={:twelve}/>
-    <Piano span={@span} pitches={tuning.pitches} playhead={@playhead}/>
+    <Keys span={@span} pitches={tuning.pitches} playhead={@playhead}/>
   </div>
 }
 

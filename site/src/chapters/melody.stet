@@ -50,7 +50,7 @@ pub view MelodyChapter() {
 
 fn verdict() -> Text {
   piano = Keyboard.twelve
-  worst = tuning.pitches.max_by(pitch => piano.gap(pitch).abs()) else panic("a scale has notes")
+  worst = piano.worst_served(tuning.pitches)
   gap = piano.gap(worst).abs()
   if gap == 0 {
     return "In this tuning every note is on a key, so the piano loses nothing."

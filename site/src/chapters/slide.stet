@@ -1,7 +1,7 @@
 // One note slides between two piano keys.
 import ../parts/beating { Beating }
 import ../parts/essay { Chapter, Figure }
-import ../parts/keys { Piano }
+import ../parts/keys { Keys }
 import ../parts/span { Span }
 import ../parts/string { Bead, Grip, OudString, Threads }
 import ../rules/keyboard { Keyboard }
@@ -84,7 +84,7 @@ view Drawing() {
       }
     </OudString>
     <Threads span={c_to_f} pitches={@pitches} keyboard={:twelve}/>
-    <Piano span={c_to_f} pitches={@pitches} playhead={@playhead}/>
+    <Keys span={c_to_f} pitches={@pitches} playhead={@playhead}/>
   </div>
 }
 

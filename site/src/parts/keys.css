@@ -35,11 +35,18 @@
   color: var(--haze);
 }
 
+.even .key.black { height: 100%; border-inline: 1px solid var(--night); box-shadow: none; }
+.key.quarter { background: #47657f; color: var(--ivory); }
+.even .key { font-size: 0.7rem; }
+.even .key:not(.used) { color: transparent; }
+
 .key.used::before { content: ""; width: 0.55rem; height: 0.55rem; margin-bottom: 0.15rem; border-radius: 50%; background: #2f7dc4; }
-.key.black.used::before { background: var(--steel); }
+.key:is(.black, .quarter).used::before { background: var(--steel); }
 .key.lit, .key:active { background: var(--steel); color: var(--deep-night); }
 
 @media (max-width: 40rem) {
   .keys { height: 5.5rem; }
   .key { font-size: 0.65rem; }
+  .keys.even { height: 3rem; }
+  .even .key { font-size: 0; }
 }

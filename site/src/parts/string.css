@@ -69,7 +69,8 @@
 .string .bead.lit { background: #fff6dd; box-shadow: 0 0 0 7px #f2bb5570, 0 0 26px 10px #f2bb5590; }
 .grip:focus-visible + .bead { outline: 2px solid var(--ivory); outline-offset: 3px; }
 
-.threads { display: block; width: 100%; height: 4rem; }
+.threads { display: block; width: 100%; height: 4rem; overflow: visible; }
+.threads circle { fill: var(--brass); }
 .threads line { stroke: #5d748c; stroke-width: 1.5; }
 .threads line.bent { stroke: var(--coral); }
 

@@ -45,6 +45,7 @@ pub view Threads(span: Span, pitches: List<Int>, keyboard: Keyboard) {
         x2="{span.percent(pitch - gap)}%"
         y2="100%"
       />
+      <circle cx="{span.percent(pitch)}%" r="4"/>
       if gap != 0 {
         <text x="{span.percent(pitch - gap / 2)}%" y="55%">"{gap.abs()}¢"</text>
       }

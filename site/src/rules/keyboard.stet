@@ -27,3 +27,18 @@ pub fn Keyboard.nearest_key(self, pitch: Int) -> Int {
 
 // How far a pitch is above its nearest key. It's negative if the pitch is below.
 pub fn Keyboard.gap(self, pitch: Int) -> Int { pitch - @nearest_key(pitch) }
+
+// The pitch that's furthest from its nearest key, or the first of several that tie.
+pub fn Keyboard.worst_served(self, pitches: [Int]) -> Int {
+  require pitches.size > 0
+  claim pitches.has(result)
+  claim every pitch in pitches { @gap(pitch).abs() <= @gap(result).abs() }
+
+  pitches.max_by(pitch => @gap(pitch).abs()) else panic("there's at least one pitch")
+}
+
+// The essay says these things of the two keyboards.
+pub proof fn more_keys_never_miss_by_more(pitch: Int) {
+  claim Keyboard.twenty_four.gap(pitch).abs() <= Keyboard.twelve.gap(pitch).abs()
+  claim Keyboard.twelve.gap(pitch).abs() <= 50 and Keyboard.twenty_four.gap(pitch).abs() <= 25
+}
