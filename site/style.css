@@ -20,6 +20,7 @@
   --brass: #f2bb55;
   --steel: #8ec5f5;
   --coral: #ff8f7d;
+  --bead: radial-gradient(circle at 35% 30%, #fff0c4, var(--brass) 45%, #b57a1c);
 }
 
 body { background: var(--paper); color: var(--ink); }

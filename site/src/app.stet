@@ -2,6 +2,7 @@
 import ./chapters/build { BuildChapter }
 import ./chapters/compare { CompareChapter }
 import ./chapters/melody { MelodyChapter }
+import ./chapters/move { MoveChapter }
 import ./chapters/slide { SlideChapter }
 import ./parts/sound_bar { SoundBar }
 import ./sound/speaker { Speaker }
@@ -20,5 +21,6 @@ view Page() {
     <BuildChapter/>
     <MelodyChapter/>
     <CompareChapter/>
+    <MoveChapter/>
   </main>
 }

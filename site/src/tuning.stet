@@ -49,3 +49,18 @@ pub fn slide(degree: InnerDegree, offset: Int) {
   @own[@chosen] = changed
   @prefers_own = true
 }
+
+// The phrase can begin anywhere from G3 to G4, which covers every note's name.
+pub const lowest_start = -500
+pub const highest_start = 700
+
+// Until the reader moves the phrase, it begins on each scale's usual home.
+var chosen_start: Int? = none
+
+pub live start = @chosen_start else @home
+pub live moved_melody = @melody.moved_to(@start)
+
+pub fn move_to(pitch: Int) {
+  target = pitch.clamp(lowest_start, highest_start)
+  @chosen_start = if target == @home { none } else { target }
+}

@@ -30,15 +30,16 @@
 .stripe.black span { background: #05080c; color: var(--haze); }
 .stripe.lit span { background: var(--steel); color: var(--deep-night); }
 
-.plot { position: absolute; inset: 0 0.5rem 0 calc(var(--names) + 0.5rem); }
+.plot { position: absolute; inset: 0 0.5rem 0 calc(var(--names) + 1.4rem); }
 .slot { position: absolute; height: 100%; }
 .slot.lit { background: #ffffff14; }
 .slot > * { position: absolute; inset-inline: 1px; }
-.slot > :is(.note, .keyed) { translate: 0 50%; }
+.slot > :is(.note, .keyed, .ghost-note) { translate: 0 50%; }
 
-.note { height: 8px; border-radius: 4px; background: var(--brass); }
+.note { height: var(--note-thickness, 8px); border-radius: 4px; background: var(--brass); }
 .keyed { height: 2px; background: var(--steel); }
 .gap { background: var(--coral); opacity: 0.6; }
+.ghost-note { height: var(--note-thickness, 8px); border: 1px dashed #f2bb5590; border-radius: 4px; }
 .note.lit { background: #fff6dd; box-shadow: 0 0 16px 6px #f2bb55b0; }
 .keyed.lit { height: 4px; box-shadow: 0 0 14px 5px #8ec5f5b0; }
 

@@ -68,10 +68,20 @@ view NoteMarks(span: Span, pitch: Int, playing: Int?) {
   <span class="name" style.bottom="{span.percent(max(pitch, @nearest))}%">{note_name(pitch)}</span>
 }
 
-pub view Legend() {
+// The outline of a phrase, to draw in a Roll.
+pub view Ghost(span: Span, phrase: Phrase) {
+  for index, note in phrase.notes key index {
+    <TimeSlot phrase={phrase} index={index}>
+      <div class="ghost-note" style.bottom="{span.percent(note.pitch)}%"></div>
+    </TimeSlot>
+  }
+}
+
+pub view Legend(has_ghost: Bool = false) {
   <ul class="legend">
     <li><i class="note"></i>"The note as tuned"</li>
     <li><i class="keyed"></i>"Its nearest piano key"</li>
     <li><i class="gap"></i>"What’s lost"</li>
+    if has_ghost { <li><i class="ghost-note"></i>"Where it began"</li> }
   </ul>
 }

@@ -61,7 +61,7 @@
 
 .grip + .bead {
   --size: 26px;
-  background: radial-gradient(circle at 35% 30%, #fff0c4, var(--brass) 45%, #b57a1c);
+  background: var(--bead);
   box-shadow: 0 0 0 4px #f2bb5530;
 }
 
