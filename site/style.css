@@ -57,6 +57,15 @@ body { background: var(--paper); color: var(--ink); }
 
 /* What the figures share */
 
+/* Stet's own buttons and table take their colors from these. */
+.figure, .sound-bar {
+  --muted: #1c2e41;
+  --secondary: #263b52;
+  --accent: #263b52;
+  --muted-foreground: var(--haze);
+  --border: var(--hairline);
+}
+
 .figure {
   display: grid;
   grid-template-columns: minmax(0, 1fr);
@@ -79,8 +88,11 @@ body { background: var(--paper); color: var(--ink); }
 .buttons { display: flex; flex-wrap: wrap; align-items: center; gap: 0.6rem; }
 .panels { display: grid; grid-template-columns: repeat(auto-fit, minmax(min(17rem, 100%), 1fr)); gap: 1rem; }
 .panel { display: grid; align-content: start; gap: 0.6rem; padding: 1rem; border-radius: 10px; background: var(--deep-night); }
+.panel :is(tr, th, td) { --row-background: var(--deep-night); border-color: var(--hairline); background: var(--deep-night); }
+.panel td { font-size: 1rem; }
 
 @media (max-width: 40rem) {
   .chapter > p, .verdict { font-size: 1.1rem; }
+  .panel td { font-size: 0.875rem; }
   .figure { margin-inline: -1.25rem; padding-inline: 0.9rem; border-radius: 0; }
 }

@@ -3,6 +3,7 @@ import ./chapters/build { BuildChapter }
 import ./chapters/compare { CompareChapter }
 import ./chapters/melody { MelodyChapter }
 import ./chapters/move { MoveChapter }
+import ./chapters/retune { RetuneChapter }
 import ./chapters/slide { SlideChapter }
 import ./parts/sound_bar { SoundBar }
 import ./sound/speaker { Speaker }
@@ -22,5 +23,6 @@ view Page() {
     <MelodyChapter/>
     <CompareChapter/>
     <MoveChapter/>
+    <RetuneChapter/>
   </main>
 }

@@ -1,0 +1,104 @@
+// The notes that a keyboard would need retuned, at the reader's tolerance.
+import ../parts/choices { Choices, TuningChoices }
+import ../parts/essay { Chapter, Figure }
+import ../parts/gauges { Gauges, Playing }
+import ../parts/retuning_list { RetuningList }
+import ../rules/keyboard { Keyboard }
+import ../rules/pitch { exact_name, key_name }
+import ../rules/retuning { Tolerance }
+import ../sound/player { PlayButton }
+import ../tuning
+
+const figure = 6
+
+var tolerance: Tolerance = 10
+var instrument = Keyboard.twelve
+
+live phrase = tuning.moved_melody
+live listed = retuning.pitches_to_retune(@phrase, @instrument, @tolerance)
+
+live playing = player.playhead(figure)
+  .map(now => Playing { wanted: @phrase.notes[now.index].pitch, sounded: now.pitch })
+
+pub view RetuneChapter() {
+  <Chapter id="retune" title="What to retune before Thursday">
+    <p>
+      "Keyboard players here have a practical answer: an electronic instrument that lets each key "
+      "be tuned up or down. You needn’t touch them all. Decide how large a miss you can live with, "
+      "and retune only the notes that fall beyond it."
+    </p>
+    <Figure
+      number={figure}
+      caption="Your phrase, from the start that you chose. A note in the blue band, or right on its edge, is left alone."
+    >
+      <Settings/>
+      <Gauges
+        pitches={tuning.notes.pitches(tuning.start)}
+        listed={@listed}
+        keyboard={@instrument}
+        tolerance={@tolerance}
+        playing={@playing}
+      />
+      <Versions/>
+      <Outcome/>
+    </Figure>
+    <p>
+      "How much is too much? That’s yours to judge. A few cents slip by in a quick run, and the "
+      "same few can throb in a long note that you hold with the singer."
+    </p>
+  </Chapter>
+}
+
+view Settings() {
+  <div class="controls">
+    <TuningChoices/>
+    <Choices title="Keyboard">
+      for choice in Keyboard.all {
+        <button aria-pressed={@instrument == choice} on.click={@instrument = choice}>
+          {choice.label}
+        </button>
+      }
+    </Choices>
+    <label class="tolerance">
+      <span class="small-title">"Tolerance: {@tolerance.with_noun("cent", "cents")}"</span>
+      <input type="range" aria-label="Tolerance in cents" min="0" max="50" value={edit @tolerance}/>
+    </label>
+  </div>
+}
+
+view Versions() {
+  live retuned = retuning.after_retuning(@phrase, @instrument, @tolerance)
+
+  <div class="buttons">
+    <PlayButton figure={figure} label="Play the ensemble’s notes" phrase={@phrase}/>
+    <PlayButton
+      figure={figure}
+      label="Play before retuning"
+      phrase={@phrase.played_on(@instrument)}
+      is_keyed={true}
+    />
+    <PlayButton figure={figure} label="Play after retuning" phrase={@retuned} is_keyed={true}/>
+  </div>
+}
+
+view Outcome() {
+  <div class="panel">
+    <p class="verdict" role="status">{verdict()}</p>
+    <RetuningList pitches={@listed} keyboard={@instrument}/>
+    for crowded in retuning.crowded_keys(@phrase, @instrument) {
+      <p class="crowded">
+        "Two different notes fall on {key_name(crowded)}. To tell them apart, you’d have to lend one a spare key."
+      </p>
+    }
+  </div>
+}
+
+fn verdict() -> Text {
+  count = if @listed.is_empty() {
+    "no note is"
+  } else {
+    @listed.size.with_noun("note is", "notes are")
+  }
+
+  "{tuning.title} on {exact_name(tuning.start)}: {count} beyond your tolerance."
+}

@@ -1,0 +1,84 @@
+import test_tabs { BrowserTab, css, open_tab, wait }
+import ../sound/listening { FakeSpeaker, plucked }
+import ../sound/speaker { Speaker }
+import ./reading { build_scale, is_same_pixel, note_slider, press, shown }
+
+with test_tabs, Speaker = FakeSpeaker {}
+
+fn rows(tab: BrowserTab) -> List<Text> { tab.texts(css("#retune tbody tr")) }
+fn listed_keys(tab: BrowserTab) -> Text { shown(tab, "#retune tbody tr > :first-child") }
+
+test "the list says which key to turn, which way and how far" {
+  tab = open_tab("/")
+  expect rows(tab) == ["E♭4 up 42 cents E½♭ at 318.8 Hz", "B♭4 up 44 cents B½♭ at 478.2 Hz"]
+  press(tab, "#retune", "Our singer")
+  expect rows(tab) == ["E4 down 38 cents E½♭ at 322.5 Hz", "B4 down 36 cents B½♭ at 483.7 Hz"]
+  tab.click("24 steps")
+  expect rows(tab) == ["E½♭4 up 12 cents E½♭ at 322.5 Hz", "B½♭4 up 14 cents B½♭ at 483.7 Hz"]
+}
+
+test "a note leaves the list just as the tolerance reaches it" {
+  tab = open_tab("/")
+  for (cents, keys) in [
+    ("0", "D4 | E♭4 | F4 | G4 | A4 | B♭4"),
+    ("2", "D4 | E♭4 | A4 | B♭4"),
+    ("41", "E♭4 | B♭4"),
+    ("42", "B♭4"),
+  ] {
+    tab.type("Tolerance in cents", cents)
+    expect listed_keys(tab) == keys
+  }
+
+  expect tab.is_visible("Maqam Rast on C4: 1 note is beyond your tolerance.")
+  tab.type("Tolerance in cents", "44")
+  expect tab.is_visible("Nothing to retune.")
+  expect tab.is_visible("Maqam Rast on C4: no note is beyond your tolerance.")
+}
+
+test "the list and the gauges follow the scale, a slid note and the start" {
+  tab = open_tab("/")
+  build_scale(tab, "Bayati", "Nahawand")
+  tab.type(note_slider("#build", 2), "145")
+  tab.type("Starting pitch", "-308")
+  expect shown(tab, ".gauge small") == "−8¢ | +37¢ | −14¢ | −10¢ | −6¢ | −28¢ | −12¢ | −8¢"
+  expect shown(tab, ".gauge.beyond b") == "B½♭ | C | E½♯ | G"
+  expect listed_keys(tab) == "B♭3 | C4 | F4 | G4"
+}
+
+test "two notes that want one key are both listed, with a warning" {
+  tab = open_tab("/")
+  expect tab.count(css(".crowded")) == 0
+  tab.type(note_slider("#build", 3), "370")
+  tab.type(note_slider("#build", 4), "430")
+  expect listed_keys(tab) == "E4 | E4 | B♭4"
+  expect tab.has_text(css(".crowded"), "Two different notes fall on E4.")
+}
+
+test "retuning mends the listed notes, and no others" {
+  tab = open_tab("/")
+  tab.type("Starting pitch", "100")
+  for label in ["Play the ensemble’s notes", "Play before retuning", "Play after retuning"] {
+    tab.click(label)
+    wait(1s)
+    expect shown(tab, ".gauge.lit small") == "+42¢"
+  }
+
+  expect plucked() == [100, 304, 442, 100, 300, 400, 100, 300, 442]
+}
+
+test "a note that's exactly at the tolerance is drawn on the band's edge" {
+  tab = open_tab("/")
+  tab.type("Tolerance in cents", "42")
+  tip = tab.bounding_boxes(css(".tip"))[2]
+  expect is_same_pixel(tip.y + tip.height / 2.0, tab.bounding_boxes(css(".band"))[2].y)
+}
+
+test "the eye can follow a retuning too: what's played moves from the key to the note" {
+  tab = open_tab("/")
+  for (label, mark) in [("Play before retuning", ".dial"), ("Play after retuning", ".tip")] {
+    tab.click(label)
+    wait(1s)
+    (bar, target) = (tab.bounding_box(css(".sounded")), tab.bounding_box(css(".gauge.lit {mark}")))
+    expect is_same_pixel(bar.y + bar.height / 2.0, target.y + target.height / 2.0)
+  }
+}
