@@ -16,7 +16,10 @@
   flex-direction: column;
   align-items: center;
   justify-content: end;
-  padding-bottom: 0.2rem;
+  gap: 0;
+  min-width: 0;
+  min-height: 0;
+  padding: 0 0 0.2rem;
   border-inline: 1px solid var(--night);
   border-radius: 0 0 6px 6px;
   background: linear-gradient(#d5ccb9, var(--ivory) 18%);
@@ -43,6 +46,7 @@
 .key.used::before { content: ""; width: 0.55rem; height: 0.55rem; margin-bottom: 0.15rem; border-radius: 50%; background: #2f7dc4; }
 .key:is(.black, .quarter).used::before { background: var(--steel); }
 .key.lit, .key:active { background: var(--steel); color: var(--deep-night); }
+.key:focus-visible { outline: 3px solid #2f7dc4; outline-offset: -4px; }
 
 @media (max-width: 40rem) {
   .keys { height: 5.5rem; }

@@ -71,3 +71,12 @@ test "a browser with no sound says so, and still shows a phrase"
   wait(600ms)
   expect shown(tab, ".bead.lit") == "D 200" and plucked().is_empty()
 }
+
+test "the keys can be played without a mouse" {
+  tab = open_tab("/")
+  tab.focus("The note between E♭ and E")
+  for key in ["tab", "left", "enter", "right", "right", "space"] { tab.press(key) }
+  expect plucked() == [0, 200]
+  tab.press("tab")
+  expect tab.is_focused("Hear it with E♭")
+}
