@@ -1,6 +1,7 @@
 // An essay on maqam for pianists, with a figure to play with in each chapter.
 import ./chapters/build { BuildChapter }
 import ./chapters/compare { CompareChapter }
+import ./chapters/farewell { Colophon, FarewellChapter }
 import ./chapters/melody { MelodyChapter }
 import ./chapters/move { MoveChapter }
 import ./chapters/retune { RetuneChapter }
@@ -24,5 +25,7 @@ view Page() {
     <CompareChapter/>
     <MoveChapter/>
     <RetuneChapter/>
+    <FarewellChapter/>
   </main>
+  <Colophon/>
 }
