@@ -84,7 +84,7 @@ body { background: var(--paper); color: var(--ink); }
 .figure figcaption b { margin-right: 0.4em; color: var(--ivory); }
 .verdict { font: 1.25rem/1.4 var(--font-serif); }
 .small-title { font: 600 0.75rem/1.4 var(--font-sans); letter-spacing: 0.07em; text-transform: uppercase; color: var(--haze); }
-.controls { display: flex; flex-wrap: wrap; align-items: end; gap: 1rem 2rem; }
+.controls { display: flex; flex-wrap: wrap; align-items: end; gap: 1rem 1.5rem; }
 .buttons { display: flex; flex-wrap: wrap; align-items: center; gap: 0.6rem; }
 .panels { display: grid; grid-template-columns: repeat(auto-fit, minmax(min(17rem, 100%), 1fr)); gap: 1rem; }
 .panel { display: grid; align-content: start; gap: 0.6rem; padding: 1rem; border-radius: 10px; background: var(--deep-night); }
@@ -92,6 +92,7 @@ body { background: var(--paper); color: var(--ink); }
 .panel td { font-size: 1rem; }
 
 @media (max-width: 40rem) {
+  .masthead::before { opacity: 0.2; }
   .chapter > p, .verdict { font-size: 1.1rem; }
   .panel td { font-size: 0.875rem; }
   .figure { margin-inline: -1.25rem; padding-inline: 0.9rem; border-radius: 0; }

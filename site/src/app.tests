@@ -41,7 +41,7 @@ test "every row of tunings is titled as examples, and none is called correct" {
   tab = open_tab("/")
   offers = tab.texts(css(".choices", showing: "Our singer"))
   expect offers
-    == List.filled(4, "Maqam Rast: example tunings Our oud player Our singer On paper Yours")
+    == List.filled(5, "Maqam Rast: example tunings Our oud player Our singer On paper Yours")
 
   words = tab.screen().lower_ascii()
   expect words.contains("each tuning here is only an example")

@@ -33,6 +33,7 @@ pub live pitches = @notes.pitches(@home)
 pub live melody = Phrase.in_scale(@notes, @home)
 pub live title = if @chosen.name() is some(name) { "Maqam {name}" } else { "Your pairing" }
 
+pub fn choose(pairing: Maqam) { @chosen = pairing }
 pub fn choose_lower(lower: Jins) { @chosen = Maqam { ..@chosen, lower } }
 pub fn choose_upper(upper: Jins) { @chosen = Maqam { ..@chosen, upper } }
 

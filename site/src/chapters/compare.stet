@@ -1,5 +1,5 @@
 // The same scale on twelve equal steps and on twenty-four.
-import ../parts/choices { TuningChoices }
+import ../parts/choices { ScaleChoices }
 import ../parts/essay { Chapter, Figure }
 import ../parts/keys { Keys }
 import ../parts/scale_string { ScaleString }
@@ -27,15 +27,15 @@ pub view CompareChapter() {
       number={figure}
       caption="One scale on two keyboards. Slide a bead, and watch each keyboard jump to keep up."
     >
+      <div class="controls">
+        <ScaleChoices/>
+        <PlayButton figure={figure} label="Play it as tuned" phrase={@walk}/>
+      </div>
       <div id="twelve">
         <ScaleString playhead={@playhead}/>
         <Attempt keyboard={:twelve}/>
       </div>
       <div id="twenty-four"><Attempt keyboard={:twenty_four}/></div>
-      <div class="controls">
-        <PlayButton figure={figure} label="Play it as tuned" phrase={@walk}/>
-        <TuningChoices/>
-      </div>
     </Figure>
     <p>
       "Twenty-four keys never serve a note worse than twelve, and they cut the worst possible "

@@ -1,5 +1,5 @@
 // The made-up phrase, as it's tuned and as a piano plays it.
-import ../parts/choices { TuningChoices }
+import ../parts/choices { ScaleChoices }
 import ../parts/essay { Chapter, Figure }
 import ../parts/roll { Legend, Roll }
 import ../parts/span { Span }
@@ -24,20 +24,18 @@ pub view MelodyChapter() {
       number={figure}
       caption="Each stripe is a piano key, and the piano can sound only the thin line along its middle."
     >
+      <ScaleChoices/>
       <Roll span={@span} phrase={tuning.melody} playhead={player.playhead(figure)}/>
       <Legend/>
       <p class="verdict">{verdict()}</p>
-      <div class="controls">
-        <div class="buttons">
-          <PlayButton figure={figure} label="Play the phrase" phrase={tuning.melody}/>
-          <PlayButton
-            figure={figure}
-            label="Play it on a piano"
-            phrase={tuning.melody.played_on(:twelve)}
-            is_keyed={true}
-          />
-        </div>
-        <TuningChoices/>
+      <div class="buttons">
+        <PlayButton figure={figure} label="Play the phrase" phrase={tuning.melody}/>
+        <PlayButton
+          figure={figure}
+          label="Play it on a piano"
+          phrase={tuning.melody.played_on(:twelve)}
+          is_keyed={true}
+        />
       </div>
     </Figure>
     <p>

@@ -51,3 +51,11 @@ test "each note and each key is drawn at its own height among the stripes" {
     }
   }
 }
+
+test "a scale that's picked here is the one in every figure" {
+  tab = open_tab("/")
+  tab.type(css("#melody select"), "Sikah + Hijaz (Maqam Huzam)")
+  expect tab.texts(css("#melody .name"))[..5] == ["E½♭", "F", "G", "F", "A♭"]
+  expect shown(tab, "#build .outline") == "Sikah | Hijaz | Rast"
+  expect tab.value(css("#retune select")) == tab.value(css("#melody select"))
+}

@@ -1,5 +1,5 @@
 // The phrase is moved to a new starting pitch.
-import ../parts/choices { Choices }
+import ../parts/choices { Choices, ScaleChoices }
 import ../parts/essay { Chapter, Figure }
 import ../parts/roll { Ghost, Legend, Roll }
 import ../parts/span { Span }
@@ -29,7 +29,7 @@ pub view MoveChapter() {
       number={figure}
       caption="Drag the bead on the first note up or down, or nudge it with the buttons."
     >
-      <Nudges/>
+      <ScaleChoices/>
       <div class="two-octaves">
         <Roll span={two_octaves} phrase={tuning.moved_melody} playhead={player.playhead(figure)}>
           <Ghost span={two_octaves} phrase={tuning.melody}/>
@@ -37,6 +37,7 @@ pub view MoveChapter() {
         </Roll>
       </div>
       <Legend has_ghost={true}/>
+      <Nudges/>
       <div class="panels">
         <IntervalList id="tuned-intervals" title="As tuned" all={@tuned_intervals}>
           <PlayButton figure={figure} label="Play it from here" phrase={tuning.moved_melody}/>

@@ -44,9 +44,9 @@ test "it's the moved phrase that's drawn and played" {
 test "a nudge that would leave the roll can't be pressed" {
   tab = open_tab("/")
   tab.type("Starting pitch", "690")
-  expect shown(tab, "#move button:disabled") == "+100"
+  expect shown(tab, "[aria-label='Move by cents'] button:disabled") == "+100"
   tab.type("Starting pitch", "-500")
-  expect shown(tab, "#move button:disabled") == "−100 | −10 | −1"
+  expect shown(tab, "[aria-label='Move by cents'] button:disabled") == "−100 | −10 | −1"
 }
 
 test "a chosen start outlasts a change of scale, and one that's at home follows the scale" {

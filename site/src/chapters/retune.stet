@@ -1,5 +1,5 @@
 // The notes that a keyboard would need retuned, at the reader's tolerance.
-import ../parts/choices { Choices, TuningChoices }
+import ../parts/choices { Choices, ScaleChoices }
 import ../parts/essay { Chapter, Figure }
 import ../parts/gauges { Gauges, Playing }
 import ../parts/retuning_list { RetuningList }
@@ -31,6 +31,7 @@ pub view RetuneChapter() {
       number={figure}
       caption="Your phrase, from the start that you chose. A note in the blue band, or right on its edge, is left alone."
     >
+      <ScaleChoices/>
       <Settings/>
       <Gauges
         pitches={tuning.notes.pitches(tuning.start)}
@@ -51,7 +52,6 @@ pub view RetuneChapter() {
 
 view Settings() {
   <div class="controls">
-    <TuningChoices/>
     <Choices title="Keyboard">
       for choice in Keyboard.all {
         <button aria-pressed={@instrument == choice} on.click={@instrument = choice}>

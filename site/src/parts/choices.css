@@ -11,6 +11,7 @@
 
 .choices :global(button:enabled:hover) { border-color: var(--haze); }
 .choices :global(button[aria-pressed="true"]) { background: var(--ivory); color: var(--deep-night); }
+select { min-height: 2.25rem; border-color: var(--hairline); background-color: var(--deep-night); color: var(--ivory); }
 
 @media (max-width: 40rem) {
   .choices :global(button) { padding-inline: 0.55rem; font-size: 0.85rem; }

@@ -1,4 +1,5 @@
 import ../rules/jins { Example }
+import ../rules/maqam { Maqam }
 import ../tuning
 
 // A titled row of buttons, of which the chosen one is pressed.
@@ -25,4 +26,26 @@ pub view TuningChoices() {
       "Yours"
     </button>
   </Choices>
+}
+
+// The later figures begin with these, so that nobody has to scroll back to try another scale.
+pub view ScaleChoices() {
+  live place = maqam.pairings.find(tuning.chosen) else panic("every pairing is listed")
+
+  <div class="controls">
+    <label class="choices">
+      <span class="small-title">"Scale"</span>
+      <select value={@place} on.change={tuning.choose(maqam.pairings[value])}>
+        for index, pairing in maqam.pairings key index {
+          <option value={index}>{describe(pairing)}</option>
+        }
+      </select>
+    </label>
+    <TuningChoices/>
+  </div>
+}
+
+fn describe(pairing: Maqam) -> Text {
+  groups = "{pairing.lower.label} + {pairing.upper.label}"
+  if pairing.name() is some(name) { "{groups} (Maqam {name})" } else { groups }
 }

@@ -8,6 +8,8 @@ pub const upper_choices: List<Jins> = [:rast, :bayati, :hijaz, :nahawand]
 
 pub data Maqam { lower: Jins, upper: Jins } where upper != :sikah
 
+pub const pairings = Jins.all.flat_map(lower => upper_choices.map(upper => Maqam { lower, upper }))
+
 // A jins, and the degrees of the scale that it covers.
 pub data Group { jins: Jins, first: Degree, last: Degree }
 
