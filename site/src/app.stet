@@ -7,10 +7,15 @@ import ./chapters/move { MoveChapter }
 import ./chapters/retune { RetuneChapter }
 import ./chapters/slide { SlideChapter }
 import ./parts/sound_bar { SoundBar }
+import ./sound/sound
 import ./sound/speaker { Speaker }
 import ./sound/synthesizer { Synthesizer }
 
 with Speaker = Synthesizer {}
+
+// Nothing on the page goes around the two functions that look at the sound switch.
+claim never uses Speaker.pluck except [sound.pluck]
+claim never uses Speaker.hold except [sound.hold]
 
 view Page() {
   <header class="masthead">

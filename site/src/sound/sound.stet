@@ -1,4 +1,4 @@
-// The sound switch. Every tone goes through this file, and no figure waits for one or reads it.
+// The sound switch. Every tone goes through this file, and no figure waits for one.
 import ../rules/pitch { hertz }
 import ./speaker { Speaker }
 
@@ -11,10 +11,17 @@ pub fn switch(is_checked: Bool) {
   @is_wanted = is_checked
 }
 
+// It's a function so that a claim can require it before each tone.
+fn is_allowed() -> Bool { @is_on }
+
 pub fn pluck(pitch: Int, length: Duration = 500ms) {
-  if @is_on { Speaker.pluck(hertz(pitch), length) }
+  claim before Speaker.pluck(_, _) { last is_allowed() returned true }
+
+  if is_allowed() { Speaker.pluck(hertz(pitch), length) }
 }
 
 pub fn hold(one: Int, other: Int, length: Duration) {
-  if @is_on { Speaker.hold(hertz(one), hertz(other), length) }
+  claim before Speaker.hold(_, _, _) { last is_allowed() returned true }
+
+  if is_allowed() { Speaker.hold(hertz(one), hertz(other), length) }
 }

@@ -66,24 +66,25 @@ fn fade_out() {
 
 // A bright wave whose overtones die away first sounds like a plucked string.
 fn pluck_string(out: Output, hertz: F64, length: F64) {
-  now = out.context.current_time
-  end = now + length + 0.7
+  // Starting a moment ahead keeps the attack from being cut short, which would click.
+  onset = out.context.current_time + 0.015
+  end = onset + length + 0.7
   wave = OscillatorNode(out.context, frequency: hertz, type: :sawtooth)
 
   damper = BiquadFilterNode(out.context, type: :lowpass)
-  damper.frequency.set_value_at_time(hertz * 9.0, now)
-  damper.frequency.set_target_at_time(hertz * 2.2, now, 0.09)
+  damper.frequency.set_value_at_time(hertz * 9.0, onset)
+  damper.frequency.set_target_at_time(hertz * 2.2, onset, 0.09)
 
   volume = GainNode(out.context, gain: 0)
-  volume.gain.set_value_at_time(0, now)
-  volume.gain.linear_ramp_to_value_at_time(0.3, now + 0.006)
-  volume.gain.exponential_ramp_to_value_at_time(0.07, now + length)
+  volume.gain.set_value_at_time(0, onset)
+  volume.gain.linear_ramp_to_value_at_time(0.3, onset + 0.006)
+  volume.gain.exponential_ramp_to_value_at_time(0.07, onset + length)
   volume.gain.exponential_ramp_to_value_at_time(inaudible, end)
 
   wave.connect(damper)
   damper.connect(volume)
   volume.connect(out.volume)
-  wave.start(now)
+  wave.start(onset)
   wave.stop(end)
 }
 
