@@ -59,3 +59,26 @@ test "a scale that's picked here is the one in every figure" {
   expect shown(tab, "#build .outline") == "Sikah | Hijaz | Rast"
   expect tab.value(css("#retune select")) == tab.value(css("#melody select"))
 }
+
+test "what's lost is drawn from the note to its key" {
+  tab = open_tab("/")
+  for example in ["Our oud player", "Our singer"] {
+    press(tab, "#melody", example)
+    note = heights(tab, css("#melody .slot .note"))[2]
+    keyed = heights(tab, css("#melody .slot .keyed"))[2]
+    gap = tab.bounding_box(css("#melody .slot:nth-child(3) .gap"))
+    expect is_same_pixel(gap.y, min(note, keyed))
+      and is_same_pixel(gap.height, (note - keyed).abs())
+  }
+}
+
+test "the notes follow each other, and each is as wide as it's long" {
+  tab = open_tab("/")
+  slots = tab.bounding_boxes(css("#melody .slot"))
+  for i, beats in [2, 1, 2, 1, 1, 1, 3, 2, 1, 1, 2, 1, 3, 1, 4] {
+    expect is_same_pixel(slots[i].width, slots[1].width * F64(beats))
+    if i > 0 {
+      expect is_same_pixel(slots[i].x, slots[i - 1].x + slots[i - 1].width)
+    }
+  }
+}

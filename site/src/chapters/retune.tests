@@ -82,3 +82,13 @@ test "the eye can follow a retuning too: what's played moves from the key to the
     expect is_same_pixel(bar.y + bar.height / 2.0, target.y + target.height / 2.0)
   }
 }
+
+test "a note that's below its key hangs down from the middle of its gauge" {
+  tab = open_tab("/")
+  press(tab, "#retune", "Our singer")
+  [dial, stem, tip] = [".dial", ".stem", ".tip"].map(
+    part => tab.bounding_boxes(css(".beyond {part}"))[0]
+  ) else panic("three parts")
+  expect is_same_pixel(stem.y, dial.y + dial.height / 2.0)
+  expect is_same_pixel(stem.y + stem.height, tip.y + tip.height / 2.0)
+}

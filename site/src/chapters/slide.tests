@@ -53,3 +53,18 @@ test "the beating slows against one key as it quickens against the other" {
   steady = tab.attribute(css(".beating:first-child polygon"), "points") else panic("no shape")
   expect steady.trim().split(' ').list().all(point => point.ends_with("20.0"))
 }
+
+test "the drawn second fades once for each beat" {
+  tab = open_tab("/")
+  for (panel, fades) in [("first-child", 8), ("last-child", 11)] {
+    points = tab.attribute(css(".beating:{panel} polygon"), "points") else panic("no shape")
+    heights = points.words().list().filter_map(point => point.cut(',').1?.to_float())
+    edge = heights[heights.size / 2..]
+    var troughs = 0
+    for i in 1..edge.size - 1 {
+      if edge[i] < edge[i - 1] and edge[i] <= edge[i + 1] { troughs += 1 }
+    }
+
+    expect troughs == fades
+  }
+}
