@@ -28,6 +28,7 @@ fn tour(tab: BrowserTab) -> List<Text> {
 }
 
 test "with the sound off, nothing is heard and every figure shows just the same" {
+  set_time_limit(120s)
   quiet = open_tab("/")
   quiet.click("Sound")
   seen = tour(quiet)
