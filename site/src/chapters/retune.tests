@@ -35,6 +35,14 @@ test "a note leaves the list just as the tolerance reaches it" {
   expect tab.is_visible("Maqam Rast on C4: no note is beyond your tolerance.")
 }
 
+test "an arrow key moves the tolerance by one cent" {
+  tab = open_tab("/")
+  tab.type("Tolerance in cents", "41")
+  tab.press_in("Tolerance in cents", "right")
+  expect tab.is_visible("Tolerance: 42 cents")
+  expect rows(tab) == ["B♭4 up 44 cents B½♭ at 478.2 Hz"]
+}
+
 test "the list and the gauges follow the scale, a slid note and the start" {
   tab = open_tab("/")
   build_scale(tab, "Bayati", "Nahawand")
