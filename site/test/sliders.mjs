@@ -14,6 +14,13 @@ await withPage(async (page) => {
     await page.open(width);
     await checkToleranceEnds(page, `at ${width} pixels`);
   }
+
+  for (const width of [340, 700, 1280]) {
+    await page.open(width);
+    for (const slider of await page.run(everySlider)) {
+      for (const end of ["max", "min"]) await checkStaysInPlace(page, slider, end, `at ${width} pixels`);
+    }
+  }
 });
 
 function expect(isTrue, complaint) {
@@ -67,8 +74,9 @@ async function paintOf(page, slider) {
   return page.run(difference, shown, hidden);
 }
 
+// On a phone a figure is as wide as the window, so paint that reaches its edge has been cut off.
 function contains(outer, inner) {
-  return outer.left <= inner.left && inner.right <= outer.right && outer.top <= inner.top && inner.bottom <= outer.bottom;
+  return outer.left < inner.left && inner.right < outer.right && outer.top < inner.top && inner.bottom < outer.bottom;
 }
 
 function overlaps(one, other) {
@@ -81,11 +89,19 @@ function isSamePixel(one, other) {
 
 // The rest run in the page.
 
+function everySlider() {
+  return [...document.querySelectorAll("input[type=range]")].map((input, number) => {
+    input.dataset.slider = number;
+    return `[data-slider='${number}']`;
+  });
+}
+
 // A slider on a string is invisible, and the bead after it is its handle.
 function setOpacity(slider, opacity) {
   for (const part of document.querySelectorAll(`${slider}, ${slider} + .bead`)) part.style.opacity = opacity;
 }
 
+// The beads on a string aren't among the controls, since two that are 50 cents apart may touch.
 function surroundings(slider) {
   const input = document.querySelector(slider);
   const name = (element) => element.ariaLabel ?? element.textContent;

@@ -10,15 +10,23 @@ import { extname, join } from "node:path";
 const timeLimitMs = 180_000;
 const mediaTypes = { ".html": "text/html", ".js": "text/javascript", ".css": "text/css", ".svg": "image/svg+xml" };
 
+const flags = [
+  "--headless",
+  "--remote-debugging-pipe",
+  "--disable-background-networking",
+  // Otherwise an edge can be shaded differently in two pictures of the same thing.
+  "--disable-partial-raster",
+  // Chromium's sandbox can't start as root.
+  ...(process.getuid() === 0 ? ["--no-sandbox"] : []),
+];
+
 export async function withPage(use) {
   const server = await serve(process.env.SITE);
   const profile = await mkdtemp(join(tmpdir(), "piano-keys-"));
 
-  // Chromium's sandbox can't start as root.
-  const sandbox = process.getuid() === 0 ? ["--no-sandbox"] : [];
   const browser = spawn(
     process.env.CHROME_PATH ?? process.env.CHROME ?? "chromium",
-    ["--headless", ...sandbox, "--disable-background-networking", "--remote-debugging-pipe", `--user-data-dir=${profile}`],
+    [...flags, `--user-data-dir=${profile}`],
     { stdio: ["ignore", "ignore", "ignore", "pipe", "pipe"], timeout: timeLimitMs },
   );
   const exit = once(browser, "exit");
