@@ -13,6 +13,7 @@ Drag the large beads, or give one the focus and use the arrow keys. Figures 2 to
 
     stet run --watch    # serves the page, and needs Node 22.15 or later
     stet test           # some tests need Chromium
+    stet test --scripts # also checks where the sliders paint
     stet prove
     stet release        # writes the site to site/dist, to be served at the top of a site
 
@@ -29,6 +30,8 @@ The proofs are about functions. That the page gives them the reader's choices an
 **No example tuning is marked as the only correct one.** This is only tested. All twenty scales have three different examples, each with room for its six inner notes to slide both ways. Every row of tunings is titled as examples, and the page as it opens has no word such as "correct" or "authentic".
 
 **Every figure works with the sound off.** This is only tested: a tour of every figure and Play button shows the same with the sound on and off, and makes no tone with it off. It's proved that no tone is requested unless a check of the sound switch has just allowed it. That the check follows the switch is tested.
+
+**No slider draws outside its figure or over another control.** This is only tested, by site/test/sliders.mjs, which compares pictures of the page with and without each slider, at both its ends and at three widths. It also checks that the tolerance's track runs from 0 to 50, and that its handle and focus ring are whole. It doesn't count a neighboring bead as another control, since on a phone two that are 50 cents apart overlap.
 
 It's also proved that a keyboard's nearest key really is nearest, that twenty-four steps never miss a note by more than twelve steps do, and that a scale's notes stay in order however they're slid. Names, frequencies and the chaining of the groups' tunings are only tested. The tests check the pitches that the synthesizer is asked for, but not the sound that it makes.
 

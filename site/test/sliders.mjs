@@ -44,6 +44,7 @@ async function checkToleranceEnds(page, where) {
   const unfocused = await paintOf(page, tolerance);
   const radius = (paint) => (paint.bottom - paint.top) / 2;
 
+  expect(radius(unfocused) >= 8 && isSamePixel(unfocused.right - unfocused.peak, radius(unfocused)), `${where}: the handle isn't whole`);
   expect(radius(highest) > radius(unfocused), `${where}: the focus adds no ring`);
   expect(isSamePixel(lowest.peak - lowest.left, radius(lowest)), `${where}: at 0, the slider doesn't begin with a whole ring`);
   expect(isSamePixel(highest.right - highest.peak, radius(highest)), `${where}: at 50, the slider doesn't end with a whole ring`);

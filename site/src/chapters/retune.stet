@@ -3,6 +3,7 @@ import ../parts/choices { Choices, ScaleChoices }
 import ../parts/essay { Chapter, Figure }
 import ../parts/gauges { Gauges, Playing }
 import ../parts/retuning_list { RetuningList }
+import ../parts/span { Span }
 import ../rules/keyboard { Keyboard }
 import ../rules/pitch { exact_name, key_name }
 import ../rules/retuning { Tolerance }
@@ -10,6 +11,7 @@ import ../sound/player { PlayButton }
 import ../tuning
 
 const figure = 6
+const tolerances = Span { low: 0, high: 50 }
 
 var tolerance: Tolerance = 10
 var instrument = Keyboard.twelve
@@ -61,7 +63,14 @@ view Settings() {
     </Choices>
     <label class="tolerance">
       <span class="small-title">"Tolerance: {@tolerance.with_noun("cent", "cents")}"</span>
-      <input type="range" aria-label="Tolerance in cents" min="0" max="50" value={edit @tolerance}/>
+      <input
+        type="range"
+        aria-label="Tolerance in cents"
+        min={tolerances.low}
+        max={tolerances.high}
+        value={edit @tolerance}
+        style.--filled="{tolerances.percent(@tolerance)}%"
+      />
     </label>
   </div>
 }
