@@ -1,0 +1,81 @@
+// The labels of Figures 2 and 4 can be read, wherever the notes are slid.
+import test_tabs { BoundingBox, BrowserTab, css, open_tab }
+import ../sound/listening { FakeSpeaker }
+import ../sound/speaker { Speaker }
+import ./reading { note_slider, shown }
+
+with test_tabs, Speaker = FakeSpeaker {}
+
+// In pixels. It's about the space between two words at these sizes.
+const visible_space = 4.0
+
+fn right(box: BoundingBox) -> F64 { box.x + box.width }
+
+// The labels in a row that are cut off, or aren't clearly to the right of the one before.
+fn unreadable(tab: BrowserTab, row: Str) -> List<Text> {
+  labels = tab.texts(css(row))
+  if labels.is_empty() { return [] }
+
+  boxes = tab.bounding_boxes(css(row))
+  figure = tab.bounding_box(css("#build figure"))  // Every figure has the same sides.
+  var found: List<Text> = []
+  for i, box in boxes {
+    edge = if i == 0 { figure.x } else { right(boxes[i - 1]) }
+    if box.x < edge + visible_space or right(box) > right(figure) {
+      found.push("{row}: {labels[i]}")
+    }
+  }
+
+  found
+}
+
+fn expect_readable(tab: BrowserTab) {
+  rows = [
+    "#build .tag",
+    "#build .threads text",
+    "#twelve .tag",
+    "#twelve .threads text",
+    "#twenty-four .threads text",
+  ]
+  expect rows.flat_map(row => unreadable(tab, row)) == []
+  expect not tab.overflows_horizontally(css("html"))
+}
+
+fn open_at(width: Int) -> BrowserTab {
+  tab = open_tab("/")
+  tab.resize(width, 800)
+  tab
+}
+
+test "on a phone, notes that are slid up to their neighbors can be read" {
+  tab = open_at(390)
+  tab.type(note_slider("#build", 3), "254")
+  tab.type(note_slider("#build", 7), "1150")
+  for figure in ["#build", "#compare"] {
+    expect shown(tab, "{figure} .tag")
+      == "C 0 | D 204 | D½♯ 254 | F 498 | G 702 | A 906 | B½♯ 1150 | C 1200"
+  }
+
+  expect_readable(tab)
+}
+
+test "on a phone, close notes don't hide each other's misses" {
+  tab = open_at(390)
+  for (note, cents) in [(2, "50"), (3, "125"), (4, "175")] {
+    tab.type(note_slider("#compare", note), cents)
+  }
+
+  expect shown(tab, "#twelve .threads text") == "50¢ | 25¢ | 25¢ | 2¢ | 6¢ | 44¢"
+  expect shown(tab, "#twenty-four .threads text") == "25¢ | 25¢ | 2¢ | 6¢ | 6¢"
+  expect_readable(tab)
+}
+
+test "on a small phone, every note can be read with all of them slid to the top" {
+  tab = open_at(340)
+  for note in reverse 2..=7 { tab.press_in(note_slider("#build", note), "end") }
+  for figure in ["#build", "#compare"] {
+    expect shown(tab, "{figure} .tag small") == "0 | 900 | 950 | 1000 | 1050 | 1100 | 1150 | 1200"
+  }
+
+  expect_readable(tab)
+}
