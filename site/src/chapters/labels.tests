@@ -1,8 +1,10 @@
 // The labels of Figures 2 and 4 can be read, wherever the notes are slid.
 import test_tabs { BoundingBox, BrowserTab, css, open_tab }
+import ../rules/jins { Example }
+import ../rules/maqam { Maqam }
 import ../sound/listening { FakeSpeaker }
 import ../sound/speaker { Speaker }
-import ./reading { note_slider, shown }
+import ./reading { build_scale, note_slider, press, shown }
 
 with test_tabs, Speaker = FakeSpeaker {}
 
@@ -78,4 +80,63 @@ test "on a small phone, every note can be read with all of them slid to the top"
   }
 
   expect_readable(tab)
+}
+
+// Seven steps of 50 cents leave this much of the octave to share out.
+const spare_cents = 850
+
+type Few = Int where 0 <= it <= 40
+type Many = Int where 0 <= it <= spare_cents
+type Step = tight(Few) | loose(Many)
+type Steps = List<Step> where it.size == 6
+
+// The figures stop growing before 1280 pixels.
+type PhoneWidth = Int where 340 <= it <= 430
+type AnyWidth = Int where 340 <= it <= 1280
+type Screen = phone(PhoneWidth) | other(AnyWidth)
+
+// Each step says how much more than 50 cents a note is above the one before, if there's room.
+fn slide_to(tab: BrowserTab, steps: Steps) {
+  for note in reverse 2..=7 { tab.press_in(note_slider("#build", note), "end") }
+  var used = 0
+  for i, step in steps {
+    extra: Int = match step {
+      :tight(cents) => cents
+      :loose(cents) => cents
+    }
+
+    used = min(used + extra, spare_cents)
+    tab.type(note_slider("#build", i + 2), "{50 * (i + 1) + used}")
+  }
+}
+
+test "any tuning can be read in any window" (
+  pairing: Maqam,
+  example: Example,
+  steps: Steps,
+  screen: Screen,
+) {
+  set_time_limit(120s)
+  tab = open_at(match screen {
+    :phone(width) => width
+    :other(width) => width
+  })
+
+  build_scale(tab, pairing.lower.label, pairing.upper.label)
+  press(tab, "#build", example.label)
+  slide_to(tab, steps)
+  expect_readable(tab)
+}
+
+// Sikah has three groups, and a miss on every note. The labels grow at 641 pixels.
+test "the most crowded tunings can be read" {
+  set_time_limit(120s)
+  (wide_step, extra) = each((0, 0), (0, 425), (0, 850), (2, 850), (5, 850))
+  tab = open_tab("/")
+  build_scale(tab, "Sikah", "Nahawand")
+  slide_to(tab, List.filled_by(6, i => Step.loose(if i == wide_step { extra } else { 0 })))
+  for width in [340, 640, 641, 1280] {
+    tab.resize(width, 800)
+    expect_readable(tab)
+  }
 }
