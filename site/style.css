@@ -67,6 +67,7 @@ body { background: var(--paper); color: var(--ink); }
 }
 
 .figure {
+  --headroom: 0rem;
   display: grid;
   grid-template-columns: minmax(0, 1fr);
   gap: 1.4rem;
@@ -90,6 +91,9 @@ body { background: var(--paper); color: var(--ink); }
 .panel { display: grid; align-content: start; gap: 0.6rem; padding: 1rem; border-radius: 10px; background: var(--deep-night); }
 .panel :is(tr, th, td) { --row-background: var(--deep-night); border-color: var(--hairline); background: var(--deep-night); }
 .panel td { font-size: 1rem; }
+
+/* Where notes can crowd, this is extra height for the lines to labels that have moved aside. */
+:is(#build, #compare) .figure { --headroom: clamp(1rem, 5rem - 6.5vw, 2.25rem); }
 
 @media (max-width: 40rem) {
   .masthead::before { opacity: 0.2; }

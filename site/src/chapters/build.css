@@ -7,14 +7,23 @@
 .outline {
   position: absolute;
   top: 0;
-  height: 7rem;
+  height: calc(7rem + var(--headroom));
   padding-top: 0.3rem;
-  border: 1px solid var(--tone);
   border-radius: 14px;
   background: color-mix(in srgb, var(--tone), transparent 88%);
   color: var(--tone);
   font: italic 1.15rem var(--font-serif);
   text-align: center;
+}
+
+/* The border breaks at the row of tags, so that it can't strike through one. */
+.outline::before {
+  content: "";
+  position: absolute;
+  inset: 0;
+  border: 1px solid;
+  border-radius: inherit;
+  mask-image: linear-gradient(#000 2rem, transparent 2.4rem 4.3rem, #000 4.7rem);
 }
 
 .panels { grid-template-columns: repeat(auto-fit, minmax(14rem, 1fr)); }

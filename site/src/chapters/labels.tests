@@ -4,7 +4,7 @@ import ../rules/jins { Example }
 import ../rules/maqam { Maqam }
 import ../sound/listening { FakeSpeaker }
 import ../sound/speaker { Speaker }
-import ./reading { build_scale, note_slider, press, shown }
+import ./reading { build_scale, centers, is_same_pixel, note_slider, press, shown }
 
 with test_tabs, Speaker = FakeSpeaker {}
 
@@ -139,4 +139,40 @@ test "the most crowded tunings can be read" {
     tab.resize(width, 800)
     expect_readable(tab)
   }
+}
+
+// How far across the window each corner of a note's line is, from top to bottom.
+fn corners(tab: BrowserTab, drawing: Str, index: Int) -> List<F64> {
+  box = tab.bounding_box(css(drawing))
+  line = css("{drawing} polyline:nth-of-type({index + 1})")
+  points = tab.attribute(line, "points") else panic("no line")
+  percents = points.words().list().filter_map(point => point.cut(',').0.to_float())
+  percents.map(percent => box.x + box.width * percent / 100.0)
+}
+
+test "a bead stays at its pitch, and lines join it to the labels that have moved" {
+  set_time_limit(120s)
+  tab = open_at(340)
+  build_scale(tab, "Sikah", "Rast")
+  slide_to(tab, List.filled(6, Step.tight(0)))
+  string = tab.bounding_box(css("#twelve .string"))
+  beads = centers(tab, "#twelve .bead")
+  tags = centers(tab, "#twelve .tag")
+  misses = centers(tab, "#twelve .threads text")
+  expect tags[6] > beads[6] + 50.0 and misses[6] > beads[6] + 50.0
+
+  for i, cents in [0, 50, 100, 150, 200, 250, 300, 1200] {
+    // The string runs on for 65 cents past each end of the octave.
+    expect is_same_pixel(beads[i], string.x + string.width * F64(cents + 65) / 1330.0)
+    [at_tag, _, at_bead] = corners(tab, "#twelve .leaders", i) else panic("three corners")
+    expect is_same_pixel(at_tag, tags[i]) and is_same_pixel(at_bead, beads[i])
+    [top, _, above, below, _, _] = corners(tab, "#twelve .threads", i) else panic("six corners")
+    expect is_same_pixel(top, beads[i]) and is_same_pixel((above + below) / 2.0, misses[i])
+  }
+}
+
+test "a tag that has room is right over its bead" {
+  tab = open_at(each(390, 1280))
+  tags = centers(tab, ".tag")
+  for i, bead in centers(tab, ".bead") { expect is_same_pixel(tags[i], bead) }
 }

@@ -4,12 +4,15 @@ import ../rules/scale { InnerDegree }
 import ../sound/player { Playhead }
 import ../tuning
 import ./span { Span }
-import ./string { Bead, Grip, OudString }
+import ./string { Bead, Grip, Leaders, OudString }
 
 pub live scale_span = Span { low: tuning.home - 65, high: tuning.home + octave + 65 }
 
 pub view ScaleString(playhead: Playhead?) {
+  live tag_places = string.tag_places(@scale_span, tuning.pitches, tuning.home)
+
   <OudString>
+    <Leaders span={@scale_span} pitches={tuning.pitches} places={@tag_places}/>
     for index, offset in tuning.notes.offsets key index {
       if InnerDegree.of(index) is some(degree) {
         <Grip
@@ -26,6 +29,7 @@ pub view ScaleString(playhead: Playhead?) {
         pitch={tuning.home + offset}
         home={tuning.home}
         is_lit={playhead?.index == index}
+        tag_shift={@tag_places[index] - tuning.pitches[index]}
       />
     }
   </OudString>

@@ -2,7 +2,8 @@
   --grip: 40px;
   position: relative;
   z-index: 1;
-  height: 4rem;
+  container-type: inline-size;
+  height: calc(4rem + var(--headroom));
   border-bottom: 2px solid #a8874d;
   user-select: none;
 }
@@ -22,7 +23,7 @@
 
 .tag {
   position: absolute;
-  bottom: calc(50% + 21px);
+  bottom: calc(50% + 21px + var(--headroom));
   left: 50%;
   translate: -50%;
   display: grid;
@@ -33,6 +34,9 @@
 }
 
 .tag small { font-size: 0.8em; color: var(--haze); }
+
+polyline { fill: none; vector-effect: non-scaling-stroke; }
+.leaders { position: absolute; bottom: 0; width: 100%; height: calc(20px + var(--headroom)); stroke: var(--haze); }
 
 /* A thumb's center stops half a thumb short of each end, so the slider is one thumb longer than
    its reach. Neighbors' sliders overlap, so only their thumbs take the pointer. */
@@ -69,10 +73,10 @@
 .string .bead.lit { background: #fff6dd; box-shadow: 0 0 0 7px #f2bb5570, 0 0 26px 10px #f2bb5590; }
 .grip:focus-visible + .bead { outline: 2px solid var(--ivory); outline-offset: 3px; }
 
-.threads { display: block; width: 100%; height: 4rem; overflow: visible; }
+.threads { display: block; width: 100%; height: calc(4rem + var(--headroom)); overflow: visible; }
 .threads circle { fill: var(--brass); }
-.threads line { stroke: #5d748c; stroke-width: 1.5; }
-.threads line.bent { stroke: var(--coral); }
+.threads polyline { stroke: #5d748c; stroke-width: 1.5; }
+.threads polyline.bent { stroke: var(--coral); }
 
 .threads text {
   fill: var(--coral);
