@@ -84,7 +84,7 @@ view Drawing() {
         style.left="{@span.percent(low)}%"
         style.width="{@span.share(high - low)}%"
       >
-        {group.jins.label}
+        <span>{group.jins.label}</span>
       </div>
     }
     <ScaleString playhead={@playhead}/>

@@ -33,6 +33,7 @@ fn unreadable(tab: BrowserTab, row: Str) -> List<Text> {
 
 fn expect_readable(tab: BrowserTab) {
   rows = [
+    "#build .outline span",
     "#build .tag",
     "#build .threads text",
     "#twelve .tag",
@@ -79,6 +80,13 @@ test "on a small phone, every note can be read with all of them slid to the top"
     expect shown(tab, "{figure} .tag small") == "0 | 900 | 950 | 1000 | 1050 | 1100 | 1150 | 1200"
   }
 
+  expect_readable(tab)
+}
+
+test "a narrow group's long name doesn't make the page scroll sideways" {
+  tab = open_at(340)
+  build_scale(tab, "Nahawand", "Nahawand")
+  slide_to(tab, List.filled(6, Step.loose(spare_cents)))
   expect_readable(tab)
 }
 
