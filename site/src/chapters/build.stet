@@ -2,6 +2,7 @@
 import ../parts/choices { Choices, TuningChoices }
 import ../parts/essay { Chapter, Figure }
 import ../parts/keys { Keys }
+import ../parts/labels { Wanted }
 import ../parts/scale_string { ScaleString }
 import ../parts/string { Threads }
 import ../rules/jins { Jins }
@@ -74,6 +75,8 @@ view GroupChoices() {
 view Drawing() {
   live span = scale_string.scale_span
   live playhead = player.playhead(figure)
+  live names = @groups.map(name_label)
+  live name_places = labels.places(@span, @names)
 
   <div class="drawing">
     for place, group in @groups key place {
@@ -84,13 +87,22 @@ view Drawing() {
         style.left="{@span.percent(low)}%"
         style.width="{@span.share(high - low)}%"
       >
-        <span>{group.jins.label}</span>
+        <span style.translate="{@span.share(@name_places[place] - @names[place].pitch)}cqw">
+          {group.jins.label}
+        </span>
       </div>
     }
     <ScaleString playhead={@playhead}/>
     <Threads span={@span} pitches={tuning.pitches} keyboard={:twelve}/>
     <Keys span={@span} pitches={tuning.pitches} playhead={@playhead}/>
   </div>
+}
+
+fn name_label(group: Group) -> Wanted {
+  Wanted {
+    pitch: (tuning.pitches[group.first] + tuning.pitches[group.last]) / 2,
+    rems: 0.7 * F64(group.jins.label.char_count()),
+  }
 }
 
 view GroupCard(group: Group, place: Int) {

@@ -86,7 +86,8 @@ test "on a small phone, every note can be read with all of them slid to the top"
 test "a narrow group's long name doesn't make the page scroll sideways" {
   tab = open_at(340)
   build_scale(tab, "Nahawand", "Nahawand")
-  slide_to(tab, List.filled(6, Step.loose(spare_cents)))
+  first = each(757, spare_cents)
+  slide_to(tab, [:loose(first), :loose(69), :tight(0), :tight(0), :tight(0), :tight(0)])
   expect_readable(tab)
 }
 

@@ -7,10 +7,11 @@ import ./span { Span }
 // The space between neighbors, in ems.
 const space = 0.45
 
-// The reader may have changed the browser's text size.
+// The reader may have enlarged the browser's text from its usual 16 pixels.
 var pixels_per_rem = root_font_size()
 
-live window_rems = F64(viewport.width) / @pixels_per_rem
+// A hidden window can have no width at all, which would leave nothing to divide up.
+live window_rems = max(F64(viewport.width) / @pixels_per_rem, 10.0)
 live is_phone = @window_rems <= 40.0
 
 // The size of a label's text, in rems.
@@ -19,25 +20,26 @@ pub live text_size = if @is_phone { 0.75 } else { 0.95 }
 // What's left of the window after a scroll bar, and the chapter's and the figure's padding.
 live string_rems = if @is_phone { @window_rems - 2.8 } else { min(@window_rems - 7.0, 56.0) }
 
-// The pitch that a label belongs at, and its width in ems of `text_size`.
-pub data Wanted { pitch: Int, ems: F64 }
+// The pitch that a label belongs at, and its width.
+pub data Wanted { pitch: Int, rems: F64 }
 
 // The pitch at which to draw each label.
 pub fn places(span: Span, row: [Wanted]) -> List<Int> {
-  cents_per_em = F64(span.high - span.low) * @text_size / @string_rems
-  labels = row.map(wanted => Label {
-    center: wanted.pitch,
-    reach: ((wanted.ems + space) * cents_per_em / 2.0).ceil()
-      .to_int_clamped(0, span.high - span.low),
-  })
-
+  labels = row.map(wanted => Label { center: wanted.pitch, reach: reach(span, wanted.rems) })
   spacing.spread(labels, span.low, span.high).map(label => label.center)
 }
 
-// This asks by media queries, since a computed style would send every page test to Chromium.
+// How many cents a label needs on each side of its center.
+fn reach(span: Span, rems: F64) -> Int {
+  share = (rems + space * @text_size) / @string_rems
+  (share * F64(span.high - span.low) / 2.0).ceil().to_int() else panic("the string has a width")
+}
+
+// This asks by media queries, since a computed style would send every page test to Chromium. It
+// finds the smallest size at which the window, less a pixel for rounding, holds that many rems.
 fn root_font_size() -> F64 {
-  for pixels in 6..72 {
-    rems = F64(Window.size().0 - 1) / F64(pixels)
+  for pixels in 16..72 {
+    rems = F64(max(Window.size().0 - 1, 0)) / F64(pixels)
     if Window.matches_media("(min-width: {rems}rem)") { return F64(pixels) }
   }
 

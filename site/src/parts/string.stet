@@ -19,11 +19,13 @@ pub view Bead(span: Span, pitch: Int, home: Int, is_lit: Bool, tag_shift: Int = 
 
 // The pitch over which each bead's tag has room.
 pub fn tag_places(span: Span, pitches: [Int], home: Int) -> List<Int> {
-  labels.places(span, pitches.map(pitch => Wanted { pitch, ems: tag_ems(pitch, home) }))
+  labels.places(span, pitches.map(pitch => tag_label(pitch, home)))
 }
 
-fn tag_ems(pitch: Int, home: Int) -> F64 {
-  max(0.8 * F64(note_name(pitch).char_count()), 0.5 * F64("{pitch - home}".size))
+// A tag is as wide as its bold name or its small digits, whichever needs more.
+fn tag_label(pitch: Int, home: Int) -> Wanted {
+  ems = max(0.8 * F64(note_name(pitch).char_count()), 0.5 * F64("{pitch - home}".size))
+  Wanted { pitch, rems: ems * labels.text_size }
 }
 
 // A line from each tag down to its bead.
@@ -82,10 +84,8 @@ fn miss(gap: Int) -> Text { "{gap.abs()}¢" }
 // A thread with no miss still has a place in the row, so that it passes between its neighbors'.
 fn miss_label(pitch: Int, keyboard: Keyboard) -> Wanted {
   gap = keyboard.gap(pitch)
-  Wanted {
-    pitch: pitch - gap / 2,
-    ems: if gap == 0 { 0.3 } else { 0.62 * F64(miss(gap).char_count()) },
-  }
+  ems = if gap == 0 { 0.3 } else { 0.62 * F64(miss(gap).char_count()) }
+  Wanted { pitch: pitch - gap / 2, rems: ems * labels.text_size }
 }
 
 // A thread's points, as percentages across and down.
