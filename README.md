@@ -33,12 +33,15 @@ The proofs are about functions. That the page gives them the reader's choices an
 
 **No slider draws outside its figure or over another control.** This is only tested, by site/test/sliders.mjs, which compares pictures of the page with and without each slider, at both its ends and at three widths. It also checks that the tolerance's track runs from 0 to 50, and that its handle and focus ring are whole. It doesn't count a neighboring bead as another control, since on a phone two that are 50 cents apart overlap.
 
+**In Figures 2 and 4, every note's name, cents and miss can be read, wherever it's slid.** It's proved that labels of given widths come out in order with none over another, that they stay inside their row if together they fit it, and that none moves if all have room. The widths are estimates, so that the real text fits is only tested: Chromium measures it for generated and extreme tunings, in windows from 340 to 1280 pixels wide. The lines that join a label to its bead are only tested too.
+
 It's also proved that a keyboard's nearest key really is nearest, that twenty-four steps never miss a note by more than twelve steps do, and that a scale's notes stay in order however they're slid. Names, frequencies and the chaining of the groups' tunings are only tested. The tests check the pitches that the synthesizer is asked for, but not the sound that it makes.
 
 ## Where the brief was silent
 
 - A note that's exactly halfway between two keys goes to the lower one. A note that's exactly at the tolerance isn't listed.
 - Home and its octave stay 1200 cents apart, and move only with the whole phrase, which can start from G3 to G4. They're two keys, so each gets its own row in the list. The other notes stop 50 cents short of their neighbors.
+- Crowded labels move sideways, and a bead never does. A line leads from each name to its bead, and a miss that moves takes the middle of its thread along. Figure 2's group names move too, and keep their outlines' colors.
 - Sliding a note makes a tuning called "Yours". There's one for each scale, and sliding from an example again replaces it. Nothing is kept after a reload.
 - A chosen start outlasts a change of scale. A phrase that's at home follows each scale's usual home.
 - A note is named for its nearest quarter tone, with one spelling for each, so a moved scale may not be spelled as a musician would write it.
@@ -46,6 +49,6 @@ It's also proved that a keyboard's nearest key really is nearest, that twenty-fo
 
 ## The code
 
-In site/src, rules/ has the music's arithmetic and its claims, with no vars or views. tuning.stet has the state that the figures share, chapters/ has the text and figures, parts/ has the drawings and controls, and sound/ has the player and the synthesizer.
+In site/src, rules/ has the music's arithmetic, the spacing of labels and their claims, with no vars or views. tuning.stet has the state that the figures share, chapters/ has the text and figures, parts/ has the drawings and controls, and sound/ has the player and the synthesizer.
 
 Of Stet's parts, it uses the look, icons, extra/data_table for the retuning list, and widgets/list_keys for the drawn keyboards. It leaves widgets/range_slider, which is for two thumbs, so each bead is the browser's own slider. It leaves widgets/tabs, since the rows of buttons change shared settings and don't switch panels.
