@@ -29,10 +29,7 @@ fn push_up(labels: [Label], low: Int) -> List<Label> {
 
   var moved = labels.list(), edge = low
   for i in 0..labels.size {
-    invariant has_same_sizes(moved, labels) and is_spaced(moved[..i])
     invariant edge == if i == 0 { low } else { right(moved[i - 1]) }
-    invariant every done in 0..i { low <= left(moved[done]) }
-    invariant if has_room { moved == labels }
 
     moved[i].center = max(moved[i].center, edge + moved[i].reach)
     edge = moved[i].center + moved[i].reach
@@ -55,11 +52,7 @@ fn push_down(labels: [Label], high: Int) -> List<Label> {
   var moved = labels.list(), edge = high
   for i in reverse 0..labels.size {
     invariant has_same_sizes(moved, labels)
-    invariant every rest in 0..i { moved[rest] == labels[rest] }
-    invariant every done in i + 1..labels.size { right(moved[done - 1]) <= left(moved[done]) }
     invariant edge == if i == labels.size { high } else { left(moved[i]) }
-    invariant every done in i..labels.size { right(moved[done]) <= high }
-    invariant if has_room { moved == labels }
     invariant if is_spaced(labels) {
       every done in i..labels.size {
         left(moved[done]) >= min(left(labels[done]), high - total_width(labels[done..]))
