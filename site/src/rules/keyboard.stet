@@ -13,6 +13,19 @@ pub spec fn has_key(keyboard: Keyboard, pitch: Int) -> Bool {
   pitch * keys_in_octave % 1200 == 0
 }
 
+// No key is nearer to the pitch than this one, and none that's lower is as near.
+pub spec fn falls_on(keyboard: Keyboard, pitch: Int, key: Int) -> Bool {
+  has_key(keyboard, key) and every other: Int {
+    if has_key(keyboard, other) {
+      if other < key {
+        (pitch - key).abs() < (pitch - other).abs()
+      } else {
+        (pitch - key).abs() <= (pitch - other).abs()
+      }
+    }
+  }
+}
+
 // A pitch that's exactly halfway between two keys goes to the lower one.
 pub fn Keyboard.nearest_key(self, pitch: Int) -> Int {
   claim has_key(self, result)
@@ -26,7 +39,11 @@ pub fn Keyboard.nearest_key(self, pitch: Int) -> Int {
 }
 
 // How far a pitch is above its nearest key. It's negative if the pitch is below.
-pub fn Keyboard.gap(self, pitch: Int) -> Int { pitch - @nearest_key(pitch) }
+pub fn Keyboard.gap(self, pitch: Int) -> Int {
+  claim falls_on(self, pitch, pitch - result)
+
+  pitch - @nearest_key(pitch)
+}
 
 // The pitch that's furthest from its nearest key, or the first of several that tie.
 pub fn Keyboard.worst_served(self, pitches: [Int]) -> Int {

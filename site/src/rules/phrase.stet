@@ -1,5 +1,5 @@
 // The essay's made-up phrase, and what happens when it's moved or played on a keyboard.
-import ./keyboard { Keyboard }
+import ./keyboard { Keyboard, falls_on }
 import ./scale { Degree, Scale }
 
 pub data Note { pitch: Int, beats: Int }
@@ -52,5 +52,24 @@ pub proof fn moving_back_restores(phrase: Phrase, elsewhere: Int) {
 }
 
 pub fn Phrase.played_on(self, keyboard: Keyboard) -> Phrase {
+  claim has_same_rhythm(result, self)
+  claim every i in 0..@notes.size { falls_on(keyboard, @notes[i].pitch, result.notes[i].pitch) }
+
   Phrase { notes: @notes.map(note => Note { ..note, pitch: keyboard.nearest_key(note.pitch) }) }
+}
+
+// The essay says that after a move by whole semitones, the piano makes the same mistakes.
+pub proof fn whole_semitones_keep_the_mistakes(phrase: Phrase, start: Int) {
+  require phrase.notes.size > 0 and (start - phrase.notes[0].pitch) % 100 == 0
+
+  spec moved = phrase.moved_to(start)
+  claim every i in 0..phrase.notes.size {
+    moved.played_on(:twelve).notes[i].pitch - moved.notes[i].pitch
+      == phrase.played_on(:twelve).notes[i].pitch - phrase.notes[i].pitch
+  }
+}
+
+pub spec fn has_same_rhythm(one: Phrase, other: Phrase) -> Bool {
+  one.notes.size == other.notes.size
+    and every i in 0..one.notes.size { one.notes[i].beats == other.notes[i].beats }
 }

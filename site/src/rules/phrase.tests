@@ -19,3 +19,10 @@ test "a piano rounds the same phrase differently from different starts" {
   expect opening.played_on(:twelve).pitches() == [0, 200, 300]
   expect opening.moved_to(20).played_on(:twelve).pitches() == [0, 200, 400]
 }
+
+test "a keyboard keeps the rhythm, and takes the lower key in a tie" {
+  phrase = Phrase { notes: [Note { pitch: -150, beats: 3 }, Note { pitch: 375, beats: 1 }] }
+  expect phrase.played_on(:twelve).notes
+    == [Note { pitch: -200, beats: 3 }, Note { pitch: 400, beats: 1 }]
+  expect phrase.played_on(:twenty_four).pitches() == [-150, 350]
+}
