@@ -13,6 +13,16 @@ const tune: List<(Degree, Int)> = [
 ]
 
 pub fn Phrase.in_scale(scale: Scale, home: Int) -> Phrase {
+  // The phrase has all of the scale's notes, and no others. Figures 3 and 6 rely on that, since
+  // they measure the scale and play the phrase.
+  claim every note in result.notes { scale.pitches(home).has(note.pitch) }
+  claim every pitch in scale.pitches(home) {
+    any note in result.notes { note.pitch == pitch }
+  }
+
+  claim result.notes.first()?.pitch == home and result.notes.last()?.pitch == home
+  claim every note in result.notes { note.beats > 0 }
+
   Phrase {
     notes: tune.map(((degree, beats)) => Note { pitch: home + scale.offsets[degree], beats }),
   }
@@ -49,6 +59,11 @@ pub fn Phrase.moved_to(self, start: Int) -> Phrase {
 pub proof fn moving_back_restores(phrase: Phrase, elsewhere: Int) {
   require phrase.notes.size > 0
   claim phrase.moved_to(elsewhere).moved_to(phrase.notes[0].pitch) == phrase
+}
+
+// A moved phrase's notes are the scale's too, counted from the new start.
+pub proof fn moving_stays_in_the_scale(scale: Scale, home: Int, start: Int) {
+  claim Phrase.in_scale(scale, home).moved_to(start) == Phrase.in_scale(scale, start)
 }
 
 pub fn Phrase.played_on(self, keyboard: Keyboard) -> Phrase {

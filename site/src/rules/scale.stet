@@ -38,4 +38,9 @@ pub fn Scale.slide(edit self, degree: InnerDegree, offset: Int) {
   @offsets[degree] = offset.clamp(lowest, highest)
 }
 
-pub fn Scale.pitches(self, home: Int) -> List<Int> { @offsets.map(offset => home + offset) }
+pub fn Scale.pitches(self, home: Int) -> List<Int> {
+  claim result.size == 8 and result[0] == home and result[7] == home + 1200
+  claim every degree in 0..8 { result[degree] - home == @offsets[degree] }
+
+  @offsets.map(offset => home + offset)
+}
