@@ -1,6 +1,7 @@
 // Which of a phrase's notes a keyboard would have to be retuned for.
-import ./keyboard { Keyboard, has_key }
+import ./keyboard { Keyboard, falls_on, has_key }
 import ./phrase { Note, Phrase }
+import ./scale { Scale }
 
 // No note is more than 50 cents from a key, so a larger tolerance would change nothing.
 pub type Tolerance = Int where 0 <= it <= 50
@@ -62,15 +63,50 @@ pub fn after_retuning(phrase: Phrase, keyboard: Keyboard, tolerance: Tolerance) 
   }
 }
 
+spec fn are_rivals(one: Int, other: Int, keyboard: Keyboard) -> Bool {
+  one != other and keyboard.nearest_key(one) == keyboard.nearest_key(other)
+}
+
+spec fn is_crowded(key: Int, phrase: Phrase, keyboard: Keyboard) -> Bool {
+  any one in phrase.notes {
+    any other in phrase.notes {
+      are_rivals(one.pitch, other.pitch, keyboard) and keyboard.nearest_key(one.pitch) == key
+    }
+  }
+}
+
 // The keys that are nearest to two different notes, which no retuning of that one key can serve.
 pub fn crowded_keys(phrase: Phrase, keyboard: Keyboard) -> List<Int> {
+  claim every key: Int { result.has(key) == is_crowded(key, phrase, keyboard) }
+  claim every i in 1..result.size { result[i - 1] < result[i] }
+
   pitches = phrase.pitches().sorted()
   var keys = List<Int>()
   for i in 1..pitches.size {
+    invariant every at in 1..keys.size { keys[at - 1] < keys[at] }
+    invariant every found in keys { found <= keyboard.nearest_key(pitches[i - 1]) }
+
+    // Comparing neighbors is enough, since a pitch between two that share a key falls on it too.
+    invariant every high in 0..min(i, pitches.size) {
+      every low in 0..high {
+        if are_rivals(pitches[low], pitches[high], keyboard) {
+          keys.has(keyboard.nearest_key(pitches[high]))
+        }
+      }
+    }
+
     key = keyboard.nearest_key(pitches[i])
     is_shared = pitches[i - 1] != pitches[i] and keyboard.nearest_key(pitches[i - 1]) == key
     if is_shared and not keys.has(key) { keys.push(key) }
   }
 
   keys
+}
+
+// The page's warning speaks of two notes, and three of a scale's notes never fall on one key.
+pub proof fn no_key_has_three_notes(scale: Scale, home: Int, keyboard: Keyboard) {
+  spec pitches = scale.pitches(home)
+  claim every low in 0..8 {
+    every high in low + 2..8 { not are_rivals(pitches[low], pitches[high], keyboard) }
+  }
 }

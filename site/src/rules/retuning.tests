@@ -22,3 +22,8 @@ test "a key is crowded by two different notes, and not by one that's repeated" {
   expect crowded_keys(Phrase.walk([440, 0, 360, 440]), :twelve) == [400]
   expect crowded_keys(Phrase.walk([440, 0, 360, 440]), :twenty_four).is_empty()
 }
+
+test "crowded keys come once each, from low to high, and a tie crowds the lower key" {
+  expect crowded_keys(Phrase.walk([450, 400, 351, 350, -100, -50]), :twelve) == [-100, 400]
+  expect crowded_keys(Phrase.walk([]), :twelve).is_empty()
+}
