@@ -98,6 +98,6 @@ body { background: var(--paper); color: var(--ink); }
 @media (max-width: 40rem) {
   .masthead::before { opacity: 0.2; }
   .chapter > p, .verdict { font-size: 1.1rem; }
-  .panel td { font-size: 0.875rem; }
+  .panel td { font-size: 0.875rem; white-space: normal; }
   .figure { margin-inline: -1.25rem; padding-inline: 0.9rem; border-radius: 0; }
 }

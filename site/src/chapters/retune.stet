@@ -17,7 +17,8 @@ var tolerance: Tolerance = 10
 var instrument = Keyboard.twelve
 
 live phrase = tuning.moved_melody
-live listed = retuning.pitches_to_retune(@phrase, @instrument, @tolerance)
+live changes = retuning.retuning_list(@phrase, @instrument, @tolerance)
+live listed = @changes.map(change => change.pitch)
 
 live playing = player.playhead(figure)
   .map(now => Playing { wanted: @phrase.notes[now.index].pitch, sounded: now.pitch })
@@ -93,13 +94,20 @@ view Versions() {
 view Outcome() {
   <div class="panel">
     <p class="verdict" role="status">{verdict()}</p>
-    <RetuningList pitches={@listed} keyboard={@instrument}/>
+    <RetuningList changes={@changes} keyboard={@instrument}/>
     for crowded in retuning.crowded_keys(@phrase, @instrument) {
-      <p class="crowded">
-        "Two different notes fall on {key_name(crowded)}. To tell them apart, you’d have to lend one a spare key."
-      </p>
+      <p class="crowded">"Two different notes fall on {key_name(crowded)}. {remedy(crowded)}"</p>
     }
   </div>
+}
+
+// Two notes that are both within the tolerance go on sharing their key.
+fn remedy(crowded: Int) -> Str {
+  if @listed.any(pitch => @instrument.nearest_key(pitch) == crowded) {
+    "To tell them apart, the list lends one a spare key."
+  } else {
+    "To tell them apart, you’d have to lend one a spare key."
+  }
 }
 
 fn verdict() -> Text {

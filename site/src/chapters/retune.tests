@@ -58,8 +58,46 @@ test "two notes that want one key are both listed, with a warning" {
   expect tab.count(css(".crowded")) == 0
   tab.type(note_slider("#build", 3), "370")
   tab.type(note_slider("#build", 4), "430")
-  expect listed_keys(tab) == "E4 | E4 | B♭4"
+  expect listed_keys(tab) == "E4 | F4 (spare) | B♭4"
   expect tab.has_text(css(".crowded"), "Two different notes fall on E4.")
+}
+
+test "a key that's near enough for one note isn't retuned for another" {
+  tab = open_tab("/")
+  tab.type(note_slider("#build", 3), "370")
+  tab.type(note_slider("#build", 4), "420")
+  tab.type("Tolerance in cents", "25")
+  expect rows(tab) == ["E♭4 (spare) up 70 cents E½♭ at 324.0 Hz", "B♭4 up 44 cents B½♭ at 478.2 Hz"]
+  expect shown(tab, ".crowded")
+    == "Two different notes fall on E4. To tell them apart, the list lends one a spare key."
+  tab.click("Play after retuning")
+  wait(1600ms)
+  expect plucked() == [0, 200, 370, 200, 400]
+}
+
+test "two notes that are both near enough to a key go on sharing it" {
+  tab = open_tab("/")
+  tab.type(note_slider("#build", 3), "370")
+  tab.type(note_slider("#build", 4), "420")
+  tab.type("Tolerance in cents", "30")
+  expect listed_keys(tab) == "B♭4"
+  expect shown(tab, ".crowded")
+    == "Two different notes fall on E4. To tell them apart, you’d have to lend one a spare key."
+  tab.click("Play after retuning")
+  wait(1600ms)
+  expect plucked() == [0, 200, 400, 200, 400]
+}
+
+test "a list with a spare key fits a small phone" {
+  tab = open_tab("/")
+  tab.resize(340, 700)
+  for (note, cents) in [(3, "370"), (4, "430"), (5, "500")] {
+    tab.type(note_slider("#build", note), cents)
+  }
+
+  expect rows(tab)[1] == "E♭4 (spare) up 130 cents E½♯ at 335.4 Hz"
+  (table, line) = (tab.bounding_box(css("#retune table")), tab.bounding_box(css(".crowded")))
+  expect is_same_pixel(table.width, line.width)
 }
 
 test "retuning mends the listed notes, and no others" {

@@ -2,15 +2,16 @@ import fields { Fields }
 import extra/data_table
 import ../rules/keyboard { Keyboard }
 import ../rules/pitch { hertz, key_name, note_name }
+import ../rules/retuning { Change }
 
-data Row { pitch: Int, nearest: Text, change: Text, target: Text }
+data Row { pitch: Int, key: Text, change: Text, target: Text }
 pub Row is Fields
 
 // The rows stay in order from low to high, which is how someone would work through them.
-pub view RetuningList(pitches: List<Int>, keyboard: Keyboard) {
-  live rows = pitches.map(pitch => row_for(pitch, keyboard))
+pub view RetuningList(changes: List<Change>, keyboard: Keyboard) {
+  live rows = changes.map(change => row_for(change, keyboard))
   live columns = [
-    data_table.column("nearest", "Key", sortable: false),
+    data_table.column("key", "Key", sortable: false),
     data_table.column("change", "Retune it", sortable: false),
     data_table.column("target", "To play", sortable: false),
   ]
@@ -19,12 +20,13 @@ pub view RetuningList(pitches: List<Int>, keyboard: Keyboard) {
   <data_table.Table table={@table} label="Retuning list" empty="Nothing to retune." cards={false}/>
 }
 
-fn row_for(pitch: Int, keyboard: Keyboard) -> Row {
-  gap = keyboard.gap(pitch)
+fn row_for(change: Change, keyboard: Keyboard) -> Row {
+  Change { key, pitch } = change
+  gap = pitch - key
   direction = if gap > 0 { "up" } else { "down" }
   Row {
     pitch,
-    nearest: key_name(keyboard.nearest_key(pitch)),
+    key: if key == keyboard.nearest_key(pitch) { key_name(key) } else { "{key_name(key)} (spare)" },
     change: "{direction} {gap.abs().with_noun("cent", "cents")}",
     target: "{note_name(pitch)} at {hertz(pitch).to_fixed(1)} Hz",
   }

@@ -1,6 +1,6 @@
 // Which of a phrase's notes a keyboard would have to be retuned for.
 import ./keyboard { Keyboard, falls_on, has_key }
-import ./phrase { Note, Phrase }
+import ./phrase { Note, Phrase, has_same_rhythm }
 import ./scale { Scale }
 
 // No note is more than 50 cents from a key, so a larger tolerance would change nothing.
@@ -43,7 +43,103 @@ pub fn pitches_to_retune(phrase: Phrase, keyboard: Keyboard, tolerance: Toleranc
   found.sorted()
 }
 
-// The phrase as the keyboard plays it once it has been given the listed pitches.
+// A row of the retuning list. A key is known by the pitch that it had before it was retuned.
+pub data Change { key: Int, pitch: Int }
+
+// Gives each pitch that's beyond the tolerance a key of its own. That's its nearest key, unless
+// another note is using that one, and then it's lent the nearest spare key.
+pub fn retuning_list(phrase: Phrase, keyboard: Keyboard, tolerance: Tolerance) -> List<Change> {
+  claim result.map(change => change.pitch) == pitches_to_retune(phrase, keyboard, tolerance)
+  claim every change in result { has_key(keyboard, change.key) }
+
+  // No row undoes another, or spoils a note that needed no retuning.
+  claim every i in 0..result.size {
+    every j in 0..i { result[j].key != result[i].key }
+  }
+
+  claim every change in result { not serves_as_it_is(change.key, phrase, keyboard, tolerance) }
+
+  // A note leaves its nearest key only for another note's sake.
+  claim every change in result {
+    nearest = keyboard.nearest_key(change.pitch)
+    serves_as_it_is(nearest, phrase, keyboard, tolerance) or any holder in result {
+      holder.key == nearest and keyboard.nearest_key(holder.pitch) == nearest
+    }
+  }
+
+  // Every key that's nearer than the one it gets is some note's nearest, or is on the list.
+  claim every change in result {
+    every key: Int {
+      if has_key(keyboard, key) and (change.pitch - key).abs() < (change.pitch - change.key).abs() {
+        phrase.played_on(keyboard).pitches().has(key) or result.any(other => other.key == key)
+      }
+    }
+  }
+
+  in_use = phrase.played_on(keyboard).pitches()
+  pitches = pitches_to_retune(phrase, keyboard, tolerance)
+  var changes = List<Change>()
+  for at, pitch in pitches {
+    invariant changes.size == at and every i in 0..at { changes[i].pitch == pitches[i] }
+    invariant every change in changes {
+      not serves_as_it_is(change.key, phrase, keyboard, tolerance)
+    }
+
+    invariant every change in changes {
+      change.key == keyboard.nearest_key(change.pitch) or not in_use.has(change.key)
+    }
+
+    nearest = keyboard.nearest_key(pitch)
+    retuned = changes.map(change => change.key)
+    is_taken = retuned.has(nearest) or phrase.notes.any(note => {
+      keyboard.nearest_key(note.pitch) == nearest and not is_beyond(note.pitch, keyboard, tolerance)
+    })
+
+    key = if is_taken { spare_key(pitch, keyboard, retuned + copy in_use) } else { nearest }
+    changes.push(Change { key, pitch })
+  }
+
+  changes
+}
+
+// Some note falls on this key, and is near enough to it.
+spec fn serves_as_it_is(key: Int, phrase: Phrase, keyboard: Keyboard, tolerance: Int) -> Bool {
+  any note in phrase.notes {
+    keyboard.nearest_key(note.pitch) == key and (note.pitch - key).abs() <= tolerance
+  }
+}
+
+// The nearest key that isn't spoken for, or the lower of two that tie.
+fn spare_key(pitch: Int, keyboard: Keyboard, spoken_for: [Int]) -> Int {
+  claim has_key(keyboard, result) and not spoken_for.has(result)
+  claim every key: Int {
+    if has_key(keyboard, key) and (pitch - key).abs() < (pitch - result).abs() {
+      spoken_for.has(key)
+    }
+  }
+
+  nearest = keyboard.nearest_key(pitch)
+  var below = nearest, above = nearest
+  while spoken_for.has(below) {
+    invariant every key in below + 1..=nearest {
+      if has_key(keyboard, key) { spoken_for.has(key) }
+    }
+
+    below -= keyboard.step
+  }
+
+  while spoken_for.has(above) {
+    invariant every key in nearest..above {
+      if has_key(keyboard, key) { spoken_for.has(key) }
+    }
+
+    above += keyboard.step
+  }
+
+  if pitch - below <= above - pitch { below } else { above }
+}
+
+// The phrase as it sounds to someone who has followed the list.
 pub fn after_retuning(phrase: Phrase, keyboard: Keyboard, tolerance: Tolerance) -> Phrase {
   // Whoever follows the list never hears a note that's further out than they said they'd accept.
   claim result.notes.size == phrase.notes.size
@@ -51,16 +147,44 @@ pub fn after_retuning(phrase: Phrase, keyboard: Keyboard, tolerance: Tolerance) 
     (result.notes[i].pitch - phrase.notes[i].pitch).abs() <= tolerance
   }
 
-  listed = pitches_to_retune(phrase, keyboard, tolerance)
+  // They hear nothing that their keyboard couldn't play.
+  claim every note in result.notes {
+    can_sound(note.pitch, keyboard, retuning_list(phrase, keyboard, tolerance))
+  }
+
+  // A listed note is exact, and the rest sound as they did before.
+  claim has_same_rhythm(result, phrase)
+  claim every i in 0..phrase.notes.size {
+    (wanted, heard) = (phrase.notes[i].pitch, result.notes[i].pitch)
+    if no_key_will_do(wanted, keyboard, tolerance) {
+      heard == wanted
+    } else {
+      falls_on(keyboard, wanted, heard)
+    }
+  }
+
+  changes = retuning_list(phrase, keyboard, tolerance)
   Phrase {
     notes: phrase.notes.map(note => {
-      if listed.has(note.pitch) {
-        note
-      } else {
-        Note { ..note, pitch: keyboard.nearest_key(note.pitch) }
-      }
+      Note { ..note, pitch: sound_of(key_for(note.pitch, keyboard, changes), changes) }
     }),
   }
+}
+
+// The key to press for a note.
+fn key_for(pitch: Int, keyboard: Keyboard, changes: [Change]) -> Int {
+  changes.first_where(change => change.pitch == pitch)?.key else keyboard.nearest_key(pitch)
+}
+
+// A key has one pitch, whichever note it was pressed for.
+fn sound_of(key: Int, changes: [Change]) -> Int {
+  changes.last_where(change => change.key == key)?.pitch else key
+}
+
+// A key that has been retuned no longer has its old pitch.
+spec fn can_sound(pitch: Int, keyboard: Keyboard, changes: [Change]) -> Bool {
+  changes.any(change => change.pitch == pitch)
+    or (has_key(keyboard, pitch) and changes.all(change => change.key != pitch))
 }
 
 spec fn are_rivals(one: Int, other: Int, keyboard: Keyboard) -> Bool {

@@ -17,6 +17,23 @@ test "after retuning, listed notes are exact and the rest are still on their key
   expect after_retuning(sample(), :twelve, 10).pitches() == [1044, 0, 342, 200, 342, 500]
 }
 
+// Each row's key, and the pitch that it's given.
+fn rows(pitches: List<Int>, tolerance: Tolerance) -> List<(Int, Int)> {
+  retuning_list(Phrase.walk(pitches), :twelve, tolerance).map(change => (change.key, change.pitch))
+}
+
+test rows {
+  [], 0                    => []
+  [342, 0, 342], 10        => [(300, 342)]
+  [370, 420], 30           => []
+  [370, 420], 25           => [(300, 370)]
+  [430, 380], 25           => [(500, 430)]
+  [430, 370], 25           => [(400, 370), (500, 430)]
+  [370, 430, 530], 25      => [(400, 370), (300, 430), (500, 530)]
+  [0, 50, 100, 150], 25    => [(-100, 50), (200, 150)]
+  [300, 345, 455, 500], 25 => [(400, 345), (600, 455)]
+}
+
 test "a key is crowded by two different notes, and not by one that's repeated" {
   expect crowded_keys(sample(), :twelve).is_empty()
   expect crowded_keys(Phrase.walk([440, 0, 360, 440]), :twelve) == [400]
