@@ -1,3 +1,6 @@
+import ./jins { Example }
+import ./maqam
+
 fn sample() -> Phrase { Phrase.walk([1044, 0, 342, 204, 342, 490]) }
 
 test "the list has each note that's beyond the tolerance, once, from low to high" {
@@ -32,6 +35,15 @@ test rows {
   [370, 430, 530], 25      => [(400, 370), (300, 430), (500, 530)]
   [0, 50, 100, 150], 25    => [(-100, 50), (200, 150)]
   [300, 345, 455, 500], 25 => [(400, 345), (600, 455)]
+}
+
+test "in an example tuning, the keys stay in order and none is turned by a whole semitone" {
+  scale = each(maqam.pairings).scale(each(Example.all))
+  for start in 0..100 {
+    changes = retuning_list(Phrase.in_scale(scale, start), :twelve, 0)
+    expect changes.all(change => (change.pitch - change.key).abs() < 100)
+    expect changes.sorted_by(change => change.key) == changes
+  }
 }
 
 test "a key is crowded by two different notes, and not by one that's repeated" {

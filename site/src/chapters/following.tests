@@ -1,0 +1,100 @@
+// A pianist follows Figure 6 to the letter. This knows only what the page prints and plays, and
+// does its own arithmetic, so it covers the stretch from the proved rules to the reader.
+import random
+import test_tabs { BrowserTab, css, open_tab, wait }
+import ../rules/jins { Example }
+import ../rules/maqam
+import ../sound/listening { FakeSpeaker, plucked }
+import ../sound/speaker { Speaker }
+import ./reading { build_scale, note_slider, press }
+
+with test_tabs, Speaker = FakeSpeaker {}
+
+fn number(text: Str) -> Int { text.to_int() else panic("that's no number") }
+
+// The pitch of a key such as "E½♭4".
+fn key_called(name: Str) -> Int {
+  semitones = "C.D.EF.G.A.B".find(name[0]) else panic("that's no key")
+  direction = if name.contains("♯") { 1 } else if name.contains("♭") { -1 } else { 0 }
+  sign = if name.contains("½") { 50 } else { 100 }
+  1200 * (number(name[name.size - 1..]) - 4) + 100 * semitones + direction * sign
+}
+
+// Each listed key, and its pitch once it has been turned as its row says.
+fn follow_the_list(tab: BrowserTab) -> Map<Int, Int> {
+  var retuned = Map<Int, Int>()
+  for row in tab.texts(css("#retune tbody tr", showing: "Hz")) {
+    plain = row.replace(" (spare)", "")
+    [name, way, cents, ..] = plain.words().list() else panic("a row is cut short")
+    key = key_called(name)
+    expect not retuned.has(key)
+    retuned[key] = key + if way == "up" { number(cents) } else { -number(cents) }
+  }
+
+  retuned
+}
+
+fn warned_keys(tab: BrowserTab) -> List<Int> {
+  tab.texts(css(".crowded"))
+    .map(warning => key_called(warning.cut('.').0.replace("Two different notes fall on ", "")))
+}
+
+fn listen_to(tab: BrowserTab, label: Str) -> List<Int> {
+  earlier = plucked().size
+  tab.click(label)
+  wait(8s)
+  plucked()[earlier..].list()
+}
+
+fn nearest(keys: [Int], pitch: Int) -> Int {
+  keys.min_by(key => (pitch - key).abs()) else panic("there are keys")
+}
+
+fn expect_list_to_work(tab: BrowserTab, start: Int, tolerance: Int, steps: Int) {
+  tab.type("Starting pitch", "{start}")
+  tab.type("Tolerance in cents", "{tolerance}")
+  tab.click("{steps} steps")
+  keys = List.filled_by(3 * steps, i => i * 1200 / steps - 1200)
+  scale = tab.texts(css("#build .bead small")).map(cents => start + number(cents))
+
+  retuned = follow_the_list(tab)
+  expect retuned.values() == scale.filter(pitch => (pitch - nearest(keys, pitch)).abs() > tolerance)
+  expect retuned.keys().all(key => keys.has(key))
+  expect warned_keys(tab)
+    == keys.filter(key => scale.count(pitch => nearest(keys, pitch) == key) > 1)
+
+  wanted = listen_to(tab, "Play the ensemble’s notes")
+  expect wanted.all(pitch => scale.has(pitch)) and scale.all(pitch => wanted.has(pitch))
+  expect listen_to(tab, "Play before retuning") == wanted.map(pitch => nearest(keys, pitch))
+
+  playable = keys.map(key => retuned.get(key) else key)
+  heard = listen_to(tab, "Play after retuning")
+  expect heard.size == wanted.size
+  for i, pitch in heard {
+    expect playable.has(pitch) and (pitch - wanted[i]).abs() <= tolerance
+  }
+}
+
+// Each scale gets one run, since a run takes seconds. Two notes 50 cents apart share a key from
+// half of all starts.
+test "whoever follows the list can play what the page plays, within their tolerance" {
+  set_time_limit(120s)
+  place = each(0..maqam.pairings.size)
+  var dice = random.new(u64(place))
+  tab = open_tab("/")
+  build_scale(tab, maqam.pairings[place].lower.label, maqam.pairings[place].upper.label)
+  press(tab, "#build", Example.all[dice.below(3)].label)
+
+  squeezed = 2 + dice.below(6)
+  below = number(tab.texts(css("#build .bead small"))[squeezed - 2])
+  tab.type(note_slider("#build", squeezed), "{below + 50}")
+  expect_list_to_work(tab, dice.below(1201) - 500, dice.below(51), 12)
+}
+
+test "the list can be followed with seven notes as close as they go" {
+  set_time_limit(120s)
+  (start, tolerance, steps) = each((0, 0, 12), (-480, 0, 12), (670, 25, 12), (-137, 12, 24))
+  tab = open_tab("/")
+  for note in 2..=7 { tab.type(note_slider("#build", note), "{50 * (note - 1)}") }
+  expect_list_to_work(tab, start, tolerance, steps)
+}
