@@ -17,6 +17,9 @@ with Speaker = Synthesizer {}
 claim never uses Speaker.pluck except [sound.pluck]
 claim never uses Speaker.hold except [sound.hold]
 
+// No figure moves that switch for the reader.
+claim never uses sound.switch except [SoundBar]
+
 view Page() {
   <header class="masthead">
     <h1><em>"Between"</em>" the Piano Keys"</h1>

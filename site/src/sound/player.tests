@@ -63,6 +63,18 @@ test "turning the sound off silences a phrase, which goes on being shown" {
   expect plucked() == [0, 500]
 }
 
+test "the checkbox shows whether tones are made" {
+  tab = open_tab("/")
+  for is_checked in [true, false, true] {
+    expect tab.is_checked("Sound") == is_checked
+    earlier = plucked().size + held().size
+    tab.click(css("#slide .key", text: "E♭"))
+    tab.click("+1")
+    expect plucked().size + held().size - earlier == if is_checked { 2 } else { 0 }
+    tab.click("Sound")
+  }
+}
+
 test "a browser with no sound says so, and still shows a phrase"
     with Speaker = FakeSpeaker { is_present: false } {
   tab = open_tab("/")
