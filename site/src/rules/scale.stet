@@ -14,6 +14,11 @@ pub type Scale { pub readonly offsets: List<Int> }
   claim every i in 0..7 { @offsets[i] + narrowest_step <= @offsets[i + 1] }
 
 pub fn Scale.from_offsets(take offsets: List<Int>) -> Scale? {
+  spec given = old offsets
+  spec spans_octave = given.size == 8 and given[0] == 0 and given[7] == 1200
+  spec is_scale = spans_octave and every i in 0..7 { given[i + 1] - given[i] >= 50 }
+  claim if result is some(scale) { is_scale and scale.offsets == given } else { not is_scale }
+
   if offsets.size != 8 or offsets[0] != 0 or offsets[7] != octave { return none }
   for i in 0..7 {
     if offsets[i] + narrowest_step > offsets[i + 1] { return none }
@@ -24,6 +29,9 @@ pub fn Scale.from_offsets(take offsets: List<Int>) -> Scale? {
 
 // The lowest and the highest offset that a note can slide to.
 pub fn Scale.reach(self, degree: InnerDegree) -> (Int, Int) {
+  claim result.0 <= @offsets[degree] <= result.1
+  claim result.0 - @offsets[degree - 1] == 50 and @offsets[degree + 1] - result.1 == 50
+
   (@offsets[degree - 1] + narrowest_step, @offsets[degree + 1] - narrowest_step)
 }
 
@@ -33,6 +41,9 @@ pub fn Scale.slide(edit self, degree: InnerDegree, offset: Int) {
   claim if @offsets[degree - 1] + 50 <= offset <= @offsets[degree + 1] - 50 {
     @offsets[degree] == offset
   }
+
+  claim if offset < @offsets[degree] { @offsets[degree] == @offsets[degree - 1] + 50 }
+  claim if offset > @offsets[degree] { @offsets[degree] == @offsets[degree + 1] - 50 }
 
   (lowest, highest) = @reach(degree)
   @offsets[degree] = offset.clamp(lowest, highest)
