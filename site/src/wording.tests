@@ -14,9 +14,13 @@ fn verdicts_in(text: Str) -> List<Str> {
   verdicts.lines().filter(verdict => words.contains(verdict))
 }
 
-fn expect_only_examples(tab: BrowserTab, title: Str) {
+fn expect_only_examples(tab: BrowserTab, title: Str, chosen: Str) {
   expect tab.texts(css(".choices", showing: "Our singer"))
     == List.filled(5, "{title}: example tunings Our oud player Our singer On paper Yours")
+
+  // The only one that's marked is the one that the reader chose.
+  expect tab.texts(css("[aria-label='{title}: example tunings'] [aria-pressed=true]"))
+    == List.filled(5, "{chosen}")
 
   screen = tab.screen()
   expect screen.contains("Each tuning here is only an example")
@@ -32,11 +36,11 @@ test "every scale, in every example and in the reader's own tuning, is shown wit
   build_scale(tab, pairing.lower.label, pairing.upper.label)
   for example in Example.all {
     press(tab, "#build", example.label)
-    expect_only_examples(tab, title)
+    expect_only_examples(tab, title, example.label)
   }
 
   tab.type(note_slider("#build", 2), "50")
   tab.type("Starting pitch", "-120")
   expect tab.count(css(".crowded")) > 0
-  expect_only_examples(tab, title)
+  expect_only_examples(tab, title, "Yours")
 }

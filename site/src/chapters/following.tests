@@ -57,6 +57,9 @@ fn expect_list_to_work(tab: BrowserTab, start: Int, tolerance: Int, steps: Int) 
   keys = List.filled_by(3 * steps, i => i * 1200 / steps - 1200)
   scale = tab.texts(css("#build .bead small")).map(cents => start + number(cents))
 
+  gauges = tab.texts(css(".gauge small")).map(gap => number(gap.replace("−", "-").replace("¢", "")))
+  expect gauges == scale.map(pitch => pitch - nearest(keys, pitch))
+
   retuned = follow_the_list(tab)
   expect retuned.values() == scale.filter(pitch => (pitch - nearest(keys, pitch)).abs() > tolerance)
   expect retuned.keys().all(key => keys.has(key))
@@ -72,6 +75,7 @@ fn expect_list_to_work(tab: BrowserTab, start: Int, tolerance: Int, steps: Int) 
   expect heard.size == wanted.size
   for i, pitch in heard {
     expect playable.has(pitch) and (pitch - wanted[i]).abs() <= tolerance
+    if not retuned.values().has(wanted[i]) { expect pitch == nearest(keys, wanted[i]) }
   }
 }
 
@@ -93,7 +97,8 @@ test "whoever follows the list can play what the page plays, within their tolera
 
 test "the list can be followed with seven notes as close as they go" {
   set_time_limit(120s)
-  (start, tolerance, steps) = each((0, 0, 12), (-480, 0, 12), (670, 25, 12), (-137, 12, 24))
+  (start, tolerance, steps) =
+    each((0, 0, 12), (-480, 0, 12), (670, 25, 12), (-137, 12, 24), (13, 13, 24))
   tab = open_tab("/")
   for note in 2..=7 { tab.type(note_slider("#build", note), "{50 * (note - 1)}") }
   expect_list_to_work(tab, start, tolerance, steps)

@@ -26,6 +26,14 @@ test "the phrase is played as it's tuned, and then on the nearest keys" {
   expect plucked() == as_tuned + on_piano
 }
 
+test "each note rings for its own length, on the string and on the piano" {
+  tab = open_tab("/")
+  tab.click(each("Play the phrase", "Play it on a piano"))
+  wait(2100ms)
+  expect Speaker.pluck.calls.map(call => call.args.length.ms())
+    == [500, 250, 500, 250, 250, 250, 750]
+}
+
 test "the verdict names the piano's worst miss" {
   tab = open_tab("/")
   expect tab.is_visible("The piano misses B½♭ the most, by 44 cents.")
