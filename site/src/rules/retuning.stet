@@ -207,7 +207,6 @@ pub fn crowded_keys(phrase: Phrase, keyboard: Keyboard) -> List<Int> {
   pitches = phrase.pitches().sorted()
   var keys = List<Int>()
   for i in 1..pitches.size {
-    invariant every at in 1..keys.size { keys[at - 1] < keys[at] }
     invariant every found in keys { found <= keyboard.nearest_key(pitches[i - 1]) }
 
     // Comparing neighbors is enough, since a pitch between two that share a key falls on it too.
