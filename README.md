@@ -13,7 +13,7 @@ Drag the large beads, or give one the focus and use the arrow keys. Figures 2 to
 
     stet run --watch    # serves the page, and needs Node 22.15 or later
     stet test           # some tests need Chromium
-    stet test --scripts # also checks where the sliders paint
+    stet test --scripts # also checks the sliders' paint, the real sound and the source's words
     stet prove
     stet release        # writes the site to site/dist, to be served at the top of a site
 
@@ -21,25 +21,41 @@ It's written in Stet, whose pages are experimental. It has no server, and has be
 
 ## The rules that it keeps
 
-The proofs are about functions. That the page gives them the reader's choices and draws their answers is only tested, by page tests that read back each figure.
+The proofs are about functions, and say nothing of a call that panics or never ends. That the page gives them the reader's choices and draws their answers is only tested, by page tests that read back each figure.
 
-**Moving a phrase preserves every interval exactly, in whole cents.** It's proved that the moved phrase begins on the chosen pitch, and keeps its rhythm and the distance between every two notes. Moving it back restores it.
+**Moving a phrase preserves every interval exactly, in whole cents.** It's proved that the moved phrase begins on the chosen pitch, and keeps its rhythm and the distance between every two notes. Moving it back restores it. Figure 5's count of changed intervals is only tested.
 
-**The retuning list has just the notes beyond the tolerance.** It's proved that a note of the phrase is listed exactly when every key is further from it than the tolerance, that nothing else is listed, and that each comes once, from low to high. It's also proved that the retuned phrase has no note further out than the tolerance. Each row's wording, and the warning when two notes want one key, are only tested.
+**The phrase's notes are the scale's.** It's proved that the phrase has all eight and no others, wherever it's moved, and that it begins and ends at home. The tune's order and rhythm are only tested.
 
-**No example tuning is marked as the only correct one.** This is only tested. All twenty scales have three different examples, each with room for its six inner notes to slide both ways. Every row of tunings is titled as examples, and the page as it opens has no word such as "correct" or "authentic".
+**A keyboard plays each note on its nearest key.** That's proved for both keyboards, and so is that a tie goes to the lower key and the rhythm is kept. It's also proved that twenty-four steps never miss a note by more than twelve do, and that a move by whole semitones changes none of the piano's misses.
 
-**Every figure works with the sound off.** This is only tested: a tour of every figure and Play button shows the same with the sound on and off, and makes no tone with it off. It's proved that no tone is requested unless a check of the sound switch has just allowed it. That the check follows the switch is tested.
+**The retuning list has just the notes beyond the tolerance.** It's proved that a note of the phrase is listed exactly when every key is further from it than the tolerance, that nothing else is listed, and that each comes once, from low to high.
+
+**Whoever follows the list can play the phrase within the tolerance.** These are proved:
+
+- Each row names a key that the keyboard has. No key is listed twice, or taken from a note that needed no retuning.
+- A note keeps its nearest key unless another note is using it, and then gets the nearest spare one.
+- The retuned phrase has only pitches that those keys can sound, at one pitch each. Listed notes are exact, the rest are on their nearest keys, and none is further out than the tolerance.
+- A key gets a warning exactly when two different notes fall on it. A scale never puts three on one.
+
+The wording of the rows and the warnings is only tested, by a model pianist who turns keys as the printed rows say, in 25 tunings. It's also only tested that no example tuning needs a key turned by a whole semitone.
+
+**No example tuning is marked as the only correct one.** This is only tested. All twenty scales have three different examples, each with room for its six inner notes to slide both ways. For each of those, and a tuning of the reader's own in each scale, every row of tunings is titled as examples, only the reader's choice is marked, and the page has no word from site/src/verdicts.txt, such as "correct" or "authentic". site/test/sources.mjs searches the source for the same words, which covers text that no test brings up. A verdict in other words would get past both.
+
+**Every figure works with the sound off.** This is only tested: a tour of every figure and Play button shows the same with the sound on and off.
+
+**With the sound off, nothing is heard.** It's proved that the switch keeps the choice that it's given, that each tone goes to the speaker exactly when the switch is on and the browser has sound, and that turning it off asks for silence. The compiler checks that nothing else asks the speaker for a tone, and that only the sound bar calls the switch. These proofs rest on Stet's experimental model of a page's state. Both ends are only tested: that the checkbox passes on the reader's choice, that only the synthesizer imports the browser's audio, and, by a recording in site/test/sound.mjs, that it really falls silent.
 
 **No slider draws outside its figure or over another control.** This is only tested, by site/test/sliders.mjs, which compares pictures of the page with and without each slider, at both its ends and at three widths. It also checks that the tolerance's track runs from 0 to 50, and that its handle and focus ring are whole. It doesn't count a neighboring bead as another control, since on a phone two that are 50 cents apart overlap.
 
 **In Figures 2 and 4, every note's name, cents and miss can be read, wherever it's slid.** It's proved that labels of given widths come out in order with none over another, that they stay inside their row if together they fit it, and that none moves if all have room. The widths are estimates, so that the real text fits is only tested: Chromium measures it for generated and extreme tunings, in windows from 340 to 1280 pixels wide. The lines that join a label to its bead are only tested too.
 
-It's also proved that a keyboard's nearest key really is nearest, that twenty-four steps never miss a note by more than twelve steps do, and that a scale's notes stay in order however they're slid. Names, frequencies and the chaining of the groups' tunings are only tested. The tests check the pitches that the synthesizer is asked for, but not the sound that it makes.
+It's also proved that a scale's notes stay in order however they're slid, and that a note goes where it's put or stops 50 cents short of its neighbor. That an example's notes are in order is checked each time its scale is built, and tested for all sixty. Names, frequencies and the chaining of the groups' tunings are only tested. The tests check the pitches that the synthesizer is asked for, and measure the one that it makes for a single key.
 
 ## Where the brief was silent
 
 - A note that's exactly halfway between two keys goes to the lower one. A note that's exactly at the tolerance isn't listed.
+- When two notes fall on one key and either is listed, the list lends one a spare key: the nearest that no other note needs, or the lower of two. A note that's within the tolerance keeps the shared key, and otherwise the lower note does. If both are within it, they go on sharing. Where the reader has slid several notes close together, a spare can be semitones away, and out of order with its neighbors.
 - Home and its octave stay 1200 cents apart, and move only with the whole phrase, which can start from G3 to G4. They're two keys, so each gets its own row in the list. The other notes stop 50 cents short of their neighbors.
 - Crowded labels move sideways, and a bead never does. A line leads from each name to its bead, and a miss that moves takes the middle of its thread along. Figure 2's group names move too, and keep their outlines' colors.
 - Sliding a note makes a tuning called "Yours". There's one for each scale, and sliding from an example again replaces it. Nothing is kept after a reload.
