@@ -1,6 +1,8 @@
 // Nothing that the reader makes is lost.
-import test_tabs { BrowserTab, open_tab }
-import ./chapters/reading { note_slider, press, shown }
+import random
+import test_tabs { BrowserTab, css, open_tab }
+import ./chapters/reading { build_scale, note_slider, press, shown }
+import ./rules/jins { Example }
 import ./sound/listening { FakeSpeaker }
 import ./sound/speaker { Speaker }
 
@@ -17,4 +19,55 @@ test "nudging an example doesn't replace the tuning that the reader made" {
   expect cents(tab) == "0 | 205 | 362 | 498 | 702 | 906 | 1064 | 1200"
   press(tab, "#build", "Yours")
   expect cents(tab) == "0 | 204 | 333 | 498 | 702 | 906 | 1033 | 1200"
+}
+
+// Presses each of the reader's own buttons in the row, and reads its tuning.
+fn own_tunings(tab: BrowserTab) -> List<Text> {
+  labels = tab.texts(css("#build .choices button:enabled"))
+  labels.filter(label => label.starts_with("Yours")).map(label => {
+    press(tab, "#build", label)
+    cents(tab)
+  })
+}
+
+// A tuning that the reader has made, and the lower jins of its scale.
+data Made { lower: Text, cents: Text }
+
+// Slides a note by a few cents. Only a tuning of the reader's that's showing may change.
+fn nudge(tab: BrowserTab, note: Int, distance: Int, edit made: List<Made>) {
+  [lower, _, chosen] = tab.texts(css("#build [aria-pressed=true]")) else panic("three choices")
+  if chosen.starts_with("Yours") {
+    _ = made.remove(made.find(Made { lower, cents: cents(tab) }) else panic("nobody made that"))
+  }
+
+  slider = note_slider("#build", note)
+  wanted = (tab.value(slider).to_int() else panic("that's no number")) + distance
+  tab.type(slider, "{wanted}")
+  expect tab.texts(css("#build .bead small"))[note - 1] == "{wanted}"
+  made.push(Made { lower, cents: cents(tab) })
+}
+
+test "whatever the reader does, each tuning that they made is still in its scale's row" {
+  set_time_limit(120s)
+  var dice = random.new(u64(each(0..8)))
+  lowers = ["Rast", "Sikah"]
+  tab = open_tab("/")
+  var made = List<Made>()
+  for _ in 0..30 {
+    match dice.below(6) {
+      0 => build_scale(tab, lowers[dice.below(2)], "Rast")
+      1 => press(tab, "#build", Example.all[dice.below(3)].label)
+      2 => {
+        labels = tab.texts(css("#melody .choices button:enabled"))
+        press(tab, "#melody", labels[dice.below(labels.size)])
+      }
+      else => nudge(tab, 2 + dice.below(6), 1 + dice.below(3), edit made)
+    }
+  }
+
+  for lower in lowers {
+    build_scale(tab, lower, "Rast")
+    expect own_tunings(tab).sorted()
+      == made.filter(one => one.lower == lower).map(one => one.cents).sorted()
+  }
 }
