@@ -1,24 +1,25 @@
 // The scale that the reader has built, which every figure after the first one shares.
 import ./rules/jins { Example, Jins }
 import ./rules/maqam { Maqam }
+import ./rules/notebook { Entry, Notebook, Tuning }
 import ./rules/phrase { Phrase }
 import ./rules/scale { InnerDegree, Scale }
-
-type Tuning { home: Int, scale: Scale }
 
 pub var chosen = Maqam { lower: :rast, upper: :rast }
 var last_example = Example.oud
 
-// The reader's own tuning of each maqam is kept, so that it can be compared with the examples.
-var own = Map<Maqam, Tuning>()
+// The reader's own tunings are kept, so that they can be compared with the examples.
+var own = Notebook()
+var last_own = Map<Maqam, Entry>()
 var prefers_own = false
 
-pub live has_own = @own.has(@chosen)
+pub live own_entries = @own.entries(@chosen)
 
-// It's none while the reader's own tuning is in use.
-pub live example: Example? = if @prefers_own and @has_own { none } else { @last_example }
+// Just one of these two is in use, and the other is none.
+pub live own_entry: Entry? = if @prefers_own { @last_own.get(@chosen) } else { none }
+pub live example: Example? = if @own_entry is none { @last_example } else { none }
 
-live current = if @prefers_own and @own.get(@chosen) is some(kept) {
+live current = if @own_entry is some(entry) and @own.tunings.get(entry) is some(kept) {
   kept
 } else {
   Tuning {
@@ -42,13 +43,16 @@ pub fn choose_example(choice: Example) {
   @prefers_own = false
 }
 
-pub fn choose_own() { @prefers_own = true }
-
-pub fn slide(degree: InnerDegree, offset: Int) {
-  var changed = @current
-  changed.scale.slide(degree, offset)
-  @own[@chosen] = changed
+pub fn choose_own(entry: Entry) {
+  @last_own[entry.maqam] = entry
   @prefers_own = true
+}
+
+// Sliding one of an example's notes begins a new tuning.
+pub fn slide(degree: InnerDegree, offset: Int) {
+  var changed = copy @current
+  changed.scale.slide(degree, offset)
+  choose_own(@own.keep(changed, @chosen, @own_entry))
 }
 
 // The phrase can begin anywhere from G3 to G4, which covers every note's name.

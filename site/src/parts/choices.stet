@@ -10,7 +10,7 @@ pub view Choices(title: Str, children: view()) {
   </div>
 }
 
-// The reader's own tuning stands in the same row as the examples, and none is set above the rest.
+// The reader's own tunings stand in the same row as the examples, and none is set above the rest.
 pub view TuningChoices() {
   <Choices title="{tuning.title}: example tunings">
     for example in Example.all {
@@ -18,13 +18,12 @@ pub view TuningChoices() {
         {example.label}
       </button>
     }
-    <button
-      disabled={not tuning.has_own}
-      aria-pressed={tuning.example is none}
-      on.click={tuning.choose_own()}
-    >
-      "Yours"
-    </button>
+    if tuning.own_entries.is_empty() { <button disabled>"Yours"</button> }
+    for entry in tuning.own_entries key entry.number {
+      <button aria-pressed={tuning.own_entry == entry} on.click={tuning.choose_own(entry)}>
+        {entry.label()}
+      </button>
+    }
   </Choices>
 }
 
