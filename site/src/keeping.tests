@@ -21,6 +21,17 @@ test "nudging an example doesn't replace the tuning that the reader made" {
   expect cents(tab) == "0 | 204 | 333 | 498 | 702 | 906 | 1033 | 1200"
 }
 
+test "a reload keeps the reader's tuning and their retuning list" {
+  tab = open_tab("/")
+  build_scale(tab, "Bayati", "Nahawand")
+  tab.type(note_slider("#build", 2), "145")
+  tab.type("Starting pitch", "-308")
+  tab.type("Tolerance in cents", "30")
+  tab.reload()
+  expect cents(tab) == "0 | 145 | 294 | 498 | 702 | 780 | 996 | 1200"
+  expect shown(tab, "#retune tbody tr") == "B♭3 up 37 cents B½♭ at 238.1 Hz"
+}
+
 // Presses each of the reader's own buttons in the row, and reads its tuning.
 fn own_tunings(tab: BrowserTab) -> List<Text> {
   labels = tab.texts(css("#build .choices button:enabled"))
