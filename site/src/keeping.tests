@@ -58,27 +58,61 @@ fn nudge(tab: BrowserTab, note: Int, distance: Int, edit made: List<Made>) {
   made.push(Made { lower, cents: cents(tab) })
 }
 
-test "whatever the reader does, each tuning that they made is still in its scale's row" {
-  set_time_limit(120s)
-  var dice = random.new(u64(each(0..8)))
-  lowers = ["Rast", "Sikah"]
-  tab = open_tab("/")
-  var made = List<Made>()
-  for _ in 0..30 {
-    match dice.below(6) {
-      0 => build_scale(tab, lowers[dice.below(2)], "Rast")
-      1 => press(tab, "#build", Example.all[dice.below(3)].label)
-      2 => {
-        labels = tab.texts(css("#melody .choices button:enabled"))
-        press(tab, "#melody", labels[dice.below(labels.size)])
-      }
-      else => nudge(tab, 2 + dice.below(6), 1 + dice.below(3), edit made)
-    }
-  }
+const lowers: List<Text> = ["Rast", "Sikah"]
 
+// Uses one of the figures' controls.
+fn take_step(tab: BrowserTab, edit dice: random.Rng, edit made: List<Made>) {
+  match dice.below(9) {
+    0 => build_scale(tab, lowers[dice.below(2)], "Rast")
+    1 => press(tab, "#build", Example.all[dice.below(3)].label)
+    2 => {
+      labels = tab.texts(css("#melody .choices button:enabled"))
+      press(tab, "#melody", labels[dice.below(labels.size)])
+    }
+    3 => tab.type("Starting pitch", "{dice.below(1201) - 500}")
+    4 => tab.type("Tolerance in cents", "{dice.below(51)}")
+    5 => tab.click(css("[aria-label='Keyboard'] [aria-pressed=false]"))
+    else => nudge(tab, 2 + dice.below(6), 1 + dice.below(3), edit made)
+  }
+}
+
+fn expect_all_kept(tab: BrowserTab, made: [Made]) {
   for lower in lowers {
     build_scale(tab, lower, "Rast")
     expect own_tunings(tab).sorted()
       == made.filter(one => one.lower == lower).map(one => one.cents).sorted()
+  }
+}
+
+fn figures(tab: BrowserTab) -> Text { shown(tab, "figure, [aria-pressed=true]") }
+
+test "whatever the reader does, it's all there after a reload, and on their next visit" {
+  set_time_limit(120s)
+  var dice = random.new(u64(each(0..8)))
+  tab = open_tab("/")
+  var made = List<Made>()
+  for _ in 0..30 { take_step(tab, edit dice, edit made) }
+
+  as_left = figures(tab)
+  tab.reload()
+  expect figures(tab) == as_left
+  tab.close()
+  next_visit = open_tab("/")
+  expect figures(next_visit) == as_left
+  expect_all_kept(next_visit, made)
+}
+
+test "two tabs keep each other's tunings, and each keeps its own choices" {
+  set_time_limit(120s)
+  var dice = random.new(u64(each(0..4)))
+  tabs = [open_tab("/"), open_tab("/")]
+  var made = List<Made>()
+  for turn in 0..30 { take_step(tabs[turn % 2], edit dice, edit made) }
+
+  for tab in tabs {
+    as_left = figures(tab)
+    tab.reload()
+    expect figures(tab) == as_left
+    expect_all_kept(tab, made)
   }
 }
