@@ -34,7 +34,7 @@ test "with the sound off, nothing is heard and every figure shows just the same"
   seen = tour(quiet)
   expect plucked().is_empty() and held().is_empty()
 
-  expect tour(open_tab("/")) == seen
+  expect tour(open_tab("/", browser: "another")) == seen
   expect not plucked().is_empty() and not held().is_empty()
 }
 

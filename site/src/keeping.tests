@@ -116,3 +116,25 @@ test "two tabs keep each other's tunings, and each keeps its own choices" {
     expect_all_kept(tab, made)
   }
 }
+
+test "the figures work in a browser that can't save" {
+  tab = open_tab("/")
+  tab.set_storage_full(true)
+  tab.type(note_slider("#build", 3), "333")
+  tab.type(note_slider("#build", 7), "1033")
+  tab.type("Tolerance in cents", "33")
+  expect cents(tab) == "0 | 204 | 333 | 498 | 702 | 906 | 1033 | 1200"
+  expect tab.is_visible("Nothing to retune.")
+  expect tab.has_text(css("[role=alert]"), "couldn't be saved")
+}
+
+test "a saved tuning that's no scale is left out" {
+  tab = open_tab("/")
+  tab.type(note_slider("#build", 3), "333")
+  saved = tab.stored(:local, "tunings") else panic("nothing was saved")
+  (good, bad) = each(("333", "999"), ("333,", ""), (`"home":0`, `"home":9000`), ("rast", "sikah"))
+  tab.store(:local, "tunings", saved.replace(good, bad))
+  tab.reload()
+  expect cents(tab) == "0 | 204 | 342 | 498 | 702 | 906 | 1044 | 1200"
+  expect own_tunings(tab) == []
+}

@@ -3,10 +3,10 @@ import ../parts/choices { Choices, ScaleChoices }
 import ../parts/essay { Chapter, Figure }
 import ../parts/roll { Ghost, Legend, Roll }
 import ../parts/span { Span }
-import ../rules/phrase { Phrase }
+import ../rules/phrase { Phrase, highest_start, lowest_start }
 import ../rules/pitch { exact_name, intervals, octave, signed }
 import ../sound/player { PlayButton }
-import ../tuning { highest_start, lowest_start }
+import ../tuning
 
 const figure = 5
 const two_octaves = Span { low: lowest_start - 150, high: highest_start + octave + 150 }

@@ -1,4 +1,5 @@
 // The notes that a keyboard would need retuned, at the reader's tolerance.
+import ../bookmark
 import ../parts/choices { Choices, ScaleChoices }
 import ../parts/essay { Chapter, Figure }
 import ../parts/gauges { Gauges, Playing }
@@ -13,8 +14,8 @@ import ../tuning
 const figure = 6
 const tolerances = Span { low: 0, high: 50 }
 
-var tolerance: Tolerance = 10
-var instrument = Keyboard.twelve
+live tolerance = bookmark.place.tolerance
+live instrument = bookmark.place.keyboard
 
 live phrase = tuning.moved_melody
 live changes = retuning.retuning_list(@phrase, @instrument, @tolerance)
@@ -57,7 +58,10 @@ view Settings() {
   <div class="controls">
     <Choices title="Keyboard">
       for choice in Keyboard.all {
-        <button aria-pressed={@instrument == choice} on.click={@instrument = choice}>
+        <button
+          aria-pressed={@instrument == choice}
+          on.click={bookmark.change(it => it.keyboard = choice)}
+        >
           {choice.label}
         </button>
       }
@@ -69,7 +73,8 @@ view Settings() {
         aria-label="Tolerance in cents"
         min={tolerances.low}
         max={tolerances.high}
-        value={edit @tolerance}
+        value={@tolerance}
+        on.input={bookmark.change(it => it.tolerance = value)}
         style.--filled="{tolerances.percent(@tolerance)}%"
       />
     </label>

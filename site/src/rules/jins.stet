@@ -1,5 +1,6 @@
 // A jins is a group of three to five neighboring notes. No jins has a tuning of its own here: the
 // only way to get its cents is to say whose example you want.
+import json { Json }
 
 pub table Jins | label: Str | arabic: Str {
   rast         | "Rast"     | "راست"
@@ -8,6 +9,7 @@ pub table Jins | label: Str | arabic: Str {
   nahawand     | "Nahawand" | "نهاوند"
   sikah        | "Sikah"    | "سيكاه"
 }
+pub Jins is Json
 
 // The first two were made up for the essay. The third takes the written signs at face value.
 pub table Example | label: Str {
@@ -15,6 +17,7 @@ pub table Example | label: Str {
   singer          | "Our singer"
   paper           | "On paper"
 }
+pub Example is Json
 
 // Each note's distance above the first one of its jins, in cents.
 pub table offsets(jins: Jins, example: Example) -> List<Int> {

@@ -1,11 +1,13 @@
 // A keyboard's pitches are fixed, so it plays each note on whichever key is nearest. Here and
 // everywhere else, a pitch is a whole number of cents above middle C.
+import json { Json }
 
 // `step` is the number of cents from one key to the next.
 pub table Keyboard | step: Int | label: Str {
   twelve           | 100       | "12 steps"
   twenty_four      | 50        | "24 steps"
 }
+pub Keyboard is Json
 
 // This says where the keys are without using the table, so that the claims check the table too.
 pub spec fn has_key(keyboard: Keyboard, pitch: Int) -> Bool {

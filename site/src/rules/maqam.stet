@@ -1,4 +1,5 @@
 // A maqam's scale is a chain of note groups, each beginning on the last note of the one before.
+import json { Json }
 import ./jins { Example, Jins }
 import ./pitch { octave }
 import ./scale { Degree, Scale }
@@ -7,6 +8,7 @@ import ./scale { Degree, Scale }
 pub const upper_choices: List<Jins> = [:rast, :bayati, :hijaz, :nahawand]
 
 pub data Maqam { lower: Jins, upper: Jins } where upper != :sikah
+pub Maqam is Json
 
 pub const pairings = Jins.all.flat_map(lower => upper_choices.map(upper => Maqam { lower, upper }))
 

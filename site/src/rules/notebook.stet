@@ -1,15 +1,20 @@
 // The tunings that the reader has made.
+import json { Json }
 import ./maqam { Maqam }
+import ./phrase { Start }
 import ./scale { Scale }
 
-pub data Tuning { home: Int, scale: Scale }
+pub data Tuning { home: Start, scale: Scale }
+pub Tuning is Json
 
 // Each scale's tunings are numbered from 1.
 pub data Entry { maqam: Maqam, number: Int }
+pub Entry is Json
 
 pub fn Entry.label(self) -> Text { if @number == 1 { "Yours" } else { "Yours {@number}" } }
 
 pub type Notebook { pub readonly tunings: Map<Entry, Tuning> }
+pub Notebook is Json
 
 pub fn Notebook.new() -> Notebook { Notebook { tunings: Map() } }
 

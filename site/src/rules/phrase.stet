@@ -5,6 +5,11 @@ import ./scale { Degree, Scale }
 pub data Note { pitch: Int, beats: Int }
 pub data Phrase { notes: List<Note> }
 
+// The phrase can begin anywhere from G3 to G4, which covers every note's name.
+pub const lowest_start = -500
+pub const highest_start = 700
+pub type Start = Int where lowest_start <= it <= highest_start
+
 // Each note's degree and its length in beats. The tune winds up from home, leaps to the octave, and
 // lingers on the third note on its way back.
 const tune: List<(Degree, Int)> = [

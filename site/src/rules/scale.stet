@@ -1,4 +1,5 @@
 // Eight notes from a home note to its octave. The six in between can slide.
+import json { Json }
 import ./pitch { octave }
 
 // Notes stay this many cents apart, so that they can't cross or hide each other.
@@ -12,6 +13,8 @@ pub type InnerDegree = Int where 1 <= it <= 6
 pub type Scale { pub readonly offsets: List<Int> }
   claim @offsets.size == 8 and @offsets[0] == 0 and @offsets[7] == octave
   claim every i in 0..7 { @offsets[i] + narrowest_step <= @offsets[i + 1] }
+
+pub Scale is Json
 
 pub fn Scale.from_offsets(take offsets: List<Int>) -> Scale? {
   spec given = old offsets
