@@ -1,4 +1,5 @@
 // An essay on maqam for pianists, with a figure to play with in each chapter.
+import widgets/dialog
 import ./chapters/build { BuildChapter }
 import ./chapters/compare { CompareChapter }
 import ./chapters/farewell { Colophon, FarewellChapter }
@@ -7,9 +8,11 @@ import ./chapters/move { MoveChapter }
 import ./chapters/retune { RetuneChapter }
 import ./chapters/slide { SlideChapter }
 import ./parts/sound_bar { SoundBar }
+import ./rules/notebook { Notebook }
 import ./sound/sound
 import ./sound/speaker { Speaker }
 import ./sound/synthesizer { Synthesizer }
+import ./tuning
 
 with Speaker = Synthesizer {}
 
@@ -19,6 +22,10 @@ claim never uses Speaker.hold except [sound.hold]
 
 // No figure moves that switch for the reader.
 claim never uses sound.switch except [SoundBar]
+
+// A tuning is deleted only once the reader has said yes.
+claim before tuning.delete(_) { dialog.confirm returned true }
+claim never uses Notebook.remove except [tuning.delete]
 
 view Page() {
   <header class="masthead">
@@ -36,4 +43,5 @@ view Page() {
     <FarewellChapter/>
   </main>
   <Colophon/>
+  <dialog.ConfirmDialog/>
 }

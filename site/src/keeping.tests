@@ -41,6 +41,24 @@ fn own_tunings(tab: BrowserTab) -> List<Text> {
   })
 }
 
+test "a tuning is deleted only after a yes, and the others stay" {
+  tab = open_tab("/")
+  for third in ["333", "344"] {
+    press(tab, "#build", "On paper")
+    tab.type(note_slider("#build", 3), third)
+  }
+
+  press(tab, "#build", "Yours")
+  tab.click("Delete “Yours”")
+  tab.click("Cancel")
+  expect cents(tab) == "0 | 200 | 333 | 500 | 700 | 900 | 1050 | 1200"
+  tab.click("Delete “Yours”")
+  tab.click("Delete")
+  expect shown(tab, "#build [aria-pressed=true]") == "Rast | Rast | On paper"
+  tab.reload()
+  expect own_tunings(tab) == ["0 | 200 | 344 | 500 | 700 | 900 | 1050 | 1200"]
+}
+
 // A tuning that the reader has made, and the lower jins of its scale.
 data Made { lower: Text, cents: Text }
 

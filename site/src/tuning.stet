@@ -60,6 +60,8 @@ pub fn slide(degree: InnerDegree, offset: Int) {
   choose_own(@own.change(it => it.keep(changed, pairing, being_tuned)))
 }
 
+pub fn delete(entry: Entry) { @own.change(it => it.remove(entry)) }
+
 pub live start: Int = bookmark.place.start else @current.home
 pub live moved_melody = @melody.moved_to(@start)
 

@@ -1,4 +1,5 @@
 // A scale is built from note groups that overlap.
+import widgets/dialog
 import ../parts/choices { Choices, TuningChoices }
 import ../parts/essay { Chapter, Figure }
 import ../parts/keys { Keys }
@@ -7,6 +8,7 @@ import ../parts/scale_string { ScaleString }
 import ../parts/string { Threads }
 import ../rules/jins { Jins }
 import ../rules/maqam { Group }
+import ../rules/notebook { Entry }
 import ../rules/phrase { Phrase }
 import ../rules/pitch { intervals, note_name }
 import ../sound/player { PlayButton }
@@ -36,9 +38,12 @@ pub view BuildChapter() {
       <GroupChoices/>
       <Drawing/>
       <p class="verdict" role="status">{verdict()}</p>
-      <div class="controls">
+      <div class="controls" tabindex="-1">
         <PlayButton figure={figure} label="Play the scale" phrase={Phrase.walk(tuning.pitches)}/>
         <TuningChoices/>
+        if tuning.own_entry is some(entry) {
+          <button on.click={ask_to_delete(entry)}>"Delete “{entry.label()}”"</button>
+        }
       </div>
       <div class="panels">
         for place, group in @groups key place { <GroupCard group={group} place={place}/> }
@@ -51,6 +56,13 @@ pub view BuildChapter() {
       "the row. The rest of this letter uses whichever you choose."
     </p>
   </Chapter>
+}
+
+action ask_to_delete(entry: Entry) {
+  skip if running
+
+  question = "Delete the tuning “{entry.label()}”?"
+  if await dialog.confirm(question, accept: "Delete", is_destructive: true) { tuning.delete(entry) }
 }
 
 view GroupChoices() {

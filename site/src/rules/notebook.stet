@@ -47,3 +47,10 @@ fn Notebook.blank_entry(self, maqam: Maqam) -> Entry {
   while @tunings.has(Entry { maqam, number }) { number += 1 }
   Entry { maqam, number }
 }
+
+pub fn Notebook.remove(edit self, unwanted: Entry) {
+  claim not @tunings.has(unwanted)
+  claim every entry, kept in old @tunings { entry == unwanted or @tunings.get(entry) == kept }
+
+  _ = @tunings.swap_remove(unwanted)
+}
