@@ -1,0 +1,31 @@
+// The pointer moves the note that the reader meant, and no other.
+import test_tabs { BrowserTab, css, open_blank_tab }
+import ../sound/listening { FakeSpeaker }
+import ../sound/speaker { Speaker }
+import ./reading { centers, note_slider, shown }
+
+with test_tabs, Speaker = FakeSpeaker {}
+
+fn open_touch_screen(width: Int) -> BrowserTab {
+  tab = open_blank_tab()
+  tab.add_touch_screen()
+  tab.visit("/")
+  tab.resize(width, 800)
+  tab
+}
+
+// The middle of a bead, measured from its string's corner.
+fn bead_point(tab: BrowserTab, figure: Str, note: Int) -> (F64, F64) {
+  box = tab.bounding_box(css("{figure} .string"))
+  (centers(tab, "{figure} .bead")[note - 1] - box.x, box.height - 2.0)
+}
+
+test "on a phone, a bead can be dragged away from the one above it" {
+  tab = open_touch_screen(390)
+  tab.type(note_slider("#build", 4), "392")
+  (x, y) = bead_point(tab, "#build", 3)
+  tab.finger_down(css("#build .string"), x + 2.0, y)
+  tab.finger_move(css("#build .string"), 0.0, y)
+  tab.finger_up()
+  expect shown(tab, "#build .bead small") == "0 | 204 | 254 | 392 | 702 | 906 | 1044 | 1200"
+}
