@@ -29,3 +29,21 @@ test "on a phone, a bead can be dragged away from the one above it" {
   tab.finger_up()
   expect shown(tab, "#build .bead small") == "0 | 204 | 254 | 392 | 702 | 906 | 1044 | 1200"
 }
+
+// The grips grow at 641 pixels. Neighbors' middles are never less than 11 pixels apart.
+test "a press near a bead's middle takes that bead, however close the notes are" {
+  set_time_limit(120s)
+  (figure, width) = each(("#build", 340), ("#compare", 390), ("#build", 641), ("#compare", 1280))
+  step = each(50, 70)
+  tab = open_touch_screen(width)
+  for note in 2..=7 { tab.type(note_slider(figure, note), "{step * (note - 1)}") }
+  for note in 2..=7 {
+    for aside in [-4.0, 4.0] {
+      (x, y) = bead_point(tab, figure, note)
+      tab.point_at(css("{figure} .string"), x + aside, y)
+      tab.pointer_down()
+      tab.pointer_up()
+      expect tab.is_focused(note_slider(figure, note))
+    }
+  }
+}
