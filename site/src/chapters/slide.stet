@@ -75,6 +75,7 @@ view Drawing() {
             span={c_to_f}
             home={0}
             offset={pitch}
+            below={@pitches[i - 1]}
             reach={(e_flat, e_natural)}
             label="The note between E♭ and E"
             on.slide={slide_to(value)}

@@ -19,6 +19,7 @@ pub view ScaleString(playhead: Playhead?) {
           span={@scale_span}
           home={tuning.home}
           offset={offset}
+          below={tuning.notes.offsets[degree - 1]}
           reach={tuning.notes.reach(degree)}
           label="Note {degree + 1} of the scale"
           on.slide={slide(degree, value)}

@@ -39,7 +39,8 @@ polyline { fill: none; vector-effect: non-scaling-stroke; }
 .leaders { position: absolute; bottom: 0; width: 100%; height: calc(20px + var(--headroom)); stroke: var(--haze); }
 
 /* A thumb's center stops half a thumb short of each end, so the slider is one thumb longer than
-   its reach. Neighbors' sliders overlap, so only their thumbs take the pointer. */
+   its reach. Neighbors' sliders overlap, so only their thumbs take the pointer. Close thumbs
+   overlap too, so each is cut off halfway to the note below. */
 .grip {
   position: absolute;
   top: calc(100% - 21px);
@@ -53,6 +54,7 @@ polyline { fill: none; vector-effect: non-scaling-stroke; }
   background: none;
   outline: 0;
   box-shadow: none;
+  clip-path: inset(0 0 0 calc(var(--grip) / 2 + var(--halfway)));
   pointer-events: none;
   touch-action: pan-y;
 }

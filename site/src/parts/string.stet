@@ -40,8 +40,8 @@ pub view Leaders(span: Span, pitches: List<Int>, places: List<Int>) {
 
 // Lets the reader slide the Bead that comes next. It's the browser's own slider, made invisible and
 // laid along the string, so it works by mouse, touch, keys and screen reader. Its numbers count
-// cents from `home`.
-pub view Grip(span: Span, home: Int, offset: Int, reach: (Int, Int), label: Str, on.slide: Int) {
+// cents from `home`, and `below` is where the note before it is.
+pub view Grip(span: Span, home: Int, offset: Int, below: Int, reach: (Int, Int), label: Str, on.slide: Int) {
   <input
     class="grip"
     type="range"
@@ -53,6 +53,7 @@ pub view Grip(span: Span, home: Int, offset: Int, reach: (Int, Int), label: Str,
     on.input={on.slide(value)}
     style.left="{span.percent(home + reach.0)}%"
     style.--reach="{span.share(reach.1 - reach.0)}%"
+    style.--halfway="{span.share((below + offset) / 2 - reach.0)}cqw"
   />
 }
 
