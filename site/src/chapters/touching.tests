@@ -47,3 +47,19 @@ test "a press near a bead's middle takes that bead, however close the notes are"
     }
   }
 }
+
+// Scrolls the page with a finger that happens to land on this point.
+fn scroll_from(tab: BrowserTab, target: Str, x: F64, y: F64) {
+  tab.finger_down(target, x, y)
+  top = tab.bounding_box(target).y
+  tab.finger_move(target, x + 3.0, y - 120.0)
+  tab.finger_up()
+  expect tab.bounding_box(target).y < top - 50.0
+}
+
+test "scrolling past a bead doesn't retune it" {
+  tab = open_touch_screen(390)
+  (x, y) = bead_point(tab, "#build", 3)
+  scroll_from(tab, css("#build .string"), x + 7.0, y)
+  expect shown(tab, "#build .bead small") == "0 | 204 | 342 | 498 | 702 | 906 | 1044 | 1200"
+}
