@@ -63,3 +63,54 @@ test "scrolling past a bead doesn't retune it" {
   scroll_from(tab, css("#build .string"), x + 7.0, y)
   expect shown(tab, "#build .bead small") == "0 | 204 | 342 | 498 | 702 | 906 | 1044 | 1200"
 }
+
+// A point on a figure's slider, where a press would change its value.
+fn slider_point(tab: BrowserTab, figure: Str) -> (Text, F64, F64) {
+  if figure == "#retune" { return ("Tolerance in cents", 12.0, 18.0) }
+  if figure == "#move" {
+    (roll, track) = (tab.bounding_box(css("#move .roll")), tab.bounding_box("Starting pitch"))
+    return (css("#move .roll"), track.x - roll.x + 13.0, track.y - roll.y + 13.0)
+  }
+
+  (x, y) = bead_point(tab, figure, 3)
+  (css("{figure} .string"), x - 8.0, y)
+}
+
+test "scrolling past any figure's slider changes nothing" {
+  tab = open_touch_screen(each(340, 800))
+  as_opened = shown(tab, "figure")
+  (target, x, y) = slider_point(tab, each("#slide", "#build", "#compare", "#move", "#retune"))
+  scroll_from(tab, target, x, y)
+  expect shown(tab, "figure") == as_opened
+  for slider in [
+    "The note between E♭ and E",
+    note_slider("#build", 3),
+    note_slider("#compare", 3),
+  ] {
+    expect tab.value(slider) == "342"
+  }
+
+  expect tab.value("Starting pitch") == "0" and tab.value("Tolerance in cents") == "10"
+}
+
+test "a finger can tap the tolerance's track, and drag along it" {
+  tab = open_touch_screen(390)
+  slider = "Tolerance in cents"
+  tab.finger_down(slider, 2.0, 18.0)
+  tab.finger_up()
+  expect tab.is_visible("Tolerance: 0 cents")
+  tab.finger_down(slider, 100.0, 18.0)
+  tab.finger_move(slider, tab.bounding_box(slider).width, 18.0)
+  expect tab.is_visible("Tolerance: 50 cents")
+  tab.finger_up()
+  expect tab.is_visible("Tolerance: 50 cents")
+}
+
+test "a finger can drag the phrase by its bead" {
+  tab = open_touch_screen(390)
+  tab.type("Starting pitch", "-500")
+  (roll, x, top) = slider_point(tab, "#move")
+  tab.finger_down(roll, x, top + tab.bounding_box("Starting pitch").height - 26.0)
+  tab.finger_move(roll, x, top - 20.0)
+  expect tab.is_visible("Maqam Rast on G4, up 700 cents")
+}
