@@ -23,6 +23,13 @@
 .handle::-webkit-slider-thumb { appearance: none; width: var(--thumb); height: var(--thumb); margin: 0; border: 0; border-radius: 50%; background: var(--bead); box-shadow: 0 0 0 4px #f2bb5530; }
 .handle::-moz-range-thumb { width: var(--thumb); height: var(--thumb); border: 0; border-radius: 50%; background: var(--bead); }
 
+/* A finger that misses the bead scrolls the page, even if it lands on the faint track. */
+@media (pointer: coarse) {
+  .handle { pointer-events: none; }
+  .handle::-webkit-slider-thumb { pointer-events: auto; }
+  .handle::-moz-range-thumb { pointer-events: auto; }
+}
+
 .two-octaves { --note-thickness: 5px; }
 
 ol { display: grid; grid-template-columns: repeat(auto-fill, minmax(3.2rem, 1fr)); gap: 3px; margin: 0 0 0.4rem; padding: 0; }

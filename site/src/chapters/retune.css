@@ -2,7 +2,7 @@
 
 /* The look's track spreads out from the thumb, and ends only where the input clips it, which would
    cut the focus ring too. So this one is a background, between the thumb's two last positions. */
-.tolerance input {
+.slider {
   --thumb: 1rem;
   width: 100%;
   height: 2.25rem;
@@ -12,9 +12,9 @@
   forced-color-adjust: none;
 }
 
-.tolerance input::-moz-range-track { background: none; }
-.tolerance input::-moz-range-progress { background: none; }
-.tolerance input::-webkit-slider-thumb { width: var(--thumb); height: var(--thumb); border-image: none; background: var(--ring); }
-.tolerance input::-moz-range-thumb { width: var(--thumb); height: var(--thumb); border: 0; border-radius: 50%; background: var(--ring); }
+.slider::-moz-range-track { background: none; }
+.slider::-moz-range-progress { background: none; }
+.slider::-webkit-slider-thumb { width: var(--thumb); height: var(--thumb); border-image: none; background: var(--ring); }
+.slider::-moz-range-thumb { width: var(--thumb); height: var(--thumb); border: 0; border-radius: 50%; background: var(--ring); }
 
 .crowded { color: var(--coral); }

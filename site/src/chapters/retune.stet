@@ -4,6 +4,7 @@ import ../parts/choices { Choices, ScaleChoices }
 import ../parts/essay { Chapter, Figure }
 import ../parts/gauges { Gauges, Playing }
 import ../parts/retuning_list { RetuningList }
+import ../parts/slider { Slider }
 import ../parts/span { Span }
 import ../rules/keyboard { Keyboard }
 import ../rules/pitch { exact_name, key_name }
@@ -68,13 +69,13 @@ view Settings() {
     </Choices>
     <label class="tolerance">
       <span class="small-title">"Tolerance: {@tolerance.with_noun("cent", "cents")}"</span>
-      <input
-        type="range"
+      <Slider
+        class="slider"
         aria-label="Tolerance in cents"
         min={tolerances.low}
         max={tolerances.high}
-        value={@tolerance}
-        on.input={bookmark.change(it => it.tolerance = value)}
+        at={@tolerance}
+        on.slide={bookmark.change(it => it.tolerance = value)}
         style.--filled="{tolerances.percent(@tolerance)}%"
       />
     </label>

@@ -2,6 +2,7 @@
 import ../rules/keyboard { Keyboard }
 import ../rules/pitch { note_name }
 import ./labels { Wanted }
+import ./slider { Slider }
 import ./span { Span }
 
 pub view OudString(children: view()) {
@@ -42,15 +43,14 @@ pub view Leaders(span: Span, pitches: List<Int>, places: List<Int>) {
 // laid along the string, so it works by mouse, touch, keys and screen reader. Its numbers count
 // cents from `home`, and `below` is where the note before it is.
 pub view Grip(span: Span, home: Int, offset: Int, below: Int, reach: (Int, Int), label: Str, on.slide: Int) {
-  <input
+  <Slider
     class="grip"
-    type="range"
     aria-label={label}
     aria-valuetext="{offset} cents, near {note_name(home + offset)}"
     min={reach.0}
     max={reach.1}
-    value={offset}
-    on.input={on.slide(value)}
+    at={offset}
+    on.slide={on.slide(value)}
     style.left="{span.percent(home + reach.0)}%"
     style.--reach="{span.share(reach.1 - reach.0)}%"
     style.--halfway="{span.share((below + offset) / 2 - reach.0)}cqw"
