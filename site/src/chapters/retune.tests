@@ -138,3 +138,17 @@ test "a note that's below its key hangs down from the middle of its gauge" {
   expect is_same_pixel(stem.y, dial.y + dial.height / 2.0)
   expect is_same_pixel(stem.y + stem.height, tip.y + tip.height / 2.0)
 }
+
+fn expect_marks_on_the_dials(tab: BrowserTab) {
+  dial = tab.bounding_box(css(".gauge.lit .dial"))
+  if tab.count(css(".sounded")) > 0 {
+    expect dial.y < tab.bounding_box(css(".sounded")).y < dial.y + dial.height
+  }
+}
+
+test "a change of scale in the middle of a note leaves no mark outside the gauges" {
+  tab = open_tab("/")
+  tab.click("Play before retuning")
+  tab.type(css("#retune select"), "Bayati + Rast (Maqam Bayati)")
+  expect_marks_on_the_dials(tab)
+}
