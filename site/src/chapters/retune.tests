@@ -152,3 +152,23 @@ test "a change of scale in the middle of a note leaves no mark outside the gauge
   tab.type(css("#retune select"), "Bayati + Rast (Maqam Bayati)")
   expect_marks_on_the_dials(tab)
 }
+
+test "whatever changes during a note, the mark stays on its gauge, and the next note has one" {
+  tab = open_tab("/")
+  tab.click(each("Play the ensemble’s notes", "Play before retuning", "Play after retuning"))
+  wait(800ms)
+  for (control, value) in [
+    (note_slider("#build", 3), "448"),
+    (note_slider("#build", 3), "254"),
+    (css("#move [type=range]"), "700"),
+    (css("#move [type=range]"), "-500"),
+    (css("#retune select"), "Sikah + Hijaz (Maqam Huzam)"),
+  ] {
+    tab.type(control, value)
+    expect_marks_on_the_dials(tab)
+  }
+
+  wait(500ms)
+  expect tab.count(css(".sounded")) == 1
+  expect_marks_on_the_dials(tab)
+}
