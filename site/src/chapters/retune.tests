@@ -149,6 +149,7 @@ fn expect_marks_on_the_dials(tab: BrowserTab) {
 test "a change of scale in the middle of a note leaves no mark outside the gauges" {
   tab = open_tab("/")
   tab.click("Play before retuning")
+  expect tab.count(css(".sounded")) == 1
   tab.type(css("#retune select"), "Bayati + Rast (Maqam Bayati)")
   expect_marks_on_the_dials(tab)
 }

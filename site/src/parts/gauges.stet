@@ -33,10 +33,11 @@ pub view Gauges(
           ></div>
           <div class="tip" style.bottom="{dial.percent(gap)}%"></div>
           if playing is some(now) and now.wanted == pitch {
-            <div
-              class="sounded"
-              style.bottom="{dial.percent(now.sounded - keyboard.nearest_key(pitch))}%"
-            ></div>
+            // If the reader has moved the note since it was played, its old pitch may be off the dial.
+            reading = now.sounded - keyboard.nearest_key(pitch)
+            if reading.abs() <= 50 {
+              <div class="sounded" style.bottom="{dial.percent(reading)}%"></div>
+            }
           }
         </div>
         <b>{note_name(pitch)}</b>" "<small>"{signed(gap)}¢"</small>
