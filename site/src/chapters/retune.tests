@@ -173,3 +173,13 @@ test "whatever changes during a note, the mark stays on its gauge, and the next 
   expect tab.count(css(".sounded")) == 1
   expect_marks_on_the_dials(tab)
 }
+
+test "the list doesn't put the higher of two notes on the lower key" {
+  tab = open_tab("/")
+  build_scale(tab, "Hijaz", "Rast")
+  press(tab, "#build", "On paper")
+  tab.type(note_slider("#build", 2), "350")
+  tab.type("Starting pitch", "220")
+  expect rows(tab)[1..3]
+    == ["F4 (spare) up 70 cents F½♯ at 363.6 Hz", "F♯4 up 20 cents F♯ at 374.3 Hz"]
+}
