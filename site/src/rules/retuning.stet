@@ -59,6 +59,9 @@ pub fn retuning_list(phrase: Phrase, keyboard: Keyboard, tolerance: Tolerance) -
 
   claim every change in result { not serves_as_it_is(change.key, phrase, keyboard, tolerance) }
 
+  // Of two listed notes, the higher one is on the higher key.
+  claim every i in 1..result.size { result[i - 1].key < result[i].key }
+
   // A note leaves its nearest key only for another note's sake.
   claim every change in result {
     nearest = keyboard.nearest_key(change.pitch)
