@@ -91,11 +91,12 @@ test "two notes that are both near enough to a key go on sharing it" {
 test "a list with a spare key fits a small phone" {
   tab = open_tab("/")
   tab.resize(340, 700)
-  for (note, cents) in [(3, "370"), (4, "430"), (5, "500")] {
+  for (note, cents) in [(3, "380"), (4, "430"), (5, "500")] {
     tab.type(note_slider("#build", note), cents)
   }
 
-  expect rows(tab)[1] == "E♭4 (spare) up 130 cents E½♯ at 335.4 Hz"
+  tab.type("Tolerance in cents", "20")
+  expect rows(tab)[0] == "E♭4 (spare) up 130 cents E½♯ at 335.4 Hz"
   (table, line) = (tab.bounding_box(css("#retune table")), tab.bounding_box(css(".crowded")))
   expect is_same_pixel(table.width, line.width)
 }

@@ -46,9 +46,55 @@ pub fn pitches_to_retune(phrase: Phrase, keyboard: Keyboard, tolerance: Toleranc
 // A row of the retuning list. A key is known by the pitch that it had before it was retuned.
 pub data Change { key: Int, pitch: Int }
 
-// Gives each pitch that's beyond the tolerance a key of its own. That's its nearest key, unless
-// another note is using that one, and then it's lent the nearest spare key.
+// Gives each pitch that's beyond the tolerance a key of its own.
 pub fn retuning_list(phrase: Phrase, keyboard: Keyboard, tolerance: Tolerance) -> List<Change> {
+  claim result.map(change => change.pitch) == pitches_to_retune(phrase, keyboard, tolerance)
+  claim every change in result { has_key(keyboard, change.key) }
+  claim every change in result { not serves_as_it_is(change.key, phrase, keyboard, tolerance) }
+
+  // Of two listed notes, the higher one is on the higher key.
+  claim has_rising_keys(result)
+
+  // It uses the keys that were picked, and passes them around only if they'd be out of order.
+  spec first_picks = pick_keys(phrase, keyboard, tolerance)
+  claim is_permutation(result.map(change => change.key), first_picks.map(change => change.key))
+  claim if has_rising_keys(first_picks) { result == first_picks }
+
+  in_key_order(pick_keys(phrase, keyboard, tolerance))
+}
+
+// Deals the same keys out again, from low to high.
+fn in_key_order(picks: [Change]) -> List<Change> {
+  proved require every i in 0..picks.size {
+    every j in 0..i { picks[j].key != picks[i].key }
+  }
+
+  claim result.map(change => change.pitch) == picks.map(change => change.pitch)
+  claim is_permutation(result.map(change => change.key), picks.map(change => change.key))
+  claim every change in result {
+    any pick in picks { pick.key == change.key }
+  }
+
+  claim has_rising_keys(result)
+  claim if has_rising_keys(picks) { result == picks }
+
+  keys = picks.map(change => change.key).sorted()
+  prove every i in 0..keys.size {
+    every j in 0..i { keys[j] < keys[i] }
+  }
+
+  prove if has_rising_keys(picks) { keys == picks.map(change => change.key) }
+  List.filled_by(picks.size, i => Change { key: keys[i], pitch: picks[i].pitch })
+}
+
+spec fn has_rising_keys(changes: [Change]) -> Bool {
+  every i in 0..changes.size {
+    every j in 0..i { changes[j].key < changes[i].key }
+  }
+}
+
+// Each listed pitch picks its nearest key, or the nearest spare one if another note is using that.
+fn pick_keys(phrase: Phrase, keyboard: Keyboard, tolerance: Tolerance) -> List<Change> {
   claim result.map(change => change.pitch) == pitches_to_retune(phrase, keyboard, tolerance)
   claim every change in result { has_key(keyboard, change.key) }
 
@@ -58,9 +104,6 @@ pub fn retuning_list(phrase: Phrase, keyboard: Keyboard, tolerance: Tolerance) -
   }
 
   claim every change in result { not serves_as_it_is(change.key, phrase, keyboard, tolerance) }
-
-  // Of two listed notes, the higher one is on the higher key.
-  claim every i in 1..result.size { result[i - 1].key < result[i].key }
 
   // A note leaves its nearest key only for another note's sake.
   claim every change in result {
@@ -167,6 +210,12 @@ pub fn after_retuning(phrase: Phrase, keyboard: Keyboard, tolerance: Tolerance) 
   }
 
   changes = retuning_list(phrase, keyboard, tolerance)
+  prove every note in phrase.notes {
+    no_key_will_do(note.pitch, keyboard, tolerance) or every change in changes {
+      change.pitch != note.pitch and change.key != keyboard.nearest_key(note.pitch)
+    }
+  }
+
   Phrase {
     notes: phrase.notes.map(note => {
       Note { ..note, pitch: sound_of(key_for(note.pitch, keyboard, changes), changes) }
@@ -181,6 +230,16 @@ fn key_for(pitch: Int, keyboard: Keyboard, changes: [Change]) -> Int {
 
 // A key has one pitch, whichever note it was pressed for.
 fn sound_of(key: Int, changes: [Change]) -> Int {
+  claim if changes.all(change => change.key != key) {
+    result == key
+  } else {
+    changes.has(Change { key, pitch: result })
+  }
+
+  claim if has_rising_keys(changes) {
+    every change in changes { change.key != key or result == change.pitch }
+  }
+
   changes.last_where(change => change.key == key)?.pitch else key
 }
 

@@ -32,7 +32,8 @@ test rows {
   [370, 420], 25           => [(300, 370)]
   [430, 380], 25           => [(500, 430)]
   [430, 370], 25           => [(400, 370), (500, 430)]
-  [370, 430, 530], 25      => [(400, 370), (300, 430), (500, 530)]
+  [370, 430, 530], 25      => [(300, 370), (400, 430), (500, 530)]
+  [200, 300, 345, 430], 25 => [(400, 345), (500, 430)]
   [0, 50, 100, 150], 25    => [(-100, 50), (200, 150)]
   [300, 345, 455, 500], 25 => [(400, 345), (600, 455)]
 }
