@@ -38,7 +38,11 @@ pub fn Phrase.walk(pitches: [Int]) -> Phrase {
   Phrase { notes: pitches.map(pitch => Note { pitch, beats: 2 }) }
 }
 
-pub fn Phrase.pitches(self) -> List<Int> { @notes.map(note => note.pitch) }
+pub fn Phrase.pitches(self) -> List<Int> {
+  claim result.size == @notes.size and every i in 0..@notes.size { result[i] == @notes[i].pitch }
+
+  @notes.map(note => note.pitch)
+}
 
 // How many beats go by before the note at `index` begins.
 pub fn Phrase.beats_before(self, index: Size) -> Int { @notes[..index].sum(note => note.beats) }

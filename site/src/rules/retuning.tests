@@ -41,9 +41,12 @@ test rows {
 test "in an example tuning, the keys stay in order and none is turned by a whole semitone" {
   scale = each(maqam.pairings).scale(each(Example.all))
   for start in 0..100 {
-    changes = retuning_list(Phrase.in_scale(scale, start), :twelve, 0)
-    expect changes.all(change => (change.pitch - change.key).abs() < 100)
-    expect changes.sorted_by(change => change.key) == changes
+    for tolerance in 0..=50 {
+      changes = retuning_list(Phrase.in_scale(scale, start), :twelve, tolerance)
+      expect changes.all(change => (change.pitch - change.key).abs() < 100)
+      keys = scale.pitches(start).map(pitch => key_for(pitch, :twelve, changes))
+      expect keys.sorted() == keys
+    }
   }
 }
 
