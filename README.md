@@ -19,6 +19,13 @@ Drag the large beads, or give one the focus and use the arrow keys. Figures 2 to
 
 It's written in Stet, whose pages are experimental. It has no server, and has been tried only in Chromium.
 
+## Questions for the owner
+
+1. **May the list move a note that's within the tolerance, to keep the keys in order?** The brief says that it has just the notes beyond it, so today it doesn't. With notes at 380, 430 and 500 and a tolerance of 20, E4 and F4 stay put, and the list turns E♭4 up 130 cents, past E4. With notes packed tighter it can ask for about three semitones, which an instrument may not offer. No example tuning does either. The list could shift such neighbors along, or say that no key will do.
+2. **Does the pianist's instrument tune each key by itself?** The letter says so, and the list relies on it. One that tunes all octaves of a key together couldn't follow a list that lends B3 while B4 is in use.
+3. **Can a maqam musician check the homes and the names?** A scale's home is that of its lower jins, and Figure 5 calls that "its usual home". So Iraq is on E½♭ and Ushaq Masri on C, though they're commonly written on B½♭ and D. Each quarter tone has one spelling, so Hijaz on E has an A♭ where a musician would write G♯. Each named maqam could have its own home and spelling.
+4. **Should the names in Figures 3 and 5 make room too?** On a phone, the names of close notes can print over each other or a neighboring bar there. Only Figures 2 and 4 were asked to prevent that. The rolls could name each pitch once, or leave the names out on a phone.
+
 ## The rules that it keeps
 
 The proofs are about functions, and say nothing of a call that panics or never ends. That the page gives them the reader's choices and draws their answers is only tested, by page tests that read back each figure.
@@ -34,11 +41,14 @@ The proofs are about functions, and say nothing of a call that panics or never e
 **Whoever follows the list can play the phrase within the tolerance.** These are proved:
 
 - Each row names a key that the keyboard has. No key is listed twice, or taken from a note that needed no retuning.
-- A note keeps its nearest key unless another note is using it, and then gets the nearest spare one.
+- Each listed note picks its nearest key, or the nearest spare one if another note is using that. The rows have just those keys, and trade them only if they'd be out of order.
+- Of two listed notes, the higher is on the higher key. That says nothing of the notes that aren't listed, or of how far a key is turned (question 1).
 - The retuned phrase has only pitches that those keys can sound, at one pitch each. Listed notes are exact, the rest are on their nearest keys, and none is further out than the tolerance.
 - A key gets a warning exactly when two different notes fall on it. A scale never puts three on one.
 
-The wording of the rows and the warnings is only tested, by a model pianist who turns keys as the printed rows say, in 25 tunings. It's also only tested that no example tuning needs a key turned by a whole semitone.
+The wording of the rows and the warnings is only tested, by a model pianist who turns keys as the printed rows say, in 25 tunings. It's also only tested that no example tuning needs a piano key turned by a whole semitone, or played out of order, at any start and tolerance.
+
+**The reader's tunings are kept until they delete one.** It's proved that keeping or deleting a tuning changes no other, that a scale's list of them leaves none out, and that a deletion comes only after a yes. That the page passes on the tuning that's showing, and all of the saving, are only tested: after drawn runs of steps, in one tab or two, every figure reads the same after a reload and every tuning is in its row. If the browser can't save, the page says so and goes on working. If one saved tuning is damaged, none is shown. A browser that's killed may lose its last minute.
 
 **No example tuning is marked as the only correct one.** This is only tested. All twenty scales have three different examples, each with room for its six inner notes to slide both ways. For each of those, and a tuning of the reader's own in each scale, every row of tunings is titled as examples, only the reader's choice is marked, and the page has no word from site/src/verdicts.txt, such as "correct" or "authentic". site/test/sources.mjs searches the source for the same words, which covers text that no test brings up. A verdict in other words would get past both.
 
@@ -48,6 +58,8 @@ The wording of the rows and the warnings is only tested, by a model pianist who 
 
 **No slider draws outside its figure or over another control.** This is only tested, by site/test/sliders.mjs, which compares pictures of the page with and without each slider, at both its ends and at three widths. It also checks that the tolerance's track runs from 0 to 50, and that its handle and focus ring are whole. It doesn't count a neighboring bead as another control, since on a phone two that are 50 cents apart overlap.
 
+**A press takes the nearest bead, and scrolling past a slider doesn't move it.** This is only tested, with Chromium's pointer and its simulated touch screen.
+
 **In Figures 2 and 4, every note's name, cents and miss can be read, wherever it's slid.** It's proved that labels of given widths come out in order with none over another, that they stay inside their row if together they fit it, and that none moves if all have room. The widths are estimates, so that the real text fits is only tested: Chromium measures it for generated and extreme tunings, in windows from 340 to 1280 pixels wide. The lines that join a label to its bead are only tested too.
 
 It's also proved that a scale's notes stay in order however they're slid, and that a note goes where it's put or stops 50 cents short of its neighbor. That an example's notes are in order is checked each time its scale is built, and tested for all sixty. Names, frequencies and the chaining of the groups' tunings are only tested. The tests check the pitches that the synthesizer is asked for, and measure the one that it makes for a single key.
@@ -55,16 +67,17 @@ It's also proved that a scale's notes stay in order however they're slid, and th
 ## Where the brief was silent
 
 - A note that's exactly halfway between two keys goes to the lower one. A note that's exactly at the tolerance isn't listed.
-- When two notes fall on one key and either is listed, the list lends one a spare key: the nearest that no other note needs, or the lower of two. A note that's within the tolerance keeps the shared key, and otherwise the lower note does. If both are within it, they go on sharing. Where the reader has slid several notes close together, a spare can be semitones away, and out of order with its neighbors.
+- When two notes fall on one key and either is listed, the list lends one a spare key: the nearest that no other note needs, or the lower of two. A note that's within the tolerance keeps the shared key, and the listed notes take their keys from low to high. If both are within it, they go on sharing. A row is marked "spare" whenever its key isn't its note's nearest.
 - Home and its octave stay 1200 cents apart, and move only with the whole phrase, which can start from G3 to G4. They're two keys, so each gets its own row in the list. The other notes stop 50 cents short of their neighbors.
 - Crowded labels move sideways, and a bead never does. A line leads from each name to its bead, and a miss that moves takes the middle of its thread along. Figure 2's group names move too, and keep their outlines' colors.
-- Sliding a note makes a tuning called "Yours". There's one for each scale, and sliding from an example again replaces it. Nothing is kept after a reload.
+- Sliding one of an example's notes adds a tuning to that scale's row: "Yours", then "Yours 2". Sliding one of the reader's own changes it in place, and Figure 2 can delete it. When the row needs another line, the drawing below it moves down.
+- The browser keeps those tunings, for all its tabs. Each tab keeps its own scale, tuning, start, keyboard and tolerance, and a new one begins with the latest. Figure 1's note and the sound switch start afresh.
 - A chosen start outlasts a change of scale. A phrase that's at home follows each scale's usual home.
 - A note is named for its nearest quarter tone, with one spelling for each, so a moved scale may not be spelled as a musician would write it.
 - The oud player's and the singer's tunings are invented, and the page says so. No maqam musician has reviewed the essay.
 
 ## The code
 
-In site/src, rules/ has the music's arithmetic, the spacing of labels and their claims, with no vars or views. tuning.stet has the state that the figures share, chapters/ has the text and figures, parts/ has the drawings and controls, and sound/ has the player and the synthesizer.
+In site/src, rules/ has the music's arithmetic, the spacing of labels and their claims, with no vars or views. tuning.stet has the state that the figures share, bookmark.stet saves the reader's choices, chapters/ has the text and figures, parts/ has the drawings and controls, and sound/ has the player and the synthesizer. After changing a type that's saved, run `stet accept` and commit saved/.
 
-Of Stet's parts, it uses the look, icons, extra/data_table for the retuning list, and widgets/list_keys for the drawn keyboards. It leaves widgets/range_slider, which is for two thumbs, so each bead is the browser's own slider. It leaves widgets/tabs, since the rows of buttons change shared settings and don't switch panels.
+Of Stet's parts, it uses the look, icons, extra/data_table for the retuning list, widgets/dialog to confirm a deletion, and widgets/list_keys for the drawn keyboards. It leaves widgets/range_slider, which is for two thumbs, so each bead is the browser's own slider. It leaves widgets/tabs, since the rows of buttons change shared settings and don't switch panels.
