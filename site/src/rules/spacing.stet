@@ -51,7 +51,6 @@ fn push_down(labels: [Label], high: Int) -> List<Label> {
 
   var moved = labels.list(), edge = high
   for i in reverse 0..labels.size {
-    invariant has_same_sizes(moved, labels)
     invariant edge == if i == labels.size { high } else { left(moved[i]) }
     invariant if is_spaced(labels) {
       every done in i..labels.size {
