@@ -20,6 +20,7 @@ pub data Place {
   tolerance: Tolerance = 10,
   keyboard: Keyboard = :twelve,
 }
+
 pub Place is Json
 
 // Each tab keeps its own place, so that two can be compared. A new tab begins at the latest one.

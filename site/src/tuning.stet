@@ -17,6 +17,7 @@ pub live own_entries = @own.value.entries(@chosen)
 pub live own_entry = @own_entries.first_where(entry => {
   bookmark.place.prefers_own and bookmark.place.last_own.get(@chosen) == entry.number
 })
+
 pub live example: Example? = if @own_entry is none { bookmark.place.last_example } else { none }
 
 live current = if @own_entry is some(entry) {

@@ -33,7 +33,8 @@ pub view Gauges(
           ></div>
           <div class="tip" style.bottom="{dial.percent(gap)}%"></div>
           if playing is some(now) and now.wanted == pitch {
-            // If the reader has moved the note since it was played, its old pitch may be off the dial.
+            // If the reader has moved the note since it was played, its old pitch may be off the
+            // dial.
             reading = now.sounded - keyboard.nearest_key(pitch)
             if reading.abs() <= 50 {
               <div class="sounded" style.bottom="{dial.percent(reading)}%"></div>

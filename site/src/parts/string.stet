@@ -42,7 +42,15 @@ pub view Leaders(span: Span, pitches: List<Int>, places: List<Int>) {
 // Lets the reader slide the Bead that comes next. It's the browser's own slider, made invisible and
 // laid along the string, so it works by mouse, touch, keys and screen reader. Its numbers count
 // cents from `home`, and `below` is where the note before it is.
-pub view Grip(span: Span, home: Int, offset: Int, below: Int, reach: (Int, Int), label: Str, on.slide: Int) {
+pub view Grip(
+  span: Span,
+  home: Int,
+  offset: Int,
+  below: Int,
+  reach: (Int, Int),
+  label: Str,
+  on.slide: Int,
+) {
   <Slider
     class="grip"
     aria-label={label}

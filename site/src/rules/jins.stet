@@ -9,6 +9,7 @@ pub table Jins | label: Str | arabic: Str {
   nahawand     | "Nahawand" | "نهاوند"
   sikah        | "Sikah"    | "سيكاه"
 }
+
 pub Jins is Json
 
 // The first two were made up for the essay. The third takes the written signs at face value.
@@ -17,6 +18,7 @@ pub table Example | label: Str {
   singer          | "Our singer"
   paper           | "On paper"
 }
+
 pub Example is Json
 
 // Each note's distance above the first one of its jins, in cents.

@@ -7,6 +7,7 @@ pub table Keyboard | step: Int | label: Str {
   twelve           | 100       | "12 steps"
   twenty_four      | 50        | "24 steps"
 }
+
 pub Keyboard is Json
 
 // This says where the keys are without using the table, so that the claims check the table too.

@@ -11,7 +11,9 @@ pub Tuning is Json
 pub data Entry { maqam: Maqam, number: Int }
 pub Entry is Json
 
-pub fn Entry.label(self) -> Text { if @number == 1 { "Yours" } else { "Yours {@number}" } }
+pub fn Entry.label(self) -> Text {
+  if @number == 1 { "Yours" } else { "Yours {@number}" }
+}
 
 pub type Notebook { pub readonly tunings: Map<Entry, Tuning> }
 pub Notebook is Json
@@ -20,7 +22,9 @@ pub fn Notebook.new() -> Notebook { Notebook { tunings: Map() } }
 
 // One scale's entries, in order.
 pub fn Notebook.entries(self, maqam: Maqam) -> List<Entry> {
-  claim every entry: Entry { result.has(entry) == (@tunings.has(entry) and entry.maqam == maqam) }
+  claim every entry: Entry {
+    result.has(entry) == (@tunings.has(entry) and entry.maqam == maqam)
+  }
 
   @tunings.keys().filter(entry => entry.maqam == maqam).sorted_by(entry => entry.number)
 }
