@@ -24,3 +24,8 @@ pub fn build_scale(tab: BrowserTab, lower: Str, upper: Str) {
 pub fn note_slider(parent: Str, number: Int) -> Text {
   css("{parent} [aria-label='Note {number} of the scale']")
 }
+
+// The retuning list's keys and cents, such as "E♭4 (spare) up 80".
+pub fn turns(tab: BrowserTab) -> List<Text> {
+  tab.texts(css("#retune tbody tr", showing: "Hz")).map(row => "{row.cut_text(" cent").0}")
+}

@@ -1,0 +1,65 @@
+// Each scale begins where a musician would look for it.
+import test_tabs { BrowserTab, css, open_blank_tab, open_tab }
+import ../sound/listening { FakeSpeaker }
+import ../sound/speaker { Speaker }
+import ./reading { build_scale, note_slider, press, shown, turns }
+
+with test_tabs, Speaker = FakeSpeaker {}
+
+fn whereabouts(tab: BrowserTab) -> Text { shown(tab, "#move .controls .verdict") }
+
+test "Iraq's home is an octave below Rast's seventh note" {
+  tab = open_tab("/")
+  build_scale(tab, "Sikah", "Bayati")
+  expect shown(tab, "#build .tag b") == "B½♭ | C | D | E½♭ | F | G | A | B½♭"
+  expect whereabouts(tab) == "Maqam Iraq on B½♭3 −6¢, its usual home"
+  expect turns(tab) == ["B♭3 up 44", "E♭4 up 36", "B♭4 up 44"]
+  press(tab, "#build", "Our singer")
+  expect whereabouts(tab) == "Maqam Iraq on B½♭3 +14¢, its usual home"
+  press(tab, "#build", "On paper")
+  expect whereabouts(tab) == "Maqam Iraq on B½♭3, its usual home"
+
+  press(tab, "#build", "Our oud player")
+  build_scale(tab, "Sikah", "Rast")
+  expect whereabouts(tab) == "Maqam Sikah on E½♭4 −8¢, its usual home"
+}
+
+test "Ushaq Masri's home is D" {
+  tab = open_tab("/")
+  build_scale(tab, "Nahawand", "Bayati")
+  expect shown(tab, "#build .tag b") == "D | E | F | G | A | B½♭ | C | D"
+  expect whereabouts(tab) == "Maqam Ushaq Masri on D4, its usual home"
+  expect turns(tab) == ["F4 down 18", "B♭4 up 34"]
+}
+
+// Opens the page on one saved tuning, in the form that an earlier version of the page wrote.
+fn open_saved(lower: Str, upper: Str, home: Int, offsets: Str) -> BrowserTab {
+  pairing = `{"lower":"` + "{lower}" + `","upper":"` + "{upper}" + `"}`
+  tunings = `{"tunings":[[{"maqam":MAQAM,"number":1},{"home":HOME,"scale":{"offsets":[CENTS]}}]]}`
+  place = `{"maqam":MAQAM,"last_example":"oud","last_own":[[MAQAM,1]],"prefers_own":true,`
+    + `"tolerance":10,"keyboard":"twelve"}`
+
+  tab = open_blank_tab()
+  tab.store(
+    :local,
+    "tunings",
+    tunings.replace("MAQAM", pairing).replace("HOME", "{home}").replace("CENTS", offsets),
+  )
+  tab.store(:local, "latest-place", place.replace("MAQAM", pairing))
+  tab.visit("/")
+  tab
+}
+
+test "a tuning that was saved on C keeps its pitches, and its home isn't called usual" {
+  tab = open_saved("nahawand", "bayati", 0, "0,205,282,498,702,834,996,1200")
+  expect turns(tab) == ["E♭4 down 18", "A♭4 up 34"]
+  expect whereabouts(tab) == "Maqam Ushaq Masri on C4, its home"
+
+  tab.type(note_slider("#build", 2), "206")
+  press(tab, "#move", "+100")
+  expect whereabouts(tab) == "Maqam Ushaq Masri on C♯4, up 100 cents"
+  tab.click("Back home")
+  expect whereabouts(tab) == "Maqam Ushaq Masri on C4, its home"
+  press(tab, "#build", "Our oud player")
+  expect whereabouts(tab) == "Maqam Ushaq Masri on D4, its usual home"
+}
