@@ -1,5 +1,7 @@
 // Each scale begins where a musician would look for it.
 import test_tabs { BrowserTab, css, open_blank_tab, open_tab }
+import ../rules/jins { Example, Jins }
+import ../rules/maqam
 import ../sound/listening { FakeSpeaker }
 import ../sound/speaker { Speaker }
 import ./reading { build_scale, note_slider, press, shown, turns }
@@ -62,4 +64,43 @@ test "a tuning that was saved on C keeps its pitches, and its home isn't called 
   expect whereabouts(tab) == "Maqam Ushaq Masri on C4, its home"
   press(tab, "#build", "Our oud player")
   expect whereabouts(tab) == "Maqam Ushaq Masri on D4, its usual home"
+}
+
+// Where each scale is written, for our oud player, our singer and on paper. A pairing that has no
+// name begins where its lower jins usually does.
+table written_homes(lower: Jins, upper: Jins) -> List<Text> {
+  :sikah             | :bayati => ["B½♭3 −6¢", "B½♭3 +14¢", "B½♭3"]
+  :sikah             | _       => ["E½♭4 −8¢", "E½♭4 +12¢", "E½♭4"]
+  :nahawand          | :bayati => ["D4", "D4", "D4"]
+  :bayati or :hijaz  | _       => ["D4", "D4", "D4"]
+  :rast or :nahawand | _       => ["C4", "C4", "C4"]
+}
+
+test "every example begins on its written home, and so does a tuning that's made from it" {
+  set_time_limit(120s)
+  pairing = each(maqam.pairings)
+  homes = written_homes(pairing.lower, pairing.upper)
+  tab = open_tab("/")
+  build_scale(tab, pairing.lower.label, pairing.upper.label)
+  for i, example in Example.all {
+    press(tab, "#build", example.label)
+    expect whereabouts(tab).ends_with(" on {homes[i]}, its usual home")
+    tab.type(note_slider("#build", 2), "77")
+  }
+
+  for i, label in ["Yours", "Yours 2", "Yours 3"] {
+    press(tab, "#build", label)
+    expect whereabouts(tab).ends_with(" on {homes[i]}, its usual home")
+  }
+}
+
+test "a saved tuning stays on its home, which is called usual only if an example begins there" {
+  set_time_limit(120s)
+  pairing = each(maqam.pairings)
+  for (home, name) in [(-136, "B½♭3 +14¢"), (0, "C4"), (200, "D4"), (342, "E½♭4 −8¢")] {
+    tab = open_saved(pairing.lower.name, pairing.upper.name, home, "0,77,300,500,700,900,1000,1200")
+    is_usual = written_homes(pairing.lower, pairing.upper).has(name)
+    expect whereabouts(tab).ends_with(" on {name}, its {if is_usual { "usual " } else { "" }}home")
+    tab.close()
+  }
 }
