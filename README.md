@@ -23,7 +23,7 @@ It's written in Stet, whose pages are experimental. It has no server, and has be
 
 1. **May the list move a note that's within the tolerance, to keep the keys in order?** The brief says that it has just the notes beyond it, so today it doesn't. With notes at 380, 430 and 500 and a tolerance of 20, E4 and F4 stay put, and the list turns E♭4 up 130 cents, past E4. With notes packed tighter it can ask for about three semitones, which an instrument may not offer. No example tuning does either. The list could shift such neighbors along, or say that no key will do.
 2. **Does the pianist's instrument tune each key by itself?** The letter says so, and the list relies on it. One that tunes all octaves of a key together couldn't follow a list that lends B3 while B4 is in use.
-3. **Can a maqam musician check the homes and the names?** A scale's home is that of its lower jins, and Figure 5 calls that "its usual home". So Iraq is on E½♭ and Ushaq Masri on C, though they're commonly written on B½♭ and D. Each quarter tone has one spelling, so Hijaz on E has an A♭ where a musician would write G♯. Each named maqam could have its own home and spelling.
+3. **Can a maqam musician check the names?** Each quarter tone has one spelling, so Hijaz on E has an A♭ where a musician would write G♯. Each named maqam could have its own spelling.
 4. **Should the names in Figures 3 and 5 make room too?** On a phone, the names of close notes can print over each other or a neighboring bar there. Only Figures 2 and 4 were asked to prevent that. The rolls could name each pitch once, or leave the names out on a phone.
 
 ## The rules that it keeps
@@ -62,7 +62,7 @@ The wording of the rows and the warnings is only tested, by a model pianist who 
 
 **In Figures 2 and 4, every note's name, cents and miss can be read, wherever it's slid.** It's proved that labels of given widths come out in order with none over another, that they stay inside their row if together they fit it, and that none moves if all have room. The widths are estimates, so that the real text fits is only tested: Chromium measures it for generated and extreme tunings, in windows from 340 to 1280 pixels wide. The lines that join a label to its bead are only tested too.
 
-It's also proved that a scale's notes stay in order however they're slid, and that a note goes where it's put or stops 50 cents short of its neighbor. That an example's notes are in order is checked each time its scale is built, and tested for all sixty. Names, frequencies and the chaining of the groups' tunings are only tested. The tests check the pitches that the synthesizer is asked for, and measure the one that it makes for a single key.
+It's also proved that a scale's notes stay in order however they're slid, and that a note goes where it's put or stops 50 cents short of its neighbor. That an example's notes are in order is checked each time its scale is built, and tested for all sixty. Homes, names, frequencies and the chaining of the groups' tunings are only tested. The tests check the pitches that the synthesizer is asked for, and measure the one that it makes for a single key.
 
 ## Where the brief was silent
 
@@ -72,6 +72,7 @@ It's also proved that a scale's notes stay in order however they're slid, and th
 - Crowded labels move sideways, and a bead never does. A line leads from each name to its bead, and a miss that moves takes the middle of its thread along. Figure 2's group names move too, and keep their outlines' colors.
 - Sliding one of an example's notes adds a tuning to that scale's row: "Yours", then "Yours 2". Sliding one of the reader's own changes it in place, and Figure 2 can delete it. When the row needs another line, the drawing below it moves down.
 - The browser keeps those tunings, for all its tabs. Each tab keeps its own scale, tuning, start, keyboard and tolerance, and a new one begins with the latest. Figure 1's note and the sound switch start afresh.
+- A scale's usual home is its lower jins's: C4 for Rast and Nahawand, D4 for Bayati and Hijaz, and Rast's third note for Sikah. But Ushaq Masri's is D4, and Iraq's is an octave below Rast's seventh note. A saved tuning keeps the home that it was made on, and if no example of its scale begins there, Figure 5 says "its home" without "usual".
 - A chosen start outlasts a change of scale. A phrase that's at home follows each scale's usual home.
 - A note is named for its nearest quarter tone, with one spelling for each, so a moved scale may not be spelled as a musician would write it.
 - The oud player's and the singer's tunings are invented, and the page says so. No maqam musician has reviewed the essay.

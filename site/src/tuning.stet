@@ -24,12 +24,16 @@ live current = if @own_entry is some(entry) {
   @own.value.tunings.get(entry) else panic("every entry has its tuning")
 } else {
   Tuning {
-    home: jins.usual_home(@chosen.lower, bookmark.place.last_example),
+    home: @chosen.usual_home(bookmark.place.last_example),
     scale: @chosen.scale(bookmark.place.last_example),
   }
 }
 
 pub live home: Int = @current.home
+
+// A saved tuning keeps the home that it was made on, even if no example begins there any longer.
+pub live is_home_usual = Example.all.any(choice => @chosen.usual_home(choice) == @home)
+
 pub live notes = @current.scale
 pub live pitches = @notes.pitches(@home)
 pub live melody = Phrase.in_scale(@notes, @home)

@@ -88,7 +88,7 @@ fn whereabouts() -> Text {
   distance = tuning.start - tuning.home
   cents = distance.abs().with_noun("cent", "cents")
   moved = if distance == 0 {
-    "its usual home"
+    if tuning.is_home_usual { "its usual home" } else { "its home" }
   } else if distance > 0 {
     "up {cents}"
   } else {

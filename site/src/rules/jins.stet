@@ -39,13 +39,3 @@ pub table offsets(jins: Jins, example: Example) -> List<Int> {
   :sikah    | :singer => [0, 136, 340]
   :sikah    | :paper  => [0, 150, 350]
 }
-
-// Where a scale that begins with this jins is usually written. Sikah begins on Rast's third note,
-// so even its home depends on who's playing.
-pub fn usual_home(jins: Jins, example: Example) -> Int {
-  match jins {
-    :rast | :nahawand => 0
-    :bayati | :hijaz => 200
-    :sikah => offsets(:rast, example)[2]
-  }
-}

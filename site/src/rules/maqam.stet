@@ -50,6 +50,18 @@ pub fn Maqam.scale(self, example: Example) -> Scale {
   Scale.from_offsets(offsets) else panic("an example's notes are out of order")
 }
 
+// Where the scale is usually written. Sikah begins on Rast's third note, and Iraq an octave below
+// its seventh, so even their homes depend on who's playing.
+pub fn Maqam.usual_home(self, example: Example) -> Int {
+  rast = Maqam { lower: :rast, upper: :rast }.scale(example).offsets
+  match (@lower, @upper) {
+    (:sikah, :bayati) => rast[6] - octave
+    (:sikah, _) => rast[2]
+    (:nahawand, :bayati) | (:bayati | :hijaz, _) => 200
+    (:rast | :nahawand, _) => 0
+  }
+}
+
 pub fn Maqam.name(self) -> Str? { name_of(@lower, @upper) }
 
 // Several maqamat have a choice of upper groups, so a name can cover two pairings.

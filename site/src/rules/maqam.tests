@@ -31,5 +31,6 @@ test "no scale has just one tuning: there are three, and their inner notes slide
 }
 
 test "Sikah's home follows the example's third note of Rast" {
-  expect Example.all.map(example => jins.usual_home(:sikah, example)) == [342, 362, 350]
+  sikah = Maqam { lower: :sikah, upper: :rast }
+  expect Example.all.map(example => sikah.usual_home(example)) == [342, 362, 350]
 }
