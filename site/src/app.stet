@@ -7,8 +7,10 @@ import ./chapters/melody { MelodyChapter }
 import ./chapters/move { MoveChapter }
 import ./chapters/retune { RetuneChapter }
 import ./chapters/slide { SlideChapter }
+import ./parts/keys { Keys }
 import ./parts/sound_bar { SoundBar }
 import ./rules/notebook { Notebook }
+import ./rules/pitch
 import ./sound/sound
 import ./sound/speaker { Speaker }
 import ./sound/synthesizer { Synthesizer }
@@ -26,6 +28,9 @@ claim never uses sound.switch except [SoundBar]
 // A tuning is deleted only once the reader has said yes.
 claim before tuning.delete(_) { dialog.confirm returned true }
 claim never uses Notebook.remove except [tuning.delete]
+
+// Only a key or one of Figure 1's notes is named by its pitch alone. A scale's note never is.
+claim never uses pitch.note_name except [Keys, SlideChapter, pitch.key_name]
 
 view Page() {
   <header class="masthead">

@@ -6,11 +6,9 @@ import ../rules/jins { Example }
 import ../rules/maqam
 import ../sound/listening { FakeSpeaker, plucked }
 import ../sound/speaker { Speaker }
-import ./reading { build_scale, note_slider, press }
+import ./reading { build_scale, note_slider, number, press }
 
 with test_tabs, Speaker = FakeSpeaker {}
-
-fn number(text: Str) -> Int { text.to_int() else panic("that's no number") }
 
 // The pitch of a key such as "E½♭4".
 fn key_called(name: Str) -> Int {

@@ -1,8 +1,12 @@
 // A scale's notes are spelled as a pianist expects, wherever they're named.
+import random
 import test_tabs { BrowserTab, css, open_tab }
+import ../rules/jins { Example }
+import ../rules/maqam
+import ../rules/musician { Written, write_out }
 import ../sound/listening { FakeSpeaker }
 import ../sound/speaker { Speaker }
-import ./reading { build_scale, note_slider, press, shown }
+import ./reading { build_scale, note_slider, number, press, shown }
 
 with test_tabs, Speaker = FakeSpeaker {}
 
@@ -35,4 +39,83 @@ test "a note that's too far from its due letter has its plain name" {
   }
 
   expect shown(tab, "#build .tag b") == "C | D | E | F½♭ | F | A | B½♭ | C"
+}
+
+const tune: List<Int> = [0, 1, 2, 1, 3, 2, 4, 7, 6, 5, 4, 3, 2, 1, 0]
+
+fn expect_roll_named(tab: BrowserTab, figure: Str, written: [Written]) {
+  expect spoken_phrase(tab, figure)
+    == "The phrase: {tune.map(degree => written[degree].exact).join(", ")}"
+  expect tab.texts(css("{figure} .name")) == tune.map(degree => written[degree].short)
+}
+
+// Figures 2 to 4 show the scale on its home.
+fn expect_named_at_home(tab: BrowserTab, pitches: [Int], groups: [Int]) {
+  written = write_out(pitches)
+  names = written.map(note => note.short)
+  for figure in ["#build", "#compare"] {
+    expect tab.texts(css("{figure} .tag b")) == names
+    for degree in 1..=6 {
+      expect tab.attribute(note_slider(figure, degree + 1), "aria-valuetext")
+        == "{pitches[degree] - pitches[0]} cents, near {names[degree]}"
+    }
+  }
+
+  group_homes = groups.map(degree => names[degree])
+  expect tab.texts(css("#build h3")).map(title => "{title.words().list()[3]}") == group_homes
+  overlap = shown(tab, "#build .verdict").cut(',').0.cut('.').0
+  expect overlap == "The groups overlap on {group_homes[1..].join(" and ")}"
+
+  expect_roll_named(tab, "#melody", written)
+  misses = pitches.map(pitch => 50 - (pitch.floor_mod(100) - 50).abs())
+  worst = misses.find_where(miss => miss == misses.max()) else panic("there are notes")
+  expect misses[worst] == 0
+    or shown(tab, "#melody .verdict").starts_with("The piano misses {names[worst]} the most")
+}
+
+// Figures 5 and 6 show it from the reader's start. The tolerance is 0.
+fn expect_named_once_moved(tab: BrowserTab, pitches: [Int]) {
+  written = write_out(pitches)
+  expect_roll_named(tab, "#move", written)
+  expect shown(tab, "#move .controls .verdict").contains(" on {written[0].exact}, ")
+  expect tab.attribute("Starting pitch", "aria-valuetext") == written[0].exact
+
+  expect tab.texts(css(".gauge b")) == written.map(note => note.short)
+  expect shown(tab, "#retune .verdict").contains(" on {written[0].exact}: ")
+  listed = [0, 1, 2, 3, 4, 5, 6, 7].filter(degree => pitches[degree] % 100 != 0)
+  expect tab.texts(css("#retune td", showing: "Hz")).map(target => "{target.cut(' ').0}")
+    == listed.map(degree => written[degree].short)
+}
+
+fn pitches_from_start(tab: BrowserTab) -> List<Int> {
+  start = number(tab.value("Starting pitch"))
+  tab.texts(css("#build .tag small")).map(offset => start + number(offset))
+}
+
+// Moves a slider this far, or to its end.
+fn nudge(tab: BrowserTab, slider: Str, distance: Int) {
+  lowest = number(tab.attribute(slider, "min") else panic("no min"))
+  highest = number(tab.attribute(slider, "max") else panic("no max"))
+  tab.type(slider, "{(number(tab.value(slider)) + distance).clamp(lowest, highest)}")
+}
+
+test "every figure spells any tuning as a musician would, from any start" {
+  set_time_limit(120s)
+  place = each(0..maqam.pairings.size)
+  pairing = maqam.pairings[place]
+  var dice = random.new(u64(place))
+  tab = open_tab("/")
+  build_scale(tab, pairing.lower.label, pairing.upper.label)
+  press(tab, "#build", Example.all[dice.below(3)].label)
+  tab.type("Tolerance in cents", "0")
+  for note in 2..=7 {
+    nudge(tab, note_slider("#build", note), dice.below(201) - 100)
+  }
+
+  expect_named_at_home(tab, pitches_from_start(tab), pairing.groups().map(group => group.first))
+  expect_named_once_moved(tab, pitches_from_start(tab))
+  for _ in 0..3 {
+    tab.type("Starting pitch", "{dice.below(1201) - 500}")
+    expect_named_once_moved(tab, pitches_from_start(tab))
+  }
 }

@@ -9,6 +9,8 @@ pub fn centers(tab: BrowserTab, selector: Str) -> List<F64> {
   tab.bounding_boxes(css(selector)).map(box => box.x + box.width / 2.0)
 }
 
+pub fn number(text: Str) -> Int { text.to_int() else panic("that's no number") }
+
 pub fn is_same_pixel(one: F64, other: F64) -> Bool { (one - other).abs() < 1.0 }
 
 // Several figures have a button with the same label, so this presses the one inside `parent`.
@@ -21,8 +23,8 @@ pub fn build_scale(tab: BrowserTab, lower: Str, upper: Str) {
   press(tab, "[aria-label='Upper jins']", upper)
 }
 
-pub fn note_slider(parent: Str, number: Int) -> Text {
-  css("{parent} [aria-label='Note {number} of the scale']")
+pub fn note_slider(parent: Str, note: Int) -> Text {
+  css("{parent} [aria-label='Note {note} of the scale']")
 }
 
 // The retuning list's keys and cents, such as "E♭4 (spare) up 80".
