@@ -30,7 +30,7 @@ claim before tuning.delete(_) { dialog.confirm returned true }
 claim never uses Notebook.remove except [tuning.delete]
 
 // Only a key or one of Figure 1's notes is named by its pitch alone. A scale's note never is.
-claim never uses pitch.note_name except [Keys, SlideChapter, pitch.key_name]
+claim never uses pitch.note_name except [Keys, SlideChapter]
 
 view Page() {
   <header class="masthead">

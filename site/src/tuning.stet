@@ -5,6 +5,7 @@ import ./rules/jins { Example, Jins }
 import ./rules/maqam { Maqam }
 import ./rules/notebook { Entry, Notebook, Tuning }
 import ./rules/phrase { Phrase, highest_start, lowest_start }
+import ./rules/pitch { spell }
 import ./rules/scale { InnerDegree }
 
 pub live chosen = bookmark.place.maqam
@@ -36,6 +37,7 @@ pub live is_home_usual = Example.all.any(choice => @chosen.usual_home(choice) ==
 
 pub live notes = @current.scale
 pub live pitches = @notes.pitches(@home)
+pub live names = spell(@pitches)
 pub live melody = Phrase.in_scale(@notes, @home)
 pub live title = if @chosen.name() is some(name) { "Maqam {name}" } else { "Your pairing" }
 
@@ -68,6 +70,7 @@ pub fn slide(degree: InnerDegree, offset: Int) {
 pub fn delete(entry: Entry) { @own.change(it => it.remove(entry)) }
 
 pub live start: Int = bookmark.place.start else @current.home
+pub live moved_names = spell(@notes.pitches(@start))
 pub live moved_melody = @melody.moved_to(@start)
 
 pub fn move_to(pitch: Int) {

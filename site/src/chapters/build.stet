@@ -10,7 +10,7 @@ import ../rules/jins { Jins }
 import ../rules/maqam { Group }
 import ../rules/notebook { Entry }
 import ../rules/phrase { Phrase }
-import ../rules/pitch { intervals, note_name }
+import ../rules/pitch { intervals }
 import ../sound/player { PlayButton }
 import ../tuning
 
@@ -122,7 +122,7 @@ view GroupCard(group: Group, place: Int) {
 
   <div class="panel group-{place}">
     <h3>
-      "Jins {group.jins.label} on {note_name(@pitches[0])} "
+      "Jins {group.jins.label} on {tuning.names[group.first].short()} "
       <span lang="ar" dir="rtl">{group.jins.arabic}</span>
     </h3>
     <p>{character(group.jins)}</p>
@@ -139,7 +139,7 @@ table character(kind: Jins) -> Str {
 }
 
 fn verdict() -> Text {
-  shared = @groups[1..].map(group => note_name(tuning.pitches[group.first])).join(" and ")
+  shared = @groups[1..].map(group => tuning.names[group.first].short()).join(" and ")
   if tuning.chosen.name() is some(name) {
     "The groups overlap on {shared}, and make a scale of Maqam {name}."
   } else {

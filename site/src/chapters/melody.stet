@@ -4,7 +4,7 @@ import ../parts/essay { Chapter, Figure }
 import ../parts/roll { Legend, Roll }
 import ../parts/span { Span }
 import ../rules/keyboard { Keyboard }
-import ../rules/pitch { note_name, octave }
+import ../rules/pitch { name_among, octave }
 import ../sound/player { PlayButton }
 import ../tuning
 
@@ -25,7 +25,12 @@ pub view MelodyChapter() {
       caption="Each stripe is a piano key, and the piano can sound only the thin line along its middle."
     >
       <ScaleChoices/>
-      <Roll span={@span} phrase={tuning.melody} playhead={player.playhead(figure)}/>
+      <Roll
+        span={@span}
+        phrase={tuning.melody}
+        names={tuning.names}
+        playhead={player.playhead(figure)}
+      />
       <Legend/>
       <p class="verdict">{verdict()}</p>
       <div class="buttons">
@@ -54,5 +59,6 @@ fn verdict() -> Text {
     return "In this tuning every note is on a key, so the piano loses nothing."
   }
 
-  "The piano misses {note_name(worst)} the most, by {gap.with_noun("cent", "cents")}."
+  name = name_among(tuning.names, worst).short()
+  "The piano misses {name} the most, by {gap.with_noun("cent", "cents")}."
 }

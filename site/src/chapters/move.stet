@@ -4,7 +4,7 @@ import ../parts/essay { Chapter, Figure }
 import ../parts/roll { Ghost, Legend, Roll }
 import ../parts/span { Span }
 import ../rules/phrase { Phrase, highest_start, lowest_start }
-import ../rules/pitch { exact_name, intervals, octave, signed }
+import ../rules/pitch { intervals, octave, signed }
 import ../sound/player { PlayButton }
 import ../tuning
 
@@ -31,7 +31,12 @@ pub view MoveChapter() {
     >
       <ScaleChoices/>
       <div class="two-octaves">
-        <Roll span={two_octaves} phrase={tuning.moved_melody} playhead={player.playhead(figure)}>
+        <Roll
+          span={two_octaves}
+          phrase={tuning.moved_melody}
+          names={tuning.moved_names}
+          playhead={player.playhead(figure)}
+        >
           <Ghost span={two_octaves} phrase={tuning.melody}/>
           <Handle/>
         </Roll>
@@ -95,7 +100,7 @@ fn whereabouts() -> Text {
     "down {cents}"
   }
 
-  "{tuning.title} on {exact_name(tuning.start)}, {moved}"
+  "{tuning.title} on {tuning.moved_names[0].exact()}, {moved}"
 }
 
 view Handle() {
@@ -104,7 +109,7 @@ view Handle() {
     type="range"
     aria-label="Starting pitch"
     aria-orientation="vertical"
-    aria-valuetext={exact_name(tuning.start)}
+    aria-valuetext={tuning.moved_names[0].exact()}
     min={lowest_start}
     max={highest_start}
     value={tuning.start}

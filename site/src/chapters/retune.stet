@@ -7,7 +7,7 @@ import ../parts/retuning_list { RetuningList }
 import ../parts/slider { Slider }
 import ../parts/span { Span }
 import ../rules/keyboard { Keyboard }
-import ../rules/pitch { exact_name, key_name }
+import ../rules/pitch { key_name }
 import ../rules/retuning { Tolerance }
 import ../sound/player { PlayButton }
 import ../tuning
@@ -39,7 +39,7 @@ pub view RetuneChapter() {
       <ScaleChoices/>
       <Settings/>
       <Gauges
-        pitches={tuning.notes.pitches(tuning.start)}
+        names={tuning.moved_names}
         listed={@listed}
         keyboard={@instrument}
         tolerance={@tolerance}
@@ -100,7 +100,7 @@ view Versions() {
 view Outcome() {
   <div class="panel">
     <p class="verdict" role="status">{verdict()}</p>
-    <RetuningList changes={@changes} keyboard={@instrument}/>
+    <RetuningList changes={@changes} names={tuning.moved_names} keyboard={@instrument}/>
     for crowded in retuning.crowded_keys(@phrase, @instrument) {
       <p class="crowded">"Two different notes fall on {key_name(crowded)}. {remedy(crowded)}"</p>
     }
@@ -123,5 +123,5 @@ fn verdict() -> Text {
     @listed.size.with_noun("note is", "notes are")
   }
 
-  "{tuning.title} on {exact_name(tuning.start)}: {count} beyond your tolerance."
+  "{tuning.title} on {tuning.moved_names[0].exact()}: {count} beyond your tolerance."
 }

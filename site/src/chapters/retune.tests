@@ -49,7 +49,7 @@ test "the list and the gauges follow the scale, a slid note and the start" {
   tab.type(note_slider("#build", 2), "145")
   tab.type("Starting pitch", "-308")
   expect shown(tab, ".gauge small") == "−8¢ | +37¢ | −14¢ | −10¢ | −6¢ | −28¢ | −12¢ | −8¢"
-  expect shown(tab, ".gauge.beyond b") == "B½♭ | C | E½♯ | G"
+  expect shown(tab, ".gauge.beyond b") == "B½♭ | C | F½♭ | G"
   expect listed_keys(tab) == "B♭3 | C4 | F4 | G4"
 }
 
@@ -96,7 +96,7 @@ test "a list with a spare key fits a small phone" {
   }
 
   tab.type("Tolerance in cents", "20")
-  expect rows(tab)[0] == "E♭4 (spare) up 130 cents E½♯ at 335.4 Hz"
+  expect rows(tab)[0] == "E♭4 (spare) up 130 cents F½♭ at 335.4 Hz"
   (table, line) = (tab.bounding_box(css("#retune table")), tab.bounding_box(css(".crowded")))
   expect is_same_pixel(table.width, line.width)
 }

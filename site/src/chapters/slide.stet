@@ -75,13 +75,20 @@ view Drawing() {
             span={c_to_f}
             home={0}
             offset={pitch}
+            name={note_name(pitch)}
             below={@pitches[i - 1]}
             reach={(e_flat, e_natural)}
             label="The note between E♭ and E"
             on.slide={slide_to(value)}
           />
         }
-        <Bead span={c_to_f} pitch={pitch} home={0} is_lit={@playhead?.index == i}/>
+        <Bead
+          span={c_to_f}
+          pitch={pitch}
+          name={note_name(pitch)}
+          home={0}
+          is_lit={@playhead?.index == i}
+        />
       }
     </OudString>
     <Threads span={c_to_f} pitches={@pitches} keyboard={:twelve}/>

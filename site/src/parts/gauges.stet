@@ -1,6 +1,6 @@
 // A tuner's gauge for each note. The middle is its nearest key, and the band is the tolerance.
 import ../rules/keyboard { Keyboard }
-import ../rules/pitch { note_name, signed }
+import ../rules/pitch { Name, signed }
 import ./span { Span }
 
 const dial = Span { low: -58, high: 58 }
@@ -9,7 +9,7 @@ const dial = Span { low: -58, high: 58 }
 pub data Playing { wanted: Int, sounded: Int }
 
 pub view Gauges(
-  pitches: List<Int>,
+  names: List<Name>,
   listed: List<Int>,
   keyboard: Keyboard,
   tolerance: Int,
@@ -21,7 +21,8 @@ pub view Gauges(
         <span style.bottom="{dial.percent(cents)}%">{label}</span>
       }
     </div>
-    for i, pitch in pitches key i {
+    for i, name in names key i {
+      pitch = name.pitch
       gap = keyboard.gap(pitch)
       <div class="gauge" class.beyond={listed.has(pitch)} class.lit={playing?.wanted == pitch}>
         <div class="dial">
@@ -41,7 +42,7 @@ pub view Gauges(
             }
           }
         </div>
-        <b>{note_name(pitch)}</b>" "<small>"{signed(gap)}¢"</small>
+        <b>{name.short()}</b>" "<small>"{signed(gap)}¢"</small>
       </div>
     }
   </div>

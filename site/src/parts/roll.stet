@@ -1,21 +1,30 @@
 // A phrase as a piano roll. Time runs to the right, and each stripe is a key.
 import ../rules/keyboard { Keyboard }
 import ../rules/phrase { Phrase }
-import ../rules/pitch { exact_name, is_black_key, key_name, note_name, semitone }
+import ../rules/pitch { Name, is_black_key, key_name, name_among, semitone }
 import ../sound/player { Playhead }
 import ./span { Span }
 
-// `children` are drawn over the stripes.
-pub view Roll(span: Span, phrase: Phrase, playhead: Playhead?, children: view()) {
+// `names` are those of the phrase's scale, and `children` are drawn over the stripes.
+pub view Roll(
+  span: Span,
+  phrase: Phrase,
+  names: List<Name>,
+  playhead: Playhead?,
+  children: view(),
+) {
+  live named = phrase.notes.map(note => name_among(names, note.pitch))
+
   <div class="roll">
     <Stripes span={span} playhead={playhead}/>
     <div class="plot">
-      <div role="img" aria-label="The phrase: {phrase.pitches().map(exact_name).join(", ")}">
+      <div role="img" aria-label="The phrase: {@named.map(name => name.exact()).join(", ")}">
         for index, note in phrase.notes key index {
           <TimeSlot phrase={phrase} index={index} is_lit={playhead?.index == index}>
             <NoteMarks
               span={span}
               pitch={note.pitch}
+              name={@named[index].short()}
               playing={if playhead?.index == index { playhead?.pitch } else { none }}
             />
           </TimeSlot>
@@ -55,7 +64,7 @@ view TimeSlot(phrase: Phrase, index: Size, is_lit: Bool = false, children: view(
 }
 
 // The note, its nearest key and the gap between them. Whichever is `playing` is lit.
-view NoteMarks(span: Span, pitch: Int, playing: Int?) {
+view NoteMarks(span: Span, pitch: Int, name: Str, playing: Int?) {
   live nearest = Keyboard.twelve.nearest_key(pitch)
 
   <div
@@ -65,7 +74,7 @@ view NoteMarks(span: Span, pitch: Int, playing: Int?) {
   ></div>
   <div class="keyed" class.lit={playing == @nearest} style.bottom="{span.percent(@nearest)}%"></div>
   <div class="note" class.lit={playing == pitch} style.bottom="{span.percent(pitch)}%"></div>
-  <span class="name" style.bottom="{span.percent(max(pitch, @nearest))}%">{note_name(pitch)}</span>
+  <span class="name" style.bottom="{span.percent(max(pitch, @nearest))}%">{name}</span>
 }
 
 // The outline of a phrase, to draw in a Roll.

@@ -9,16 +9,18 @@ import ./string { Bead, Grip, Leaders, OudString }
 pub live scale_span = Span { low: tuning.home - 65, high: tuning.home + octave + 65 }
 
 pub view ScaleString(playhead: Playhead?) {
-  live tag_places = string.tag_places(@scale_span, tuning.pitches, tuning.home)
+  live tag_places = string.tag_places(@scale_span, tuning.names, tuning.home)
 
   <OudString>
     <Leaders span={@scale_span} pitches={tuning.pitches} places={@tag_places}/>
     for index, offset in tuning.notes.offsets key index {
+      name = tuning.names[index].short()
       if InnerDegree.of(index) is some(degree) {
         <Grip
           span={@scale_span}
           home={tuning.home}
           offset={offset}
+          name={name}
           below={tuning.notes.offsets[degree - 1]}
           reach={tuning.notes.reach(degree)}
           label="Note {degree + 1} of the scale"
@@ -28,6 +30,7 @@ pub view ScaleString(playhead: Playhead?) {
       <Bead
         span={@scale_span}
         pitch={tuning.home + offset}
+        name={name}
         home={tuning.home}
         is_lit={playhead?.index == index}
         tag_shift={@tag_places[index] - tuning.pitches[index]}

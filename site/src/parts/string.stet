@@ -1,6 +1,6 @@
 // A fretless string, with a bead for each note and threads that lead to the keys.
 import ../rules/keyboard { Keyboard }
-import ../rules/pitch { note_name }
+import ../rules/pitch { Name }
 import ./labels { Wanted }
 import ./slider { Slider }
 import ./span { Span }
@@ -10,23 +10,23 @@ pub view OudString(children: view()) {
 }
 
 // The bead's tag counts cents from `home`, and is drawn `tag_shift` cents along from the bead.
-pub view Bead(span: Span, pitch: Int, home: Int, is_lit: Bool, tag_shift: Int = 0) {
+pub view Bead(span: Span, pitch: Int, name: Str, home: Int, is_lit: Bool, tag_shift: Int = 0) {
   <div class="bead" class.lit={is_lit} style.left="{span.percent(pitch)}%">
     <span class="tag" style.margin-left="{span.share(tag_shift)}cqw">
-      <b>{note_name(pitch)}</b>" "<small>"{pitch - home}"</small>
+      <b>{name}</b>" "<small>"{pitch - home}"</small>
     </span>
   </div>
 }
 
 // The pitch over which each bead's tag has room.
-pub fn tag_places(span: Span, pitches: [Int], home: Int) -> List<Int> {
-  labels.places(span, pitches.map(pitch => tag_label(pitch, home)))
+pub fn tag_places(span: Span, names: [Name], home: Int) -> List<Int> {
+  labels.places(span, names.map(name => tag_label(name, home)))
 }
 
 // A tag is as wide as its bold name or its small digits, whichever needs more.
-fn tag_label(pitch: Int, home: Int) -> Wanted {
-  ems = max(0.8 * F64(note_name(pitch).char_count()), 0.5 * F64("{pitch - home}".size))
-  Wanted { pitch, rems: ems * labels.text_size }
+fn tag_label(name: Name, home: Int) -> Wanted {
+  ems = max(0.8 * F64(name.short().char_count()), 0.5 * F64("{name.pitch - home}".size))
+  Wanted { pitch: name.pitch, rems: ems * labels.text_size }
 }
 
 // A line from each tag down to its bead.
@@ -46,6 +46,7 @@ pub view Grip(
   span: Span,
   home: Int,
   offset: Int,
+  name: Str,
   below: Int,
   reach: (Int, Int),
   label: Str,
@@ -54,7 +55,7 @@ pub view Grip(
   <Slider
     class="grip"
     aria-label={label}
-    aria-valuetext="{offset} cents, near {note_name(home + offset)}"
+    aria-valuetext="{offset} cents, near {name}"
     min={reach.0}
     max={reach.1}
     at={offset}
