@@ -1,7 +1,7 @@
 import test_tabs { BrowserTab, css, open_tab, wait }
 import ../sound/listening { FakeSpeaker, plucked }
 import ../sound/speaker { Speaker }
-import ./reading { build_scale, is_same_pixel, note_slider, press, shown }
+import ./reading { build_scale, is_same_pixel, note_slider, press, shown, turns }
 
 with test_tabs, Speaker = FakeSpeaker {}
 
@@ -183,4 +183,52 @@ test "the list doesn't put the higher of two notes on the lower key" {
   tab.type("Starting pitch", "220")
   expect rows(tab)[1..3]
     == ["F4 (spare) up 70 cents F½♯ at 363.6 Hz", "F♯4 up 20 cents F♯ at 374.3 Hz"]
+}
+
+// What's said under the list.
+fn warnings(tab: BrowserTab) -> List<Text> { tab.texts(css("#retune .panel > p:not(.verdict)")) }
+
+fn slide_notes(tab: BrowserTab, notes: [(Int, Int)]) {
+  for (note, cents) in notes { tab.type(note_slider("#build", note), "{cents}") }
+}
+
+test "a key that's turned far, and past its neighbor, is warned of" {
+  tab = open_tab("/")
+  slide_notes(tab, [(3, 380), (4, 430), (5, 500)])
+  tab.type("Tolerance in cents", "20")
+  shared = "Two different notes fall on E4. To tell them apart, the list lends one a spare key."
+  expect turns(tab) == ["E♭4 (spare) up 130", "B♭4 up 44"]
+  expect warnings(tab)
+    == [shared, "Your instrument may not turn E♭4 this far.", "E♭4 will sound higher than E4."]
+
+  tab.type("Tolerance in cents", "19")
+  expect turns(tab) == ["E♭4 (spare) up 80", "E4 up 30", "B♭4 up 44"]
+  expect warnings(tab) == [shared]
+}
+
+fn new_warnings(tab: BrowserTab) -> List<Text> {
+  warnings(tab).filter(warning => not warning.starts_with("Two different notes"))
+}
+
+test "a key isn't out of order with one that's retuned out of its way" {
+  tab = open_tab("/")
+  press(tab, "#build", "On paper")
+  slide_notes(tab, [(2, 190), (5, 850), (4, 770), (3, 710)])
+  tab.type("Tolerance in cents", "0")
+  expect turns(tab).has("F♯4 (spare) up 110")
+  expect new_warnings(tab) == ["Your instrument may not turn F♯4 this far."]
+}
+
+test "the warnings go from the lowest key to the highest, and name each key that's passed" {
+  tab = open_tab("/")
+  slide_notes(tab, [(7, 1150), (6, 1100), (5, 1050), (4, 1000), (3, 950), (2, 900)])
+  expect turns(tab) == ["A♭4 (spare) up 150", "C♯5 (spare) down 250", "D5 (spare) down 250"]
+  expect new_warnings(tab) == [
+    "Your instrument may not turn A♭4 this far.",
+    "A♭4 will sound higher than A4.",
+    "Your instrument may not turn C♯5 this far.",
+    "C♯5 will sound lower than B4 and C5.",
+    "Your instrument may not turn D5 this far.",
+    "D5 will sound lower than C5.",
+  ]
 }
