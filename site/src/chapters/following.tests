@@ -37,6 +37,37 @@ fn warned_keys(tab: BrowserTab) -> List<Int> {
     .map(warning => key_called(warning.cut('.').0.replace("Two different notes fall on ", "")))
 }
 
+// A key, which is turned too "far", or sounds "higher" or "lower" than some others.
+data Surprise { key: Int, how: Text, others: List<Int> = [] }
+
+fn read_surprise(sentence: Str) -> Surprise {
+  plain = sentence.replace(",", "").replace(" and", "").replace(".", "")
+  words = plain.words().list()
+  match words {
+    ["Your", "instrument", "may", "not", "turn", key, "this", "far"] => {
+      Surprise { key: key_called(key), how: "far" }
+    }
+    [key, "will", "sound", how, "than", ..] => {
+      Surprise { key: key_called(key), how, others: words[5..].map(key_called) }
+    }
+    else => panic("that's no warning")
+  }
+}
+
+// What the pianist would find by turning each key, and playing it against all that the phrase uses.
+fn surprises_met(retuned: Map<Int, Int>, pressed: [Int]) -> List<Surprise> {
+  var met = List<Surprise>()
+  for key, pitch in retuned {
+    if (pitch - key).abs() > 100 { met.push(Surprise { key, how: "far" }) }
+    above = pressed.filter(other => other > key and (retuned.get(other) else other) <= pitch)
+    below = pressed.filter(other => other < key and (retuned.get(other) else other) >= pitch)
+    if not above.is_empty() { met.push(Surprise { key, how: "higher", others: above }) }
+    if not below.is_empty() { met.push(Surprise { key, how: "lower", others: below }) }
+  }
+
+  met.sorted_by(surprise => surprise.key)
+}
+
 fn listen_to(tab: BrowserTab, label: Str) -> List<Int> {
   earlier = plucked().size
   tab.click(label)
@@ -63,6 +94,12 @@ fn expect_list_to_work(tab: BrowserTab, start: Int, tolerance: Int, steps: Int) 
   expect retuned.keys().all(key => keys.has(key))
   expect warned_keys(tab)
     == keys.filter(key => scale.count(pitch => nearest(keys, pitch) == key) > 1)
+
+  unlisted = scale.filter(pitch => not retuned.values().has(pitch))
+  pressed =
+    keys.filter(key => retuned.has(key) or unlisted.any(pitch => nearest(keys, pitch) == key))
+  told = tab.texts(css("#retune .panel > p:not(.verdict, .crowded)"))
+  expect told.map(read_surprise) == surprises_met(retuned, pressed)
 
   wanted = listen_to(tab, "Play the ensemble’s notes")
   expect wanted.all(pitch => scale.has(pitch)) and scale.all(pitch => wanted.has(pitch))
@@ -100,4 +137,18 @@ test "the list can be followed with seven notes as close as they go" {
   tab = open_tab("/")
   for note in 2..=7 { tab.type(note_slider("#build", note), "{50 * (note - 1)}") }
   expect_list_to_work(tab, start, tolerance, steps)
+}
+
+test "the list can be followed, and springs no surprise, wherever notes are packed together" {
+  set_time_limit(120s)
+  var dice = random.new(u64(each(0..12)))
+  tab = open_tab("/")
+  for note in reverse 2..=7 { tab.press_in(note_slider("#build", note), "end") }
+  var cents = dice.below(700)
+  for note in 2..=7 {
+    cents += 50 + dice.below(25)
+    tab.type(note_slider("#build", note), "{cents}")
+  }
+
+  expect_list_to_work(tab, dice.below(1201) - 500, dice.below(40), 12)
 }
