@@ -21,9 +21,7 @@ It's written in Stet, whose pages are experimental. It has no server, and has be
 
 ## Questions for the owner
 
-1. **May the list move a note that's within the tolerance, to keep the keys in order?** The brief says that it has just the notes beyond it, so today it doesn't. With notes at 380, 430 and 500 and a tolerance of 20, E4 and F4 stay put, and the list turns E♭4 up 130 cents, past E4. With notes packed tighter it can ask for about three semitones, which an instrument may not offer. No example tuning does either. The list could shift such neighbors along, or say that no key will do.
-2. **Does the pianist's instrument tune each key by itself?** The letter says so, and the list relies on it. One that tunes all octaves of a key together couldn't follow a list that lends B3 while B4 is in use.
-3. **Should the names in Figures 3 and 5 make room too?** On a phone, the names of close notes can print over each other or a neighboring bar there. Only Figures 2 and 4 were asked to prevent that. The rolls could name each pitch once, or leave the names out on a phone.
+1. **Should the names in Figures 3 and 5 make room too?** On a phone, the names of close notes can print over each other or a neighboring bar there. Only Figures 2 and 4 were asked to prevent that. The rolls could name each pitch once, or leave the names out on a phone.
 
 ## The rules that it keeps
 
@@ -43,11 +41,13 @@ The proofs are about functions, and say nothing of a call that panics or never e
 
 - Each row names a key that the keyboard has. No key is listed twice, or taken from a note that needed no retuning.
 - Each listed note picks its nearest key, or the nearest spare one if another note is using that. The rows have just those keys, and trade them only if they'd be out of order.
-- Of two listed notes, the higher is on the higher key. That says nothing of the notes that aren't listed, or of how far a key is turned (question 1).
+- Of two listed notes, the higher is on the higher key. A spare key may still pass a note that isn't listed, and be turned any distance.
 - The retuned phrase has only pitches that those keys can sound, at one pitch each. Listed notes are exact, the rest are on their nearest keys, and none is further out than the tolerance.
 - A key gets a warning exactly when two different notes fall on it. A scale never puts three on one.
 
-The wording of the rows and the warnings is only tested, by a model pianist who turns keys as the printed rows say, in 25 tunings. It's also only tested that no example tuning needs a piano key turned by a whole semitone, or played out of order, at any start and tolerance.
+**Figure 6 warns of a key exactly when it's turned more than 100 cents or will sound out of order.** That's proved of each row, and so is that the warning has just the keys that it passes, among those that the phrase plays without retuning, from low to high. It's also proved that no two of the phrase's keys can sound out of order without a warning.
+
+The wording and the order of the rows and the warnings are only tested, by a model pianist who turns keys as the printed rows say, in 37 tunings. It's also only tested that no example tuning needs a piano key turned by a whole semitone, or played out of order, at any start and tolerance.
 
 **The reader's tunings are kept until they delete one.** It's proved that keeping or deleting a tuning changes no other, that a scale's list of them leaves none out, and that a deletion comes only after a yes. That the page passes on the tuning that's showing, and all of the saving, are only tested: after drawn runs of steps, in one tab or two, every figure reads the same after a reload and every tuning is in its row. If the browser can't save, the page says so and goes on working. If one saved tuning is damaged, none is shown. A browser that's killed may lose its last minute.
 
@@ -69,6 +69,7 @@ It's also proved that a scale's notes stay in order however they're slid, and th
 
 - A note that's exactly halfway between two keys goes to the lower one. A note that's exactly at the tolerance isn't listed.
 - When two notes fall on one key and either is listed, the list lends one a spare key: the nearest that no other note needs, or the lower of two. A note that's within the tolerance keeps the shared key, and the listed notes take their keys from low to high. If both are within it, they go on sharing. A row is marked "spare" whenever its key isn't its note's nearest.
+- The pianist's instrument tunes each key by itself, so a row leaves that key's other octaves alone.
 - Home and its octave stay 1200 cents apart, and move only with the whole phrase, which can start from G3 to G4. They're two keys, so each gets its own row in the list. The other notes stop 50 cents short of their neighbors.
 - Crowded labels move sideways, and a bead never does. A line leads from each name to its bead, and a miss that moves takes the middle of its thread along. Figure 2's group names move too, and keep their outlines' colors.
 - Sliding one of an example's notes adds a tuning to that scale's row: "Yours", then "Yours 2". Sliding one of the reader's own changes it in place, and Figure 2 can delete it. When the row needs another line, the drawing below it moves down.

@@ -17,4 +17,4 @@
 .slider::-webkit-slider-thumb { width: var(--thumb); height: var(--thumb); border-image: none; background: var(--ring); }
 .slider::-moz-range-thumb { width: var(--thumb); height: var(--thumb); border: 0; border-radius: 50%; background: var(--ring); }
 
-.crowded { color: var(--coral); }
+.crowded, .caution { color: var(--coral); }

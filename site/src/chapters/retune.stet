@@ -6,6 +6,7 @@ import ../parts/gauges { Gauges, Playing }
 import ../parts/retuning_list { RetuningList }
 import ../parts/slider { Slider }
 import ../parts/span { Span }
+import ../rules/cautions { Caution }
 import ../rules/keyboard { Keyboard }
 import ../rules/pitch { key_name }
 import ../rules/retuning { Tolerance }
@@ -34,7 +35,7 @@ pub view RetuneChapter() {
     </p>
     <Figure
       number={figure}
-      caption="Your phrase, from the start that you chose. A note in the blue band, or right on its edge, is left alone."
+      caption="Your phrase, from the start that you chose. A note in the blue band, or right on its edge, is left alone. Each key is retuned by itself, so its other octaves are left alone too."
     >
       <ScaleChoices/>
       <Settings/>
@@ -104,6 +105,9 @@ view Outcome() {
     for crowded in retuning.crowded_keys(@phrase, @instrument) {
       <p class="crowded">"Two different notes fall on {key_name(crowded)}. {remedy(crowded)}"</p>
     }
+    for warning in cautions.for_list(@phrase, @instrument, @tolerance).flat_map(sentences) {
+      <p class="caution">{warning}</p>
+    }
   </div>
 }
 
@@ -114,6 +118,24 @@ fn remedy(crowded: Int) -> Str {
   } else {
     "To tell them apart, you’d have to lend one a spare key."
   }
+}
+
+fn sentences(caution: Caution) -> List<Text> {
+  key = key_name(caution.key)
+  var said = List<Text>()
+  if caution.is_turned_far { said.push("Your instrument may not turn {key} this far.") }
+  for (way, others) in [("higher", caution.higher_than), ("lower", caution.lower_than)] {
+    if not others.is_empty() { said.push("{key} will sound {way} than {in_words(others)}.") }
+  }
+
+  said
+}
+
+// Such as "A4, B4 and C5".
+fn in_words(keys: [Int]) -> Text {
+  names = keys.map(key_name)
+  last = names.size - 1
+  if last == 0 { names[0] } else { "{names[..last].join(", ")} and {names[last]}" }
 }
 
 fn verdict() -> Text {

@@ -232,3 +232,9 @@ test "the warnings go from the lowest key to the highest, and name each key that
     "D5 will sound lower than C5.",
   ]
 }
+
+expect in_words([900, 1100, 1200]) == "A4, B4 and C5"
+
+test "the figure says that other octaves are left alone" {
+  expect open_tab("/").has_text(css("#retune figure"), "its other octaves are left alone")
+}

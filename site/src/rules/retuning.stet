@@ -149,7 +149,7 @@ fn pick_keys(phrase: Phrase, keyboard: Keyboard, tolerance: Tolerance) -> List<C
 }
 
 // Some note falls on this key, and is near enough to it.
-spec fn serves_as_it_is(key: Int, phrase: Phrase, keyboard: Keyboard, tolerance: Int) -> Bool {
+pub spec fn serves_as_it_is(key: Int, phrase: Phrase, keyboard: Keyboard, tolerance: Int) -> Bool {
   any note in phrase.notes {
     keyboard.nearest_key(note.pitch) == key and (note.pitch - key).abs() <= tolerance
   }
