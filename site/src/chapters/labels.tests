@@ -1,4 +1,4 @@
-// The labels of Figures 2 and 4 can be read, wherever the notes are slid.
+// The labels of Figures 2 to 5 can be read, wherever the notes are slid.
 import test_tabs { BoundingBox, BrowserTab, css, open_tab }
 import ../rules/jins { Example }
 import ../rules/maqam { Maqam }
@@ -12,6 +12,7 @@ with test_tabs, Speaker = FakeSpeaker {}
 const visible_space = 4.0
 
 fn right(box: BoundingBox) -> F64 { box.x + box.width }
+fn bottom(box: BoundingBox) -> F64 { box.y + box.height }
 
 // The labels in a row that are cut off, or aren't clearly to the right of the one before.
 fn unreadable(tab: BrowserTab, row: Str) -> List<Text> {
@@ -184,4 +185,34 @@ test "a tag that has room is right over its bead" {
   tab = open_at(each(390, 1280))
   tags = centers(tab, ".tag")
   for i, bead in centers(tab, ".bead") { expect is_same_pixel(tags[i], bead) }
+}
+
+// Whether two boxes overlap, or come within half a pixel of it.
+fn touch(one: BoundingBox, other: BoundingBox) -> Bool {
+  across = max(one.x - right(other), other.x - right(one))
+  down = max(one.y - bottom(other), other.y - bottom(one))
+  max(across, down) < 0.5
+}
+
+// The names in a roll that touch another name or a bar.
+fn colliding_names(tab: BrowserTab, figure: Str) -> List<Text> {
+  names = tab.texts(css("{figure} .name"))
+  boxes = tab.bounding_boxes(css("{figure} .name"))
+  bars = tab.bounding_boxes(css("{figure} .slot :is(.note, .keyed, .gap)"))
+  var found = List<Text>()
+  for i, box in boxes {
+    if (boxes[..i].list() + copy bars).any(other => touch(box, other)) { found.push(names[i]) }
+  }
+
+  found
+}
+
+test "on a phone, the rolls name eight notes that are packed together, and no name collides" {
+  tab = open_at(each(340, 390))
+  for note in reverse 2..=7 { tab.press_in(note_slider("#build", note), "end") }
+  for figure in ["#melody", "#move"] {
+    names = tab.texts(css("{figure} .name"))
+    expect ["C", "A", "A½♯", "B♭", "B½♭", "B", "B½♯"].all(name => names.has(name))
+    expect colliding_names(tab, figure) == []
+  }
 }

@@ -43,9 +43,9 @@
 .note.lit { background: #fff6dd; box-shadow: 0 0 16px 6px #f2bb55b0; }
 .keyed.lit { height: 4px; box-shadow: 0 0 14px 5px #8ec5f5b0; }
 
-.name {
-  display: flex;
-  justify-content: center;
+.slot > .name {
+  inset-inline: 50% auto;
+  translate: -50%;
   margin-bottom: 5px;
   font-size: 0.8rem;
   white-space: nowrap;
@@ -58,5 +58,5 @@
 
 @media (max-width: 40rem) {
   .roll { --names: 2rem; }
-  .name { font-size: 0.6rem; }
+  .slot > .name { font-size: 0.6rem; }
 }
