@@ -2,9 +2,10 @@
 import test_tabs { BoundingBox, BrowserTab, css, open_tab }
 import ../rules/jins { Example }
 import ../rules/maqam { Maqam }
+import ../rules/phrase { Start }
 import ../sound/listening { FakeSpeaker }
 import ../sound/speaker { Speaker }
-import ./reading { build_scale, centers, is_same_pixel, note_slider, press, shown }
+import ./reading { build_scale, centers, is_same_pixel, note_slider, press, shown, tune }
 
 with test_tabs, Speaker = FakeSpeaker {}
 
@@ -12,6 +13,7 @@ with test_tabs, Speaker = FakeSpeaker {}
 const visible_space = 4.0
 
 fn right(box: BoundingBox) -> F64 { box.x + box.width }
+fn middle(box: BoundingBox) -> F64 { box.x + box.width / 2.0 }
 fn bottom(box: BoundingBox) -> F64 { box.y + box.height }
 
 // The labels in a row that are cut off, or aren't clearly to the right of the one before.
@@ -43,6 +45,58 @@ fn expect_readable(tab: BrowserTab) {
   ]
   expect rows.flat_map(row => unreadable(tab, row)) == []
   expect not tab.overflows_horizontally(css("html"))
+  expect_rolls_readable(tab)
+}
+
+// Whether two boxes overlap, or come within half a pixel of it.
+fn touch(one: BoundingBox, other: BoundingBox) -> Bool {
+  across = max(one.x - right(other), other.x - right(one))
+  down = max(one.y - bottom(other), other.y - bottom(one))
+  max(across, down) < 0.5
+}
+
+fn is_inside(box: BoundingBox, outer: BoundingBox) -> Bool {
+  outer.x <= box.x
+    and right(box) <= right(outer)
+    and outer.y <= box.y
+    and bottom(box) <= bottom(outer)
+}
+
+// `scale` has the eight notes' names, and the bead is there if `has_bead`.
+fn expect_roll_readable(tab: BrowserTab, figure: Str, scale: [Text], has_bead: Bool) {
+  slots = tab.texts(css("{figure} [role=img] .slot"))
+  named = List.filled_by(tune.size, i => i).filter(i => slots[i] != "")
+  expect named.all(i => slots[i] == scale[tune[i]])
+  expect Set.of(named.map(i => tune[i])).size == 8
+
+  roll = tab.bounding_box(css("{figure} .roll"))
+  notes = tab.bounding_boxes(css("{figure} .slot .note"))
+  keys = tab.bounding_boxes(css("{figure} .slot .keyed"))
+  var taken =
+    copy notes + copy keys + tab.bounding_boxes(css("{figure} :is(.slot .gap, .stripe span)"))
+  if has_bead {
+    BoundingBox { x, width, .. } = tab.bounding_box("Starting pitch")
+    y = notes[0].y + (notes[0].height - width) / 2.0
+    taken.push(BoundingBox { x, y, width, height: width })
+  }
+
+  pointed = tab.texts(css("{figure} [role=img] .slot:has(.pointer)"))
+  for at, box in tab.bounding_boxes(css("{figure} .name")) {
+    (name, note, key) = (slots[named[at]], notes[named[at]], keys[named[at]])
+    expect is_inside(box, roll)
+    expect taken.filter(other => touch(box, other)) == []
+    taken.push(box)
+
+    // It's just over or under its own bar, and if it's off center, a line points to that bar.
+    expect max(min(note.y, key.y) - bottom(box), box.y - max(bottom(note), bottom(key))) < 10.0
+    expect box.x < middle(note) < right(box)
+    expect is_same_pixel(middle(box), middle(note)) or pointed.has(name)
+  }
+}
+
+fn expect_rolls_readable(tab: BrowserTab) {
+  expect_roll_readable(tab, "#melody", tab.texts(css("#build .tag b")), has_bead: false)
+  expect_roll_readable(tab, "#move", tab.texts(css(".gauge b")), has_bead: true)
 }
 
 fn open_at(width: Int) -> BrowserTab {
@@ -124,6 +178,7 @@ test "any tuning can be read in any window" (
   pairing: Maqam,
   example: Example,
   steps: Steps,
+  start: Start,
   screen: Screen,
 ) {
   set_time_limit(120s)
@@ -135,6 +190,7 @@ test "any tuning can be read in any window" (
   build_scale(tab, pairing.lower.label, pairing.upper.label)
   press(tab, "#build", example.label)
   slide_to(tab, steps)
+  tab.type("Starting pitch", "{start}")
   expect_readable(tab)
 }
 
@@ -187,32 +243,40 @@ test "a tag that has room is right over its bead" {
   for i, bead in centers(tab, ".bead") { expect is_same_pixel(tags[i], bead) }
 }
 
-// Whether two boxes overlap, or come within half a pixel of it.
-fn touch(one: BoundingBox, other: BoundingBox) -> Bool {
-  across = max(one.x - right(other), other.x - right(one))
-  down = max(one.y - bottom(other), other.y - bottom(one))
-  max(across, down) < 0.5
-}
-
-// The names in a roll that touch another name or a bar.
-fn colliding_names(tab: BrowserTab, figure: Str) -> List<Text> {
-  names = tab.texts(css("{figure} .name"))
-  boxes = tab.bounding_boxes(css("{figure} .name"))
-  bars = tab.bounding_boxes(css("{figure} .slot :is(.note, .keyed, .gap)"))
-  var found = List<Text>()
-  for i, box in boxes {
-    if (boxes[..i].list() + copy bars).any(other => touch(box, other)) { found.push(names[i]) }
-  }
-
-  found
-}
-
 test "on a phone, the rolls name eight notes that are packed together, and no name collides" {
   tab = open_at(each(340, 390))
   for note in reverse 2..=7 { tab.press_in(note_slider("#build", note), "end") }
   for figure in ["#melody", "#move"] {
     names = tab.texts(css("{figure} .name"))
     expect ["C", "A", "A½♯", "B♭", "B½♭", "B", "B½♯"].all(name => names.has(name))
-    expect colliding_names(tab, figure) == []
+  }
+
+  expect_rolls_readable(tab)
+}
+
+// From a half-flat start, notes that are 100 cents apart all have names of the widest kind.
+test "the rolls' widest names can be read at the top and the bottom of Figure 5" {
+  set_time_limit(120s)
+  tab = open_tab("/")
+  build_scale(tab, "Sikah", "Rast")
+  slide_to(tab, List.filled(6, Step.loose(each(0, 50))))
+  for width in [340, 480, 641, 900] {
+    tab.resize(width, 800)
+    for start in ["-500", "-450", "651", "700"] {
+      tab.type("Starting pitch", start)
+      expect_rolls_readable(tab)
+    }
+  }
+}
+
+test "in a wide window, each bar has its name right over it" {
+  tab = open_at(1280)
+  build_scale(tab, each("Rast", "Sikah"), "Rast")
+  for figure in ["#melody", "#move"] {
+    names = tab.bounding_boxes(css("{figure} .name"))
+    expect names.size == 15
+    for i, bar in tab.bounding_boxes(css("{figure} .slot .note")) {
+      expect is_same_pixel(middle(names[i]), middle(bar)) and bottom(names[i]) < bar.y
+    }
   }
 }

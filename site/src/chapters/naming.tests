@@ -6,7 +6,7 @@ import ../rules/maqam
 import ../rules/musician { Written, write_out }
 import ../sound/listening { FakeSpeaker }
 import ../sound/speaker { Speaker }
-import ./reading { build_scale, note_slider, number, press, shown }
+import ./reading { build_scale, note_slider, number, press, shown, tune }
 
 with test_tabs, Speaker = FakeSpeaker {}
 
@@ -40,8 +40,6 @@ test "a note that's too far from its due letter has its plain name" {
 
   expect shown(tab, "#build .tag b") == "C | D | E | F½♭ | F | A | B½♭ | C"
 }
-
-const tune: List<Int> = [0, 1, 2, 1, 3, 2, 4, 7, 6, 5, 4, 3, 2, 1, 0]
 
 fn expect_roll_named(tab: BrowserTab, figure: Str, written: [Written]) {
   expect spoken_phrase(tab, figure)

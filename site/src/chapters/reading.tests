@@ -1,6 +1,9 @@
 // Helpers with which the chapters' tests read a figure back.
 import test_tabs { BrowserTab, css }
 
+// Which of the scale's notes each of the phrase's is.
+pub const tune: List<Int> = [0, 1, 2, 1, 3, 2, 4, 7, 6, 5, 4, 3, 2, 1, 0]
+
 // The texts of all that match, as one line.
 pub fn shown(tab: BrowserTab, selector: Str) -> Text { tab.texts(css(selector)).join(" | ") }
 
