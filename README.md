@@ -19,10 +19,6 @@ Drag the large beads, or give one the focus and use the arrow keys. Figures 2 to
 
 It's written in Stet, whose pages are experimental. It has no server, and has been tried only in Chromium.
 
-## Questions for the owner
-
-1. **Should the names in Figures 3 and 5 make room too?** On a phone, the names of close notes can print over each other or a neighboring bar there. Only Figures 2 and 4 were asked to prevent that. The rolls could name each pitch once, or leave the names out on a phone.
-
 ## The rules that it keeps
 
 The proofs are about functions, and say nothing of a call that panics or never ends. That the page gives them the reader's choices and draws their answers is only tested, by page tests that read back each figure.
@@ -63,6 +59,8 @@ The wording and the order of the rows and the warnings are only tested, by a mod
 
 **In Figures 2 and 4, every note's name, cents and miss can be read, wherever it's slid.** It's proved that labels of given widths come out in order with none over another, that they stay inside their row if together they fit it, and that none moves if all have room. The widths are estimates, so that the real text fits is only tested: Chromium measures it for generated and extreme tunings, in windows from 340 to 1280 pixels wide. The lines that join a label to its bead are only tested too.
 
+**In Figures 3 and 5, each of the eight notes is named, and no name prints over another or over a bar.** Each note has a refuge for its name, on the phrase's last descent. Given those and the names' sizes, it's proved that every note is named, that a name in its usual spot overlaps no bar and no other name, and that one is moved or left out only if that spot is taken. The test for overlap is shared by the code and its claims. That the refuges are clear is only tested, in 8,000 drawn cases. The sizes are estimates, so Chromium also measures the real text, from 340 to 1280 pixels wide. With enlarged text in a narrow window, names in their refuges may touch.
+
 It's also proved that a scale's notes stay in order however they're slid, and that a note goes where it's put or stops 50 cents short of its neighbor. That an example's notes are in order is checked each time its scale is built, and tested for all sixty. Homes, frequencies and the chaining of the groups' tunings are only tested. The tests check the pitches that the synthesizer is asked for, and measure the one that it makes for a single key.
 
 ## Where the brief was silent
@@ -72,6 +70,7 @@ It's also proved that a scale's notes stay in order however they're slid, and th
 - The pianist's instrument tunes each key by itself, so a row leaves that key's other octaves alone.
 - Home and its octave stay 1200 cents apart, and move only with the whole phrase, which can start from G3 to G4. They're two keys, so each gets its own row in the list. The other notes stop 50 cents short of their neighbors.
 - Crowded labels move sideways, and a bead never does. A line leads from each name to its bead, and a miss that moves takes the middle of its thread along. Figure 2's group names move too, and keep their outlines' colors.
+- In Figures 3 and 5, a name is centered over its bar if there's room, and otherwise left out. If that would leave a note unnamed, its name goes over or under its bar on the last descent, with a short line to the bar. Names keep clear of Figure 5's bead too. The dashed outline of where the phrase began doesn't count as a bar, and a name is drawn on top of it.
 - Sliding one of an example's notes adds a tuning to that scale's row: "Yours", then "Yours 2". Sliding one of the reader's own changes it in place, and Figure 2 can delete it. When the row needs another line, the drawing below it moves down.
 - The browser keeps those tunings, for all its tabs. Each tab keeps its own scale, tuning, start, keyboard and tolerance, and a new one begins with the latest. Figure 1's note and the sound switch start afresh.
 - A scale's usual home is its lower jins's: C4 for Rast and Nahawand, D4 for Bayati and Hijaz, and Rast's third note for Sikah. But Ushaq Masri's is D4, and Iraq's is an octave below Rast's seventh note. A saved tuning keeps the home that it was made on, and if no example of its scale begins there, Figure 5 says "its home" without "usual".
@@ -82,6 +81,6 @@ It's also proved that a scale's notes stay in order however they're slid, and th
 
 ## The code
 
-In site/src, rules/ has the music's arithmetic, the spacing of labels and their claims, with no vars or views. tuning.stet has the state that the figures share, bookmark.stet saves the reader's choices, chapters/ has the text and figures, parts/ has the drawings and controls, and sound/ has the player and the synthesizer. After changing a type that's saved, run `stet accept` and commit saved/.
+In site/src, rules/ has the music's arithmetic, the placing of labels and their claims, with no vars or views. tuning.stet has the state that the figures share, bookmark.stet saves the reader's choices, chapters/ has the text and figures, parts/ has the drawings and controls, and sound/ has the player and the synthesizer. After changing a type that's saved, run `stet accept` and commit saved/.
 
 Of Stet's parts, it uses the look, icons, extra/data_table for the retuning list, widgets/dialog to confirm a deletion, and widgets/list_keys for the drawn keyboards. It leaves widgets/range_slider, which is for two thumbs, so each bead is the browser's own slider. It leaves widgets/tabs, since the rows of buttons change shared settings and don't switch panels.

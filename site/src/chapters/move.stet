@@ -36,6 +36,7 @@ pub view MoveChapter() {
           phrase={tuning.moved_melody}
           names={tuning.moved_names}
           playhead={player.playhead(figure)}
+          has_bead={true}
         >
           <Ghost span={two_octaves} phrase={tuning.melody}/>
           <Handle/>

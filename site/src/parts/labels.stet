@@ -8,17 +8,17 @@ import ./span { Span }
 const space = 0.45
 
 // The reader may have enlarged the browser's text from its usual 16 pixels.
-var pixels_per_rem = root_font_size()
+pub var pixels_per_rem = root_font_size()
 
 // A hidden window can have no width at all, which would leave nothing to divide up.
 live window_rems = max(F64(viewport.width) / @pixels_per_rem, 10.0)
-live is_phone = @window_rems <= 40.0
+pub live is_phone = @window_rems <= 40.0
 
 // The size of a label's text, in rems.
 pub live text_size = if @is_phone { 0.75 } else { 0.95 }
 
 // What's left of the window after a scroll bar, and the chapter's and the figure's padding.
-live string_rems = if @is_phone { @window_rems - 2.8 } else { min(@window_rems - 7.0, 56.0) }
+pub live figure_rems = if @is_phone { @window_rems - 2.8 } else { min(@window_rems - 7.0, 56.0) }
 
 // The pitch that a label belongs at, and its width.
 pub data Wanted { pitch: Int, rems: F64 }
@@ -31,7 +31,7 @@ pub fn places(span: Span, row: [Wanted]) -> List<Int> {
 
 // How many cents a label needs on each side of its center.
 fn reach(span: Span, rems: F64) -> Int {
-  share = (rems + space * @text_size) / @string_rems
+  share = (rems + space * @text_size) / @figure_rems
   (share * F64(span.high - span.low) / 2.0).ceil().to_int() else panic("the string has a width")
 }
 

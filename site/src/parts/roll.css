@@ -43,13 +43,22 @@
 .note.lit { background: #fff6dd; box-shadow: 0 0 16px 6px #f2bb55b0; }
 .keyed.lit { height: 4px; box-shadow: 0 0 14px 5px #8ec5f5b0; }
 
-.slot > .name {
-  inset-inline: 50% auto;
-  translate: -50%;
-  margin-bottom: 5px;
+/* roll_names.stet finds room for the names, and knows these sizes. A name stands out from any
+   outline that it crosses. */
+.name {
+  z-index: 1;
   font-size: 0.8rem;
+  line-height: 1.2;
+  text-align: center;
+  text-shadow: 0 0 2px var(--night), 0 0 2px var(--night), 0 0 3px var(--night);
   white-space: nowrap;
 }
+
+.name.usual { inset-inline: 50% auto; translate: -50% -5px; }
+.name.over { inset-inline: 2px auto; min-width: calc(100% - 4px); translate: 0 -7px; }
+.name.under { inset-inline: auto 2px; min-width: calc(100% - 4px); translate: 0 calc(100% + 7px); }
+.slot > .pointer { inset-inline: 50% auto; height: 6px; border-left: 1px solid; translate: -50% -2px; }
+.slot > .pointer.under { translate: -50% 8px; }
 
 .legend { display: flex; flex-wrap: wrap; gap: 0.25rem 1.5rem; margin: -0.6rem 0 0; padding: 0; color: var(--haze); }
 .legend li { display: flex; align-items: center; gap: 0.5rem; margin: 0; }
@@ -58,5 +67,5 @@
 
 @media (max-width: 40rem) {
   .roll { --names: 2rem; }
-  .slot > .name { font-size: 0.6rem; }
+  .name { font-size: 0.6rem; }
 }

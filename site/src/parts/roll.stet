@@ -3,17 +3,21 @@ import ../rules/keyboard { Keyboard }
 import ../rules/phrase { Phrase }
 import ../rules/pitch { Name, is_black_key, key_name, name_among, semitone }
 import ../sound/player { Playhead }
+import ./roll_names { Position }
 import ./span { Span }
 
-// `names` are those of the phrase's scale, and `children` are drawn over the stripes.
+// `names` are those of the phrase's scale, and `children` are drawn over the stripes. If
+// they put a bead on the first note, the names keep clear of it.
 pub view Roll(
   span: Span,
   phrase: Phrase,
   names: List<Name>,
   playhead: Playhead?,
+  has_bead: Bool = false,
   children: view(),
 ) {
   live named = phrase.notes.map(note => name_among(names, note.pitch))
+  live positions = roll_names.positions(span, phrase, @named, has_bead)
 
   <div class="roll">
     <Stripes span={span} playhead={playhead}/>
@@ -24,9 +28,11 @@ pub view Roll(
             <NoteMarks
               span={span}
               pitch={note.pitch}
-              name={@named[index].short()}
               playing={if playhead?.index == index { playhead?.pitch } else { none }}
             />
+            if @positions[index] is some(position) {
+              <NoteName span={span} name={@named[index]} position={position}/>
+            }
           </TimeSlot>
         }
       </div>
@@ -64,7 +70,7 @@ view TimeSlot(phrase: Phrase, index: Size, is_lit: Bool = false, children: view(
 }
 
 // The note, its nearest key and the gap between them. Whichever is `playing` is lit.
-view NoteMarks(span: Span, pitch: Int, name: Str, playing: Int?) {
+view NoteMarks(span: Span, pitch: Int, playing: Int?) {
   live nearest = Keyboard.twelve.nearest_key(pitch)
 
   <div
@@ -74,7 +80,18 @@ view NoteMarks(span: Span, pitch: Int, name: Str, playing: Int?) {
   ></div>
   <div class="keyed" class.lit={playing == @nearest} style.bottom="{span.percent(@nearest)}%"></div>
   <div class="note" class.lit={playing == pitch} style.bottom="{span.percent(pitch)}%"></div>
-  <span class="name" style.bottom="{span.percent(max(pitch, @nearest))}%">{name}</span>
+}
+
+view NoteName(span: Span, name: Name, position: Position) {
+  live nearest = Keyboard.twelve.nearest_key(name.pitch)
+  live edge = span.percent(
+    if position is :under { min(name.pitch, @nearest) } else { max(name.pitch, @nearest) }
+  )
+
+  if position is not :usual {
+    <div class="pointer {position.name}" style.bottom="{@edge}%"></div>
+  }
+  <span class="name {position.name}" style.bottom="{@edge}%">{name.short()}</span>
 }
 
 // The outline of a phrase, to draw in a Roll.

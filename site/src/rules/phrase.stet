@@ -28,6 +28,11 @@ pub fn Phrase.in_scale(scale: Scale, home: Int) -> Phrase {
   claim result.notes.first()?.pitch == home and result.notes.last()?.pitch == home
   claim every note in result.notes { note.beats > 0 }
 
+  // It ends by coming down the whole scale, which is where a roll can always name the notes.
+  claim result.notes.size >= 8 and every degree in 0..8 {
+    result.notes[result.notes.size - 1 - degree].pitch == home + scale.offsets[degree]
+  }
+
   Phrase {
     notes: tune.map(((degree, beats)) => Note { pitch: home + scale.offsets[degree], beats }),
   }
