@@ -2,7 +2,7 @@
 import test_tabs { BrowserTab, css, open_blank_tab }
 import ../sound/listening { FakeSpeaker }
 import ../sound/speaker { Speaker }
-import ./reading { centers, note_slider, shown }
+import ./reading { centers, is_same_pixel, note_slider, press, shown }
 
 with test_tabs, Speaker = FakeSpeaker {}
 
@@ -113,4 +113,31 @@ test "a finger can drag the phrase by its bead" {
   tab.finger_down(roll, x, top + tab.bounding_box("Starting pitch").height - 26.0)
   tab.finger_move(roll, x, top - 20.0)
   expect tab.is_visible("Maqam Rast on G4, up 700 cents")
+}
+
+// Scrolls the page until the figure's string is this far down the window.
+fn scroll_string_to(tab: BrowserTab, figure: Str, height: F64) {
+  string = css("{figure} .string")
+  tab.hover(string)
+  tab.scroll_by(string, 0.0, tab.bounding_box(string).y - height)
+  expect is_same_pixel(tab.bounding_box(string).y, height)
+}
+
+test "the string stays under the finger when a drag adds a line to the row of tunings" {
+  tab = open_touch_screen(390)
+  tab.type(note_slider("#build", 3), "330")
+  press(tab, "#compare", "Our singer")
+  scroll_string_to(tab, "#compare", 400.0)
+  string = css("#compare .string")
+  (x, y) = bead_point(tab, "#compare", 3)
+
+  tab.finger_down(string, x, y)
+  for aside in [20.0, 30.0, -20.0] {
+    tab.finger_move(string, x + aside, y)
+    expect shown(tab, "#compare [aria-pressed=true]") == "Yours 2"
+    expect is_same_pixel(tab.bounding_box(string).y, 400.0)
+  }
+
+  tab.finger_up()
+  expect is_same_pixel(tab.bounding_box(string).y, 400.0)
 }
