@@ -2,7 +2,7 @@
 import test_tabs { BrowserTab, css, open_blank_tab }
 import ../sound/listening { FakeSpeaker }
 import ../sound/speaker { Speaker }
-import ./reading { centers, is_same_pixel, note_slider, press, shown }
+import ./reading { build_scale, centers, is_same_pixel, note_slider, press, shown }
 
 with test_tabs, Speaker = FakeSpeaker {}
 
@@ -140,4 +140,30 @@ test "the string stays under the finger when a drag adds a line to the row of tu
 
   tab.finger_up()
   expect is_same_pixel(tab.bounding_box(string).y, 400.0)
+}
+
+// Each drag adds a button to three rows and a Delete button. On paper this scale is all on keys, so
+// Figure 3's verdict changes too, and changes back when the note returns.
+test "a string stays where it is in the window, whatever a drag changes around it" {
+  set_time_limit(120s)
+  figure = each("#build", "#compare")
+  (width, height) = each((340, 690.0), (390, 2.0), (390, 300.0), (700, 690.0), (1280, 400.0))
+  tab = open_touch_screen(width)
+  build_scale(tab, "Nahawand", "Hijaz")
+  string = css("{figure} .string")
+  for label in ["Yours", "Yours 2", "Yours 3", "Yours 4"] {
+    press(tab, figure, "On paper")
+    scroll_string_to(tab, figure, height)
+    (x, y) = bead_point(tab, figure, 4)
+    tab.point_at(string, x, y)
+    tab.pointer_down()
+    for aside in [12.0, 0.0, -12.0, 0.0, 12.0] {
+      tab.point_at(string, x + aside, y)
+      expect is_same_pixel(tab.bounding_box(string).y, height)
+    }
+
+    tab.pointer_up()
+    expect is_same_pixel(tab.bounding_box(string).y, height)
+    expect shown(tab, "#compare [aria-pressed=true]") == label
+  }
 }
