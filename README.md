@@ -55,7 +55,7 @@ The wording and the order of the rows and the warnings are only tested, by a mod
 
 **No slider draws outside its figure or over another control.** This is only tested, by site/test/sliders.mjs, which compares pictures of the page with and without each slider, at both its ends and at three widths. It also checks that the tolerance's track runs from 0 to 50, and that its handle and focus ring are whole. It doesn't count a neighboring bead as another control, since on a phone two that are 50 cents apart overlap.
 
-**A press takes the nearest bead, and scrolling past a slider doesn't move it.** This is only tested, with Chromium's pointer and its simulated touch screen.
+**A press takes the nearest bead, scrolling past a slider doesn't move it, and a string stays where it is in the window throughout a drag.** This is only tested, with Chromium's pointer and its simulated touch screen.
 
 **In Figures 2 and 4, every note's name, cents and miss can be read, wherever it's slid.** It's proved that labels of given widths come out in order with none over another, that they stay inside their row if together they fit it, and that none moves if all have room. The widths are estimates, so that the real text fits is only tested: Chromium measures it for generated and extreme tunings, in windows from 340 to 1280 pixels wide. The lines that join a label to its bead are only tested too.
 
@@ -71,7 +71,7 @@ It's also proved that a scale's notes stay in order however they're slid, and th
 - Home and its octave stay 1200 cents apart, and move only with the whole phrase, which can start from G3 to G4. They're two keys, so each gets its own row in the list. The other notes stop 50 cents short of their neighbors.
 - Crowded labels move sideways, and a bead never does. A line leads from each name to its bead, and a miss that moves takes the middle of its thread along. Figure 2's group names move too, and keep their outlines' colors.
 - In Figures 3 and 5, a name is centered over its bar if there's room, and otherwise left out. If that would leave a note unnamed, its name goes over or under its bar on the last descent, with a short line to the bar. Names keep clear of Figure 5's bead too. The dashed outline of where the phrase began doesn't count as a bar, and a name is drawn on top of it.
-- Sliding one of an example's notes adds a tuning to that scale's row: "Yours", then "Yours 2". Sliding one of the reader's own changes it in place, and Figure 2 can delete it. When the row needs another line, the drawing below it moves down.
+- Sliding one of an example's notes adds a tuning to that scale's row: "Yours", then "Yours 2". Sliding one of the reader's own changes it in place, and Figure 2 can delete it. If a drag changes the height of anything above its string, as when the row needs another line, the page scrolls by as much.
 - The browser keeps those tunings, for all its tabs. Each tab keeps its own scale, tuning, start, keyboard and tolerance, and a new one begins with the latest. Figure 1's note and the sound switch start afresh.
 - A scale's usual home is its lower jins's: C4 for Rast and Nahawand, D4 for Bayati and Hijaz, and Rast's third note for Sikah. But Ushaq Masri's is D4, and Iraq's is an octave below Rast's seventh note. A saved tuning keeps the home that it was made on, and if no example of its scale begins there, Figure 5 says "its home" without "usual".
 - A chosen start outlasts a change of scale. A phrase that's at home follows each scale's usual home.
