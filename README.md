@@ -25,7 +25,7 @@ The proofs are about functions, and say nothing of a call that panics or never e
 
 **Moving a phrase preserves every interval exactly, in whole cents.** It's proved that the moved phrase begins on the chosen pitch, and keeps its rhythm and the distance between every two notes. Moving it back restores it. Figure 5's count of changed intervals is only tested.
 
-**The phrase's notes are the scale's.** It's proved that the phrase has all eight and no others, wherever it's moved, and that it begins and ends at home. The tune's order and rhythm are only tested.
+**The phrase's notes are the scale's.** It's proved that the phrase has all eight and no others, wherever it's moved, that it begins at home, and that it ends by coming down the whole scale. The rest of the tune's order, and its rhythm, are only tested.
 
 **A note's name stands for its nearest quarter tone, however it's spelled.** That's proved of every name's letter, sign and octave number. It's also proved that a scale's first note has its plain letter, and that each other note has its due letter if a sign can reach it from there, and otherwise its plain one. The table of plain letters, the letters' and signs' cents and the printing are only tested, against a model musician. So is that a note has the same name in all figures that show it from the same start, and for a screen reader.
 
@@ -39,11 +39,11 @@ The proofs are about functions, and say nothing of a call that panics or never e
 - Each listed note picks its nearest key, or the nearest spare one if another note is using that. The rows have just those keys, and trade them only if they'd be out of order.
 - Of two listed notes, the higher is on the higher key. A spare key may still pass a note that isn't listed, and be turned any distance.
 - The retuned phrase has only pitches that those keys can sound, at one pitch each. Listed notes are exact, the rest are on their nearest keys, and none is further out than the tolerance.
-- A key gets a warning exactly when two different notes fall on it. A scale never puts three on one.
+- A key is reported as shared exactly when two different notes fall on it. A scale never puts three on one.
 
 **Figure 6 warns of a key exactly when it's turned more than 100 cents or will sound out of order.** That's proved of each row, and so is that the warning has just the keys that it passes, among those that the phrase plays without retuning, from low to high. It's also proved that no two of the phrase's keys can sound out of order without a warning.
 
-The wording and the order of the rows and the warnings are only tested, by a model pianist who turns keys as the printed rows say, in 37 tunings. It's also only tested that no example tuning needs a piano key turned by a whole semitone, or played out of order, at any start and tolerance.
+The wording of the rows and the warnings, and the order of the sentences, are only tested, by a model pianist who turns keys as the printed rows say, in 37 tunings. It's also only tested that no example tuning needs a piano key turned by a whole semitone, or played out of order, at any start and tolerance.
 
 **The reader's tunings are kept until they delete one.** It's proved that keeping or deleting a tuning changes no other, that a scale's list of them leaves none out, and that a deletion comes only after a yes. That the page passes on the tuning that's showing, and all of the saving, are only tested: after drawn runs of steps, in one tab or two, every figure reads the same after a reload and every tuning is in its row. If the browser can't save, the page says so and goes on working. If one saved tuning is damaged, none is shown. A browser that's killed may lose its last minute.
 

@@ -30,7 +30,9 @@ pub view Slider(at: Int, on.slide: Int, ...input) {
     after = page.rect("#slider-{@id}") else return
     whole = page.rect("html") else return
     drop = pixels(after.y - before.y)
-    if drop != 0 { Window.scroll("html", pixels(-whole.x), pixels(-whole.y) + drop) }
+    if drop != 0 {
+      Window.scroll("html", pixels(-whole.x), pixels(-whole.y) + drop)
+    }
   }
 
   fn press(is_touch: Bool) {
