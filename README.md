@@ -79,6 +79,22 @@ It's also proved that a scale's notes stay in order however they're slid, and th
 - That rule has limits. It has no double or three-quarter signs, and never respells the first note, so some scales still repeat or skip a letter: Hijaz on A♭ begins A♭, A, C. So can a note that's slid far. A note and its key may have different names, as when G♯ is played on A♭4.
 - The oud player's and the singer's tunings are invented, and the page says so. No maqam musician has checked the essay.
 
+## The evening's set
+
+Figure 7 plans the retuning for a set of up to twelve pieces. Three things must hold:
+
+- Whoever begins with an untouched keyboard and follows the setups in turn plays every note of every piece within the tolerance.
+- No fewer setups could do that, with the pieces in that order and on those keys. A different order, or other keys, might need fewer setups, and the page doesn't search for them.
+- A piece stays in the set, with the pitches that it was added with, until the reader removes it.
+
+Its rules are these:
+
+- A piece is a scale, a tuning and a start. It's marked "(as it was)" while its scale has no tuning with that name and those intervals. The browser keeps the set for all its tabs, and each tab plans it for its own keyboard and tolerance.
+- Each note is played on the key that Figure 6 gives it for its piece alone. A piece joins the latest setup unless some key's notes would then span more than twice the tolerance.
+- A setup has a row for each key that plays a note beyond the tolerance from its untouched pitch. The key is tuned halfway between its lowest and highest notes, or to the lower of two whole cents. Its turn is counted from the untouched pitch, and not from the setup before. Keys that had rows in the setup before, and have none now, are put back.
+- Each row gets Figure 6's "this far" and "will sound" warnings, against every other key that the setup plays, as the setup tunes it. Two keys that are tuned to the very same pitch get no warning, since neither sounds higher.
+- "Print the set" prints only the keyboard, the tolerance, the pieces and the setups. The browser's own Print still prints the essay.
+
 ## The code
 
 In site/src, rules/ has the music's arithmetic, the placing of labels and their claims, with no vars or views. tuning.stet has the state that the figures share, bookmark.stet saves the reader's choices, chapters/ has the text and figures, parts/ has the drawings and controls, and sound/ has the player and the synthesizer. After changing a type that's saved, run `stet accept` and commit saved/.
