@@ -1,5 +1,3 @@
-.controls .verdict { flex: 1 1 20rem; padding-bottom: 0.2rem; }
-
 .handle {
   --thumb: 26px;
   position: absolute;

@@ -1,6 +1,7 @@
 // The phrase is moved to a new starting pitch.
-import ../parts/choices { Choices, ScaleChoices }
+import ../parts/choices { ScaleChoices }
 import ../parts/essay { Chapter, Figure }
+import ../parts/nudges { Nudges, move_to }
 import ../parts/roll { Ghost, Legend, Roll }
 import ../parts/span { Span }
 import ../rules/phrase { Phrase, highest_start, lowest_start }
@@ -64,44 +65,6 @@ pub view MoveChapter() {
       "tip over onto the next key, and the piano is playing a different tune."
     </p>
   </Chapter>
-}
-
-fn move_to(start: Int) {
-  tuning.move_to(start)
-  player.audition(tuning.start, tuning.start)
-}
-
-view Nudges() {
-  <div class="controls">
-    <Choices title="Move by cents">
-      for cents in [-100, -10, -1, 1, 10, 100] {
-        <button
-          disabled={not (lowest_start <= tuning.start + cents <= highest_start)}
-          on.click={move_to(tuning.start + cents)}
-        >
-          {signed(cents)}
-        </button>
-      }
-      <button disabled={tuning.start == tuning.home} on.click={move_to(tuning.home)}>
-        "Back home"
-      </button>
-    </Choices>
-    <p class="verdict">{whereabouts()}</p>
-  </div>
-}
-
-fn whereabouts() -> Text {
-  distance = tuning.start - tuning.home
-  cents = distance.abs().with_noun("cent", "cents")
-  moved = if distance == 0 {
-    if tuning.is_home_usual { "its usual home" } else { "its home" }
-  } else if distance > 0 {
-    "up {cents}"
-  } else {
-    "down {cents}"
-  }
-
-  "{tuning.title} on {tuning.moved_names[0].exact()}, {moved}"
 }
 
 view Handle() {

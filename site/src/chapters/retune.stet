@@ -1,20 +1,18 @@
 // The notes that a keyboard would need retuned, at the reader's tolerance.
 import ../bookmark
-import ../parts/choices { Choices, ScaleChoices }
+import ../parts/choices { ScaleChoices }
 import ../parts/essay { Chapter, Figure }
 import ../parts/gauges { Gauges, Playing }
 import ../parts/retuning_list { RetuningList }
-import ../parts/slider { Slider }
-import ../parts/span { Span }
-import ../rules/cautions { Caution }
-import ../rules/keyboard { Keyboard }
+import ../parts/settings { Settings }
+import ../parts/warnings { Warnings }
+import ../rules/cautions
 import ../rules/pitch { key_name }
-import ../rules/retuning { Tolerance }
+import ../rules/retuning
 import ../sound/player { PlayButton }
 import ../tuning
 
 const figure = 6
-const tolerances = Span { low: 0, high: 50 }
 
 live tolerance = bookmark.place.tolerance
 live instrument = bookmark.place.keyboard
@@ -56,33 +54,6 @@ pub view RetuneChapter() {
   </Chapter>
 }
 
-view Settings() {
-  <div class="controls">
-    <Choices title="Keyboard">
-      for choice in Keyboard.all {
-        <button
-          aria-pressed={@instrument == choice}
-          on.click={bookmark.change(it => it.keyboard = choice)}
-        >
-          {choice.label}
-        </button>
-      }
-    </Choices>
-    <label class="tolerance">
-      <span class="small-title">"Tolerance: {@tolerance.with_noun("cent", "cents")}"</span>
-      <Slider
-        class="slider"
-        aria-label="Tolerance in cents"
-        min={tolerances.low}
-        max={tolerances.high}
-        at={@tolerance}
-        on.slide={bookmark.change(it => it.tolerance = value)}
-        style.--filled="{tolerances.percent(@tolerance)}%"
-      />
-    </label>
-  </div>
-}
-
 view Versions() {
   live retuned = retuning.after_retuning(@phrase, @instrument, @tolerance)
 
@@ -105,9 +76,7 @@ view Outcome() {
     for crowded in retuning.crowded_keys(@phrase, @instrument) {
       <p class="crowded">"Two different notes fall on {key_name(crowded)}. {remedy(crowded)}"</p>
     }
-    for warning in cautions.for_list(@phrase, @instrument, @tolerance).flat_map(sentences) {
-      <p class="caution">{warning}</p>
-    }
+    <Warnings cautions={cautions.for_list(@phrase, @instrument, @tolerance)}/>
   </div>
 }
 
@@ -118,24 +87,6 @@ fn remedy(crowded: Int) -> Str {
   } else {
     "To tell them apart, you’d have to lend one a spare key."
   }
-}
-
-fn sentences(caution: Caution) -> List<Text> {
-  key = key_name(caution.key)
-  var said = List<Text>()
-  if caution.is_turned_far { said.push("Your instrument may not turn {key} this far.") }
-  for (way, others) in [("higher", caution.higher_than), ("lower", caution.lower_than)] {
-    if not others.is_empty() { said.push("{key} will sound {way} than {in_words(others)}.") }
-  }
-
-  said
-}
-
-// Such as "A4, B4 and C5".
-fn in_words(keys: [Int]) -> Text {
-  names = keys.map(key_name)
-  last = names.size - 1
-  if last == 0 { names[0] } else { "{names[..last].join(", ")} and {names[last]}" }
 }
 
 fn verdict() -> Text {

@@ -233,8 +233,6 @@ test "the warnings go from the lowest key to the highest, and name each key that
   ]
 }
 
-expect in_words([900, 1100, 1200]) == "A4, B4 and C5"
-
 test "the figure says that other octaves are left alone" {
   expect open_tab("/").has_text(css("#retune figure"), "its other octaves are left alone")
 }

@@ -1,0 +1,1 @@
+.controls .verdict { flex: 1 1 20rem; padding-bottom: 0.2rem; }

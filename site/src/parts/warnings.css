@@ -1,0 +1,1 @@
+.caution { color: var(--coral); }
