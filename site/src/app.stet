@@ -5,12 +5,15 @@ import ./chapters/compare { CompareChapter }
 import ./chapters/farewell { Colophon, FarewellChapter }
 import ./chapters/melody { MelodyChapter }
 import ./chapters/move { MoveChapter }
+import ./chapters/plan { PieceRow, PlanChapter }
 import ./chapters/retune { RetuneChapter }
 import ./chapters/slide { SlideChapter }
+import ./evening
 import ./parts/keys { Keys }
 import ./parts/sound_bar { SoundBar }
 import ./rules/notebook { Notebook }
 import ./rules/pitch
+import ./rules/set_list { SetList }
 import ./sound/sound
 import ./sound/speaker { Speaker }
 import ./sound/synthesizer { Synthesizer }
@@ -29,6 +32,10 @@ claim never uses sound.switch except [SoundBar]
 claim before tuning.delete(_) { dialog.confirm returned true }
 claim never uses Notebook.remove except [tuning.delete]
 
+// A piece leaves the set only from its own row.
+claim never uses SetList.remove except [evening.remove]
+claim never uses evening.remove except [PieceRow]
+
 // Only a key or one of Figure 1's notes is named by its pitch alone. A scale's note never is.
 claim never uses pitch.note_name except [Keys, SlideChapter]
 
@@ -45,6 +52,7 @@ view Page() {
     <CompareChapter/>
     <MoveChapter/>
     <RetuneChapter/>
+    <PlanChapter/>
     <FarewellChapter/>
   </main>
   <Colophon/>

@@ -1,6 +1,6 @@
 // The rules that cover the whole page. Each figure's own tests are beside its chapter.
 import test_tabs { BrowserTab, css, open_tab, wait }
-import ./chapters/reading { build_scale, centers, note_slider, shown }
+import ./chapters/reading { build_scale, centers, note_slider, shown, tolerance_slider }
 import ./sound/listening { FakeSpeaker, held, plucked }
 
 with test_tabs, Speaker = FakeSpeaker {}
@@ -12,7 +12,7 @@ fn tour(tab: BrowserTab) -> List<Text> {
   build_scale(tab, "Bayati", "Hijaz")
   tab.type(note_slider("#compare", 2), "161")
   tab.type("Starting pitch", "-222")
-  tab.type("Tolerance in cents", "25")
+  tab.type(tolerance_slider(), "25")
 
   labels = tab.texts(css(".play"))
   expect labels.size == 13
@@ -42,7 +42,7 @@ test "every row of tunings is titled as examples, and none is called correct" {
   tab = open_tab("/")
   offers = tab.texts(css(".choices", showing: "Our singer"))
   expect offers
-    == List.filled(5, "Maqam Rast: example tunings Our oud player Our singer On paper Yours")
+    == List.filled(6, "Maqam Rast: example tunings Our oud player Our singer On paper Yours")
 
   words = tab.screen().lower_ascii()
   expect words.contains("each tuning here is only an example")

@@ -1,4 +1,4 @@
-// The reader's place in the essay: what they've chosen in Figures 2 to 6.
+// The reader's place in the essay: what they've chosen in Figures 2 to 7.
 import json { Json }
 import storage
 import ./rules/jins { Example }

@@ -1,7 +1,7 @@
 // Nothing that the reader makes is lost.
 import random
 import test_tabs { BrowserTab, css, open_tab }
-import ./chapters/reading { build_scale, note_slider, press, shown }
+import ./chapters/reading { build_scale, note_slider, press, shown, tolerance_slider }
 import ./rules/jins { Example }
 import ./sound/listening { FakeSpeaker }
 import ./sound/speaker { Speaker }
@@ -26,7 +26,7 @@ test "a reload keeps the reader's tuning and their retuning list" {
   build_scale(tab, "Bayati", "Nahawand")
   tab.type(note_slider("#build", 2), "145")
   tab.type("Starting pitch", "-308")
-  tab.type("Tolerance in cents", "30")
+  tab.type(tolerance_slider(), "30")
   tab.reload()
   expect cents(tab) == "0 | 145 | 294 | 498 | 702 | 780 | 996 | 1200"
   expect shown(tab, "#retune tbody tr") == "B♭3 up 37 cents B½♭ at 238.1 Hz"
@@ -88,8 +88,8 @@ fn take_step(tab: BrowserTab, edit dice: random.Rng, edit made: List<Made>) {
       press(tab, "#melody", labels[dice.below(labels.size)])
     }
     3 => tab.type("Starting pitch", "{dice.below(1201) - 500}")
-    4 => tab.type("Tolerance in cents", "{dice.below(51)}")
-    5 => tab.click(css("[aria-label='Keyboard'] [aria-pressed=false]"))
+    4 => tab.type(tolerance_slider(), "{dice.below(51)}")
+    5 => tab.click(css("#retune [aria-label='Keyboard'] [aria-pressed=false]"))
     else => nudge(tab, 2 + dice.below(6), 1 + dice.below(3), edit made)
   }
 }
@@ -140,7 +140,7 @@ test "the figures work in a browser that can't save" {
   tab.set_storage_full(true)
   tab.type(note_slider("#build", 3), "333")
   tab.type(note_slider("#build", 7), "1033")
-  tab.type("Tolerance in cents", "33")
+  tab.type(tolerance_slider(), "33")
   expect cents(tab) == "0 | 204 | 333 | 498 | 702 | 906 | 1033 | 1200"
   expect tab.is_visible("Nothing to retune.")
   expect tab.has_text(css("[role=alert]"), "couldn't be saved")

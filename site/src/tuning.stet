@@ -7,12 +7,14 @@ import ./rules/notebook { Entry, Notebook, Tuning }
 import ./rules/phrase { Phrase, highest_start, lowest_start }
 import ./rules/pitch { spell }
 import ./rules/scale { InnerDegree }
+import ./rules/set_list { Source }
 
 pub live chosen = bookmark.place.maqam
 
 // The reader's own tunings are kept, so that they can be compared with the examples.
 live own = storage.slot("tunings", Notebook())
-pub live own_entries = @own.value.entries(@chosen)
+pub live notebook = @own.value
+pub live own_entries = @notebook.entries(@chosen)
 
 // Just one of these two is in use, and the other is none.
 pub live own_entry = @own_entries.first_where(entry => {
@@ -21,8 +23,14 @@ pub live own_entry = @own_entries.first_where(entry => {
 
 pub live example: Example? = if @own_entry is none { bookmark.place.last_example } else { none }
 
+pub live source: Source = if @own_entry is some(entry) {
+  :own(entry.number)
+} else {
+  :example(bookmark.place.last_example)
+}
+
 live current = if @own_entry is some(entry) {
-  @own.value.tunings.get(entry) else panic("every entry has its tuning")
+  @notebook.tunings.get(entry) else panic("every entry has its tuning")
 } else {
   Tuning {
     home: @chosen.usual_home(bookmark.place.last_example),

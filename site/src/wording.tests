@@ -16,11 +16,11 @@ fn verdicts_in(text: Str) -> List<Str> {
 
 fn expect_only_examples(tab: BrowserTab, title: Str, chosen: Str) {
   expect tab.texts(css(".choices", showing: "Our singer"))
-    == List.filled(5, "{title}: example tunings Our oud player Our singer On paper Yours")
+    == List.filled(6, "{title}: example tunings Our oud player Our singer On paper Yours")
 
   // The only one that's marked is the one that the reader chose.
   expect tab.texts(css("[aria-label='{title}: example tunings'] [aria-pressed=true]"))
-    == List.filled(5, "{chosen}")
+    == List.filled(6, "{chosen}")
 
   screen = tab.screen()
   expect screen.contains("Each tuning here is only an example")

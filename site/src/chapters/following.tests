@@ -6,7 +6,7 @@ import ../rules/jins { Example }
 import ../rules/maqam
 import ../sound/listening { FakeSpeaker, plucked }
 import ../sound/speaker { Speaker }
-import ./reading { build_scale, note_slider, number, press }
+import ./reading { build_scale, note_slider, number, press, tolerance_slider }
 
 with test_tabs, Speaker = FakeSpeaker {}
 
@@ -81,8 +81,8 @@ fn nearest(keys: [Int], pitch: Int) -> Int {
 
 fn expect_list_to_work(tab: BrowserTab, start: Int, tolerance: Int, steps: Int) {
   tab.type("Starting pitch", "{start}")
-  tab.type("Tolerance in cents", "{tolerance}")
-  tab.click("{steps} steps")
+  tab.type(tolerance_slider(), "{tolerance}")
+  press(tab, "#retune", "{steps} steps")
   keys = List.filled_by(3 * steps, i => i * 1200 / steps - 1200)
   scale = tab.texts(css("#build .bead small")).map(cents => start + number(cents))
 

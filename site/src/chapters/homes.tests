@@ -60,7 +60,7 @@ test "a tuning that was saved on C keeps its pitches, and its home isn't called 
   tab.type(note_slider("#build", 2), "206")
   press(tab, "#move", "+100")
   expect whereabouts(tab) == "Maqam Ushaq Masri on C♯4, up 100 cents"
-  tab.click("Back home")
+  press(tab, "#move", "Back home")
   expect whereabouts(tab) == "Maqam Ushaq Masri on C4, its home"
   press(tab, "#build", "Our oud player")
   expect whereabouts(tab) == "Maqam Ushaq Masri on D4, its usual home"

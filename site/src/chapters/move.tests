@@ -19,12 +19,12 @@ test "the intervals are the same from every start, in a tuning of the reader's o
 test "as the essay says, a semitone changes none of the piano's intervals, and ten cents do" {
   tab = open_tab("/")
   press(tab, "#move", "−100")
-  expect tab.is_visible("Maqam Rast on B3, down 100 cents")
+  expect shown(tab, "#move .controls .verdict") == "Maqam Rast on B3, down 100 cents"
   expect tab.is_visible("On a piano, 0 of 14 intervals changed")
 
-  tab.click("Back home")
+  press(tab, "#move", "Back home")
   press(tab, "#move", "+10")
-  expect tab.is_visible("Maqam Rast on C4 +10¢, up 10 cents")
+  expect shown(tab, "#move .controls .verdict") == "Maqam Rast on C4 +10¢, up 10 cents"
   expect tab.is_visible("On a piano, 8 of 14 intervals changed")
   expect tab.texts(css(".changed"))[..2] == ["+200 was +100", "−200 was −100"]
 }
@@ -44,19 +44,19 @@ test "it's the moved phrase that's drawn and played" {
 test "a nudge that would leave the roll can't be pressed" {
   tab = open_tab("/")
   tab.type("Starting pitch", "690")
-  expect shown(tab, "[aria-label='Move by cents'] button:disabled") == "+100"
+  expect shown(tab, "#move [aria-label='Move by cents'] button:disabled") == "+100"
   tab.type("Starting pitch", "-500")
-  expect shown(tab, "[aria-label='Move by cents'] button:disabled") == "−100 | −10 | −1"
+  expect shown(tab, "#move [aria-label='Move by cents'] button:disabled") == "−100 | −10 | −1"
 }
 
 test "a chosen start outlasts a change of scale, and one that's at home follows the scale" {
   tab = open_tab("/")
   press(tab, "#move", "+100")
   build_scale(tab, "Bayati", "Rast")
-  expect tab.is_visible("Maqam Bayati on C♯4, down 100 cents")
-  tab.click("Back home")
+  expect shown(tab, "#move .controls .verdict") == "Maqam Bayati on C♯4, down 100 cents"
+  press(tab, "#move", "Back home")
   build_scale(tab, "Sikah", "Hijaz")
-  expect tab.is_visible("Maqam Huzam on E½♭4 −8¢, its usual home")
+  expect shown(tab, "#move .controls .verdict") == "Maqam Huzam on E½♭4 −8¢, its usual home"
 }
 
 test "the first note follows the pointer, and its outline stays behind" {

@@ -6,7 +6,7 @@ import ../rules/maqam
 import ../rules/musician { Written, write_out }
 import ../sound/listening { FakeSpeaker }
 import ../sound/speaker { Speaker }
-import ./reading { build_scale, note_slider, number, press, shown, tune }
+import ./reading { build_scale, note_slider, number, press, shown, tune, tolerance_slider }
 
 with test_tabs, Speaker = FakeSpeaker {}
 
@@ -105,7 +105,7 @@ test "every figure spells any tuning as a musician would, from any start" {
   tab = open_tab("/")
   build_scale(tab, pairing.lower.label, pairing.upper.label)
   press(tab, "#build", Example.all[dice.below(3)].label)
-  tab.type("Tolerance in cents", "0")
+  tab.type(tolerance_slider(), "0")
   for note in 2..=7 {
     nudge(tab, note_slider("#build", note), dice.below(201) - 100)
   }

@@ -26,6 +26,9 @@ pub fn build_scale(tab: BrowserTab, lower: Str, upper: Str) {
   press(tab, "[aria-label='Upper jins']", upper)
 }
 
+// Figure 7 has one too.
+pub fn tolerance_slider() -> Text { css("#retune [aria-label='Tolerance in cents']") }
+
 pub fn note_slider(parent: Str, note: Int) -> Text {
   css("{parent} [aria-label='Note {note} of the scale']")
 }

@@ -1,7 +1,7 @@
 import test_tabs { BrowserTab, css, open_tab, wait }
 import ../sound/listening { FakeSpeaker, plucked }
 import ../sound/speaker { Speaker }
-import ./reading { build_scale, is_same_pixel, note_slider, press, shown, turns }
+import ./reading { build_scale, is_same_pixel, note_slider, press, shown, tolerance_slider, turns }
 
 with test_tabs, Speaker = FakeSpeaker {}
 
@@ -13,7 +13,7 @@ test "the list says which key to turn, which way and how far" {
   expect rows(tab) == ["E♭4 up 42 cents E½♭ at 318.8 Hz", "B♭4 up 44 cents B½♭ at 478.2 Hz"]
   press(tab, "#retune", "Our singer")
   expect rows(tab) == ["E4 down 38 cents E½♭ at 322.5 Hz", "B4 down 36 cents B½♭ at 483.7 Hz"]
-  tab.click("24 steps")
+  press(tab, "#retune", "24 steps")
   expect rows(tab) == ["E½♭4 up 12 cents E½♭ at 322.5 Hz", "B½♭4 up 14 cents B½♭ at 483.7 Hz"]
 }
 
@@ -25,21 +25,21 @@ test "a note leaves the list just as the tolerance reaches it" {
     ("41", "E♭4 | B♭4"),
     ("42", "B♭4"),
   ] {
-    tab.type("Tolerance in cents", cents)
+    tab.type(tolerance_slider(), cents)
     expect listed_keys(tab) == keys
   }
 
   expect tab.is_visible("Maqam Rast on C4: 1 note is beyond your tolerance.")
-  tab.type("Tolerance in cents", "44")
+  tab.type(tolerance_slider(), "44")
   expect tab.is_visible("Nothing to retune.")
   expect tab.is_visible("Maqam Rast on C4: no note is beyond your tolerance.")
 }
 
 test "an arrow key moves the tolerance by one cent" {
   tab = open_tab("/")
-  tab.type("Tolerance in cents", "41")
-  tab.press_in("Tolerance in cents", "right")
-  expect tab.is_visible("Tolerance: 42 cents")
+  tab.type(tolerance_slider(), "41")
+  tab.press_in(tolerance_slider(), "right")
+  expect shown(tab, "#retune .tolerance") == "Tolerance: 42 cents"
   expect rows(tab) == ["B♭4 up 44 cents B½♭ at 478.2 Hz"]
 }
 
@@ -66,7 +66,7 @@ test "a key that's near enough for one note isn't retuned for another" {
   tab = open_tab("/")
   tab.type(note_slider("#build", 3), "370")
   tab.type(note_slider("#build", 4), "420")
-  tab.type("Tolerance in cents", "25")
+  tab.type(tolerance_slider(), "25")
   expect rows(tab) == ["E♭4 (spare) up 70 cents E½♭ at 324.0 Hz", "B♭4 up 44 cents B½♭ at 478.2 Hz"]
   expect shown(tab, ".crowded")
     == "Two different notes fall on E4. To tell them apart, the list lends one a spare key."
@@ -79,7 +79,7 @@ test "two notes that are both near enough to a key go on sharing it" {
   tab = open_tab("/")
   tab.type(note_slider("#build", 3), "370")
   tab.type(note_slider("#build", 4), "420")
-  tab.type("Tolerance in cents", "30")
+  tab.type(tolerance_slider(), "30")
   expect listed_keys(tab) == "B♭4"
   expect shown(tab, ".crowded")
     == "Two different notes fall on E4. To tell them apart, you’d have to lend one a spare key."
@@ -95,7 +95,7 @@ test "a list with a spare key fits a small phone" {
     tab.type(note_slider("#build", note), cents)
   }
 
-  tab.type("Tolerance in cents", "20")
+  tab.type(tolerance_slider(), "20")
   expect rows(tab)[0] == "E♭4 (spare) up 130 cents F½♭ at 335.4 Hz"
   (table, line) = (tab.bounding_box(css("#retune table")), tab.bounding_box(css(".crowded")))
   expect is_same_pixel(table.width, line.width)
@@ -115,7 +115,7 @@ test "retuning mends the listed notes, and no others" {
 
 test "a note that's exactly at the tolerance is drawn on the band's edge" {
   tab = open_tab("/")
-  tab.type("Tolerance in cents", "42")
+  tab.type(tolerance_slider(), "42")
   tip = tab.bounding_boxes(css(".tip"))[2]
   expect is_same_pixel(tip.y + tip.height / 2.0, tab.bounding_boxes(css(".band"))[2].y)
 }
@@ -195,13 +195,13 @@ fn slide_notes(tab: BrowserTab, notes: [(Int, Int)]) {
 test "a key that's turned far, and past its neighbor, is warned of" {
   tab = open_tab("/")
   slide_notes(tab, [(3, 380), (4, 430), (5, 500)])
-  tab.type("Tolerance in cents", "20")
+  tab.type(tolerance_slider(), "20")
   shared = "Two different notes fall on E4. To tell them apart, the list lends one a spare key."
   expect turns(tab) == ["E♭4 (spare) up 130", "B♭4 up 44"]
   expect warnings(tab)
     == [shared, "Your instrument may not turn E♭4 this far.", "E♭4 will sound higher than E4."]
 
-  tab.type("Tolerance in cents", "19")
+  tab.type(tolerance_slider(), "19")
   expect turns(tab) == ["E♭4 (spare) up 80", "E4 up 30", "B♭4 up 44"]
   expect warnings(tab) == [shared]
 }
@@ -214,7 +214,7 @@ test "a key isn't out of order with one that's retuned out of its way" {
   tab = open_tab("/")
   press(tab, "#build", "On paper")
   slide_notes(tab, [(2, 190), (5, 850), (4, 770), (3, 710)])
-  tab.type("Tolerance in cents", "0")
+  tab.type(tolerance_slider(), "0")
   expect turns(tab).has("F♯4 (spare) up 110")
   expect new_warnings(tab) == ["Your instrument may not turn F♯4 this far."]
 }

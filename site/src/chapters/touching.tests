@@ -2,7 +2,9 @@
 import test_tabs { BrowserTab, css, open_blank_tab }
 import ../sound/listening { FakeSpeaker }
 import ../sound/speaker { Speaker }
-import ./reading { build_scale, centers, is_same_pixel, note_slider, press, shown }
+import ./reading {
+  build_scale, centers, is_same_pixel, note_slider, press, shown, tolerance_slider,
+}
 
 with test_tabs, Speaker = FakeSpeaker {}
 
@@ -66,7 +68,7 @@ test "scrolling past a bead doesn't retune it" {
 
 // A point on a figure's slider, where a press would change its value.
 fn slider_point(tab: BrowserTab, figure: Str) -> (Text, F64, F64) {
-  if figure == "#retune" { return ("Tolerance in cents", 12.0, 18.0) }
+  if figure == "#retune" { return (tolerance_slider(), 12.0, 18.0) }
   if figure == "#move" {
     (roll, track) = (tab.bounding_box(css("#move .roll")), tab.bounding_box("Starting pitch"))
     return (css("#move .roll"), track.x - roll.x + 13.0, track.y - roll.y + 13.0)
@@ -90,20 +92,20 @@ test "scrolling past any figure's slider changes nothing" {
     expect tab.value(slider) == "342"
   }
 
-  expect tab.value("Starting pitch") == "0" and tab.value("Tolerance in cents") == "10"
+  expect tab.value("Starting pitch") == "0" and tab.value(tolerance_slider()) == "10"
 }
 
 test "a finger can tap the tolerance's track, and drag along it" {
   tab = open_touch_screen(390)
-  slider = "Tolerance in cents"
+  slider = tolerance_slider()
   tab.finger_down(slider, 2.0, 18.0)
   tab.finger_up()
-  expect tab.is_visible("Tolerance: 0 cents")
+  expect shown(tab, "#retune .tolerance") == "Tolerance: 0 cents"
   tab.finger_down(slider, 100.0, 18.0)
   tab.finger_move(slider, tab.bounding_box(slider).width, 18.0)
-  expect tab.is_visible("Tolerance: 50 cents")
+  expect shown(tab, "#retune .tolerance") == "Tolerance: 50 cents"
   tab.finger_up()
-  expect tab.is_visible("Tolerance: 50 cents")
+  expect shown(tab, "#retune .tolerance") == "Tolerance: 50 cents"
 }
 
 test "a finger can drag the phrase by its bead" {
@@ -112,7 +114,7 @@ test "a finger can drag the phrase by its bead" {
   (roll, x, top) = slider_point(tab, "#move")
   tab.finger_down(roll, x, top + tab.bounding_box("Starting pitch").height - 26.0)
   tab.finger_move(roll, x, top - 20.0)
-  expect tab.is_visible("Maqam Rast on G4, up 700 cents")
+  expect shown(tab, "#move .controls .verdict") == "Maqam Rast on G4, up 700 cents"
 }
 
 // Scrolls the page until the figure's string is this far down the window.

@@ -44,7 +44,7 @@ pub view ScaleChoices() {
   </div>
 }
 
-fn describe(pairing: Maqam) -> Text {
+pub fn describe(pairing: Maqam) -> Text {
   groups = "{pairing.lower.label} + {pairing.upper.label}"
   if pairing.name() is some(name) { "{groups} (Maqam {name})" } else { groups }
 }

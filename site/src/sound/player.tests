@@ -1,5 +1,5 @@
 import test_tabs { css, open_tab, wait }
-import ../chapters/reading { shown }
+import ../chapters/reading { press, shown }
 import ./listening { FakeSpeaker, held, plucked }
 import ./speaker { Speaker }
 
@@ -69,7 +69,7 @@ test "the checkbox shows whether tones are made" {
     expect tab.is_checked("Sound") == is_checked
     earlier = plucked().size + held().size
     tab.click(css("#slide .key", text: "E♭"))
-    tab.click("+1")
+    press(tab, "#move", "+1")
     expect plucked().size + held().size - earlier == if is_checked { 2 } else { 0 }
     tab.click("Sound")
   }

@@ -1,0 +1,111 @@
+// Figure 7's set: adding to it, changing it and keeping it.
+import test_tabs { css, open_blank_tab, open_tab }
+import ../sound/listening { FakeSpeaker }
+import ../sound/speaker { Speaker }
+import ./lining_up { add, bayati, hijaz, rast, summary, titles }
+import ./reading { note_slider, press, shown }
+
+with test_tabs, Speaker = FakeSpeaker {}
+
+const old_tunings = `{"tunings":[[{"maqam":{"lower":"bayati","upper":"rast"},"number":1},{"home":200,"scale":{"offsets":[0,145,294,498,702,840,996,1200]}}]]}`
+
+const old_place = `{"maqam":{"lower":"bayati","upper":"rast"},"last_example":"oud","last_own":[[{"lower":"bayati","upper":"rast"},1]],"prefers_own":true,"start":-308,"tolerance":30,"keyboard":"twenty_four"}`
+
+test "a piece has the scale, the tuning and the start that were showing" {
+  tab = open_tab("/")
+  add(tab, [rast, "Sikah + Bayati (Maqam Iraq)"])
+  press(tab, "#plan", "+1")
+  tab.click("Add to the set")
+  press(tab, "#plan", "Our singer")
+  tab.type("Starting pitch", "700")
+  add(tab, ["Hijaz + Hijaz"])
+  expect titles(tab) == [
+    "1. Rast + Rast (Maqam Rast) on C4, Our oud player",
+    "2. Sikah + Bayati (Maqam Iraq) on B½♭3 −6¢, Our oud player",
+    "3. Sikah + Bayati (Maqam Iraq) on B½♭3 −5¢, Our oud player",
+    "4. Hijaz + Hijaz on G4, Our singer",
+  ]
+}
+
+test "Figure 7's controls are the other figures' too" {
+  tab = open_tab("/")
+  tab.type(css("#plan select"), bayati)
+  for label in ["On paper", "+10", "24 steps"] { press(tab, "#plan", label) }
+  tab.type(css("#plan .slider"), "9")
+  expect shown(tab, "#retune [aria-pressed=true]") == "On paper | 24 steps"
+  expect shown(tab, "#retune .verdict")
+    == "Maqam Bayati on D4 +10¢: 8 notes are beyond your tolerance."
+}
+
+test "case 8: a set holds twelve pieces, and an empty one says how to begin" {
+  tab = open_tab("/")
+  how_to_begin = summary(tab)
+  expect how_to_begin.contains("To begin, choose a scale, a tuning and a start, and press “Add")
+  for _ in 0..12 { tab.click("Add to the set") }
+  expect summary(tab) == "12 pieces | A set holds twelve pieces at most. Remove one to add another."
+  expect tab.is_disabled("Add to the set")
+
+  tab.click("Remove piece 5")
+  expect summary(tab) == "11 pieces"
+  add(tab, [bayati])
+  expect titles(tab)[11] == "12. {bayati} on D4, Our oud player"
+
+  for _ in 0..12 { tab.click("Remove piece 1") }
+  expect summary(tab) == how_to_begin and titles(tab).is_empty()
+}
+
+test "case 7: a piece is marked while its tuning is changed or gone" {
+  tab = open_tab("/")
+  (plain, marked) = ("1. {rast} on C4, Yours", "1. {rast} on C4, Yours (as it was)")
+  tab.type(note_slider("#build", 3), "331")
+  tab.click("Add to the set")
+  expect titles(tab) == [plain]
+  tab.type(note_slider("#build", 3), "360")
+  expect titles(tab) == [marked]
+  tab.type(note_slider("#build", 3), "331")
+  expect titles(tab) == [plain]
+  tab.click("Delete “Yours”")
+  tab.click("Delete")
+  expect titles(tab) == [marked]
+  tab.reload()
+  expect titles(tab) == [marked] and titles(open_tab("/")) == [marked]
+}
+
+test "the mark goes by the tuning's name and intervals, and by its own scale" {
+  tab = open_tab("/")
+  tab.type(note_slider("#build", 3), "331")
+  press(tab, "#plan", "Our oud player")
+  tab.type(note_slider("#build", 3), "332")
+  tab.click("Add to the set")
+  tab.type(note_slider("#build", 3), "333")
+  press(tab, "#plan", "Yours")
+  tab.type(note_slider("#build", 3), "332")
+  expect titles(tab) == ["1. {rast} on C4, Yours 2 (as it was)"]
+
+  press(tab, "#plan", "Yours 2")
+  tab.click("Delete “Yours 2”")
+  tab.click("Delete")
+  tab.type(note_slider("#build", 3), "332")
+  tab.type("Starting pitch", "123")
+  tab.type(css("#plan select"), hijaz)
+  expect titles(tab) == ["1. {rast} on C4, Yours 2"]
+}
+
+test "what the page saved before it had a set still opens" {
+  tab = open_blank_tab()
+  tab.store(:local, "tunings", old_tunings)
+  tab.store(:local, "latest-place", old_place)
+  tab.visit("/")
+  expect shown(tab, "#build .bead small") == "0 | 145 | 294 | 498 | 702 | 840 | 996 | 1200"
+  expect shown(tab, "#plan [aria-pressed=true], #plan .tolerance")
+    == "Yours | 24 steps | Tolerance: 30 cents"
+  tab.click("Add to the set")
+  expect titles(tab) == ["1. {bayati} on A3 −8¢, Yours"]
+}
+
+test "the set works in a browser that can't save, which says so" {
+  tab = open_tab("/")
+  tab.set_storage_full(true)
+  add(tab, [rast, bayati])
+  expect titles(tab).size == 2 and tab.has_text(css("[role=alert]"), "couldn't be saved")
+}
