@@ -22,3 +22,4 @@ pub fn add() {
 }
 
 pub fn remove(id: Int) { @saved.change(it => it.remove(id)) }
+pub fn move(id: Int, place: Size) { @saved.change(it => it.move(id, place)) }

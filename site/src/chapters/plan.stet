@@ -1,10 +1,11 @@
 // A whole evening's retuning is planned.
 import icons { Icon }
+import extra/sortable { Sortable }
 import ../evening
 import ../parts/choices { ScaleChoices }
 import ../parts/essay { Chapter, Figure }
 import ../parts/nudges { Nudges }
-import ../parts/piece { PieceTitle }
+import ../parts/piece { PieceTitle, title }
 import ../parts/settings { Settings }
 import ../rules/set_list { Item }
 
@@ -33,9 +34,7 @@ pub view PlanChapter() {
       </div>
       <div class="set" tabindex="-1">
         <Summary/>
-        <ul>
-          for at, item in evening.items { <li><PieceRow at={at} item={item}/></li> }
-        </ul>
+        if not evening.items.is_empty() { <Pieces/> }
       </div>
     </Figure>
     <p>
@@ -60,15 +59,50 @@ view Summary() {
   </div>
 }
 
-pub view PieceRow(at: Int, item: Item) {
+view Pieces() {
+  <Sortable
+    class="pieces"
+    label="The set"
+    items={evening.items}
+    id={item => item.id}
+    name={item => title(item.piece)}
+    by_handle_only={true}
+    on.move={evening.move(value.id, value.to.index)}
+  >
+    view row(item) {
+      if evening.items.find(item) is some(at) { <PieceRow at={at} item={item}/> }
+    }
+  </Sortable>
+}
+
+pub view PieceRow(at: Size, item: Item) {
   live number = at + 1
 
   <div class="piece">
     <PieceTitle number={@number} piece={item.piece}/>
     <div class="buttons">
-      <button aria-label="Remove piece {@number}" on.click={evening.remove(item.id)}>
-        "Remove"
-      </button>
+      <MoveButton label="Move piece {@number} earlier" id={item.id} to={at - 1}>
+        <Icon name={icons.arrow_up}/>
+      </MoveButton>
+      <MoveButton label="Move piece {@number} later" id={item.id} to={at + 1}>
+        <Icon name={icons.arrow_down}/>
+      </MoveButton>
+      <button aria-label="Remove piece {@number}" on.click={evening.remove(item.id)}>"Remove"</button>
     </div>
   </div>
+}
+
+// At the end of the set it's only marked as disabled, so that it keeps the focus.
+view MoveButton(label: Str, id: Int, to: Int, children: view()) {
+  live has_room = 0 <= to < evening.items.size
+
+  <button
+    class="icon"
+    aria-label={label}
+    title={label}
+    aria-disabled={not @has_room}
+    on.click={if @has_room { evening.move(id, to) }}
+  >
+    children()
+  </button>
 }

@@ -1,5 +1,6 @@
 // Figure 7's set: adding to it, changing it and keeping it.
-import test_tabs { css, open_blank_tab, open_tab }
+import random
+import test_tabs { BrowserTab, css, open_blank_tab, open_tab }
 import ../sound/listening { FakeSpeaker }
 import ../sound/speaker { Speaker }
 import ./lining_up { add, bayati, hijaz, rast, summary, titles }
@@ -108,4 +109,88 @@ test "the set works in a browser that can't save, which says so" {
   tab.set_storage_full(true)
   add(tab, [rast, bayati])
   expect titles(tab).size == 2 and tab.has_text(css("[role=alert]"), "couldn't be saved")
+}
+
+// Each piece's lower jins.
+fn order(tab: BrowserTab) -> Text { titles(tab).map(title => title.words().list()[1]).join(" ") }
+
+test "a piece's buttons move it earlier and later, and keep the focus to the end of the set" {
+  tab = open_tab("/")
+  add(tab, [rast, bayati, hijaz])
+  tab.click("Move piece 1 later")
+  expect order(tab) == "Bayati Rast Hijaz"
+  tab.focus("Move piece 3 earlier")
+  for after in ["Bayati Hijaz Rast", "Hijaz Bayati Rast", "Hijaz Bayati Rast"] {
+    tab.press("enter")
+    expect order(tab) == after
+  }
+
+  expect tab.is_focused("Move piece 1 earlier")
+  expect tab.is_disabled("Move piece 1 earlier") and tab.is_disabled("Move piece 3 later")
+  tab.press_in("Remove piece 2", "enter")
+  expect order(tab) == "Hijaz Rast" and tab.count(css("#plan :focus")) == 1
+}
+
+fn handle(number: Int) -> Text { css("#plan .pieces > li:nth-child({number}) > button") }
+
+test "a piece can be dragged by its handle, or lifted and moved with the keys" {
+  tab = open_tab("/")
+  add(tab, [rast, bayati, hijaz])
+  tab.drag(handle(2), handle(1))
+  expect order(tab) == "Bayati Rast Hijaz"
+  tab.focus(handle(1))
+  for key in ["space", "down", "down", "space"] { tab.press(key) }
+  expect order(tab) == "Rast Hijaz Bayati"
+}
+
+test "a tab that has missed a change removes the piece that it showed, and loses no other" {
+  tab = open_tab("/")
+  add(tab, [rast, bayati])
+  other = open_tab("/", browser: "another")
+  add(other, [rast, bayati, hijaz])
+  other.click("Move piece 2 earlier")
+  tab.store(:unsent, "set", other.stored(:unsent, "set"), is_heard: false)
+  expect order(tab) == "Rast Bayati"
+  tab.click("Remove piece 1")
+  expect order(tab) == "Bayati Hijaz"
+}
+
+test "a tab that has missed a change can't add a thirteenth piece" {
+  tab = open_tab("/")
+  other = open_tab("/", browser: "another")
+  add(other, List.filled(12, hijaz))
+  tab.store(:unsent, "set", other.stored(:unsent, "set"), is_heard: false)
+  tab.click("Add to the set")
+  expect titles(tab) == titles(other) and summary(tab) == summary(other)
+}
+
+test "two tabs that take turns keep one set, which is there on the next visit" {
+  set_time_limit(120s)
+  var dice = random.new(u64(each(0..3)))
+  tabs = [open_tab("/"), open_tab("/")]
+  var expected = List<Text>()
+  for _ in 0..24 {
+    tab = tabs[dice.below(2)]
+    at = dice.below(max(expected.size, 1))
+    match if expected.size < 2 { 0 } else { dice.below(4) } {
+      0 | 1 if expected.size < 12 => {
+        scale = [rast, bayati, hijaz][dice.below(3)]
+        add(tab, [scale])
+        expected.push(scale.cut(' ').0)
+      }
+      2 if at > 0 => {
+        tab.click("Move piece {at + 1} earlier")
+        expected.swap(at - 1, at)
+      }
+      else => {
+        tab.click("Remove piece {at + 1}")
+        _ = expected.remove(at)
+      }
+    }
+
+    expect tabs.all(either => order(either) == expected.join(" "))
+  }
+
+  for tab in tabs { tab.close() }
+  expect order(open_tab("/")) == expected.join(" ")
 }

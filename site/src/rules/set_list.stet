@@ -76,3 +76,17 @@ pub fn SetList.remove(edit self, id: Int) {
 
   @items.retain(item => item.id != id)
 }
+
+// Afterward, `place` other pieces come before this one, or all of them if there are fewer.
+pub fn SetList.move(edit self, id: Int, place: Size) {
+  spec before = old @items
+  claim @items.size == before.size
+  claim @items.filter(item => item.id != id) == before.filter(item => item.id != id)
+  claim every item in before {
+    if item.id == id { @items[min(place, before.size - 1)] == item }
+  }
+
+  from = @items.find_where(item => item.id == id) else return
+  moved = @items.remove(from)
+  @items.insert(min(place, @items.size), moved)
+}
