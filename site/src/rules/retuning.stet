@@ -87,7 +87,7 @@ fn in_key_order(picks: [Change]) -> List<Change> {
   List.filled_by(picks.size, i => Change { key: keys[i], pitch: picks[i].pitch })
 }
 
-spec fn has_rising_keys(changes: [Change]) -> Bool {
+pub spec fn has_rising_keys(changes: [Change]) -> Bool {
   every i in 0..changes.size {
     every j in 0..i { changes[j].key < changes[i].key }
   }
@@ -224,12 +224,12 @@ pub fn after_retuning(phrase: Phrase, keyboard: Keyboard, tolerance: Tolerance) 
 }
 
 // The key to press for a note.
-fn key_for(pitch: Int, keyboard: Keyboard, changes: [Change]) -> Int {
+pub fn key_for(pitch: Int, keyboard: Keyboard, changes: [Change]) -> Int {
   changes.first_where(change => change.pitch == pitch)?.key else keyboard.nearest_key(pitch)
 }
 
 // A key has one pitch, whichever note it was pressed for.
-fn sound_of(key: Int, changes: [Change]) -> Int {
+pub fn sound_of(key: Int, changes: [Change]) -> Int {
   claim if changes.all(change => change.key != key) {
     result == key
   } else {
