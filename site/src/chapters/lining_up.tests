@@ -17,3 +17,19 @@ pub fn add(tab: BrowserTab, scales: [Str]) {
 
 pub fn summary(tab: BrowserTab) -> Text { shown(tab, "#plan .summary p") }
 pub fn titles(tab: BrowserTab) -> List<Text> { tab.texts(css("#plan .piece-title")) }
+
+pub fn set_tolerance(tab: BrowserTab, cents: Int) { tab.type(css("#plan .slider"), "{cents}") }
+
+// All that a setup says, in order, with a line for each row.
+pub fn lines_of(tab: BrowserTab, setup: Int, parent: Str = "#plan") -> List<Text> {
+  tab.texts(css("{parent} .setup:nth-child({setup}) :is(h3, p, tbody tr)"))
+}
+
+// Each setup as one line, with its rows cut short, as in "E♭4 up 42".
+pub fn setups(tab: BrowserTab, parent: Str = "#plan") -> List<Text> {
+  List.filled_by(tab.count(css("{parent} .setup")), at => {
+    lines_of(tab, at + 1, parent)
+      .map(line => if line.ends_with("Hz") { line.cut_text(" cent").0 } else { line })
+      .join(" | ")
+  })
+}

@@ -7,6 +7,7 @@ import ../parts/essay { Chapter, Figure }
 import ../parts/nudges { Nudges }
 import ../parts/piece { PieceTitle, title }
 import ../parts/settings { Settings }
+import ../parts/setup { Setups }
 import ../rules/set_list { Item }
 
 const figure = 7
@@ -34,7 +35,10 @@ pub view PlanChapter() {
       </div>
       <div class="set" tabindex="-1">
         <Summary/>
-        if not evening.items.is_empty() { <Pieces/> }
+        if not evening.items.is_empty() {
+          <Pieces/>
+          <Setups all={evening.plan.setups}/>
+        }
       </div>
     </Figure>
     <p>
@@ -45,13 +49,16 @@ pub view PlanChapter() {
 }
 
 view Summary() {
+  live pieces = evening.items.size.with_noun("piece", "pieces")
+  live setups = evening.plan.setups.size.with_noun("setup", "setups")
+
   <div class="summary" role="status">
     if evening.items.is_empty() {
       <p class="verdict">
         "The set is empty. To begin, choose a scale, a tuning and a start, and press “Add to the set”."
       </p>
     } else {
-      <p class="verdict">{evening.items.size.with_noun("piece", "pieces")}</p>
+      <p class="verdict">"{@pieces}, {@setups}"</p>
     }
     if evening.is_full {
       <p class="full">"A set holds twelve pieces at most. Remove one to add another."</p>
@@ -87,7 +94,9 @@ pub view PieceRow(at: Size, item: Item) {
       <MoveButton label="Move piece {@number} later" id={item.id} to={at + 1}>
         <Icon name={icons.arrow_down}/>
       </MoveButton>
-      <button aria-label="Remove piece {@number}" on.click={evening.remove(item.id)}>"Remove"</button>
+      <button aria-label="Remove piece {@number}" on.click={evening.remove(item.id)}>
+        "Remove"
+      </button>
     </div>
   </div>
 }

@@ -3,7 +3,7 @@ import random
 import test_tabs { BrowserTab, css, open_blank_tab, open_tab }
 import ../sound/listening { FakeSpeaker }
 import ../sound/speaker { Speaker }
-import ./lining_up { add, bayati, hijaz, rast, summary, titles }
+import ./lining_up { add, bayati, hijaz, rast, setups, summary, titles }
 import ./reading { note_slider, press, shown }
 
 with test_tabs, Speaker = FakeSpeaker {}
@@ -43,16 +43,17 @@ test "case 8: a set holds twelve pieces, and an empty one says how to begin" {
   how_to_begin = summary(tab)
   expect how_to_begin.contains("To begin, choose a scale, a tuning and a start, and press “Add")
   for _ in 0..12 { tab.click("Add to the set") }
-  expect summary(tab) == "12 pieces | A set holds twelve pieces at most. Remove one to add another."
+  expect summary(tab)
+    == "12 pieces, 1 setup | A set holds twelve pieces at most. Remove one to add another."
   expect tab.is_disabled("Add to the set")
 
   tab.click("Remove piece 5")
-  expect summary(tab) == "11 pieces"
+  expect summary(tab) == "11 pieces, 1 setup"
   add(tab, [bayati])
   expect titles(tab)[11] == "12. {bayati} on D4, Our oud player"
 
   for _ in 0..12 { tab.click("Remove piece 1") }
-  expect summary(tab) == how_to_begin and titles(tab).is_empty()
+  expect summary(tab) == how_to_begin and titles(tab).is_empty() and setups(tab).is_empty()
 }
 
 test "case 7: a piece is marked while its tuning is changed or gone" {
@@ -60,16 +61,19 @@ test "case 7: a piece is marked while its tuning is changed or gone" {
   (plain, marked) = ("1. {rast} on C4, Yours", "1. {rast} on C4, Yours (as it was)")
   tab.type(note_slider("#build", 3), "331")
   tab.click("Add to the set")
-  expect titles(tab) == [plain]
+  rows: List<Text> = ["Setup 1, for piece 1 | E♭4 up 31 | B♭4 up 44"]
+  expect titles(tab) == [plain] and setups(tab) == rows
   tab.type(note_slider("#build", 3), "360")
-  expect titles(tab) == [marked]
+  expect titles(tab) == [marked] and setups(tab) == rows
   tab.type(note_slider("#build", 3), "331")
   expect titles(tab) == [plain]
   tab.click("Delete “Yours”")
   tab.click("Delete")
   expect titles(tab) == [marked]
   tab.reload()
-  expect titles(tab) == [marked] and titles(open_tab("/")) == [marked]
+  for either in [tab, open_tab("/")] {
+    expect titles(either) == [marked] and setups(either) == rows
+  }
 }
 
 test "the mark goes by the tuning's name and intervals, and by its own scale" {

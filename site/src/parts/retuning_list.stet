@@ -22,12 +22,17 @@ pub view RetuningList(changes: List<Change>, names: List<Name>, keyboard: Keyboa
 
 fn row_for(change: Change, names: [Name], keyboard: Keyboard) -> Row {
   Change { key, pitch } = change
-  gap = pitch - key
-  direction = if gap > 0 { "up" } else { "down" }
   Row {
     pitch,
     key: if key == keyboard.nearest_key(pitch) { key_name(key) } else { "{key_name(key)} (spare)" },
-    change: "{direction} {gap.abs().with_noun("cent", "cents")}",
+    change: turn(change),
     target: "{name_among(names, pitch).short()} at {hertz(pitch).to_fixed(1)} Hz",
   }
+}
+
+// Such as "up 42 cents".
+pub fn turn(change: Change) -> Text {
+  gap = change.pitch - change.key
+  direction = if gap > 0 { "up" } else { "down" }
+  "{direction} {gap.abs().with_noun("cent", "cents")}"
 }

@@ -1,8 +1,8 @@
-// What could surprise someone who follows the retuning list.
+// What could surprise someone who follows the retuning list, or a setup.
 import ./keyboard { Keyboard, has_key }
 import ./phrase { Phrase }
 import ./pitch { semitone }
-import ./retuning { Change, Tolerance, is_beyond, retuning_list, serves_as_it_is }
+import ./retuning { Change, Tolerance, is_beyond, retuning_list, serves_as_it_is, sound_of }
 
 // A listed key, and the keys that it will sound out of order with.
 pub data Caution { key: Int, is_turned_far: Bool, higher_than: List<Int>, lower_than: List<Int> }
@@ -97,4 +97,42 @@ pub proof fn no_swap_goes_unsaid(phrase: Phrase, keyboard: Keyboard, tolerance: 
 
   // A listed note is never right on a key, so it can't sound the same as one.
   prove every change in changes { not has_key(keyboard, change.pitch) }
+}
+
+// In a setup, rows can pass each other too, so each is compared with all the `keys` that are
+// played.
+pub fn for_setup(rows: [Change], keys: [Int]) -> List<Caution> {
+  claim result.size == rows.size
+  claim every i in 0..rows.size {
+    result[i].key == rows[i].key
+      and result[i].is_turned_far == ((rows[i].pitch - rows[i].key).abs() > 100)
+  }
+
+  claim every i in 0..rows.size {
+    (key, pitch) = (rows[i].key, rows[i].pitch)
+    every other: Int {
+      (is_played, heard) = (keys.has(other), sound_of(other, rows))
+      result[i].higher_than.has(other) == (is_played and key < other and pitch > heard)
+        and result[i].lower_than.has(other) == (is_played and key > other and pitch < heard)
+    }
+  }
+
+  claim if is_rising(keys) {
+    every caution in result {
+      is_rising(caution.higher_than) and is_rising(caution.lower_than)
+    }
+  }
+
+  rows.map(row => Caution {
+    key: row.key,
+    is_turned_far: (row.pitch - row.key).abs() > semitone,
+    higher_than: keys.filter(other => other > row.key and sound_of(other, rows) < row.pitch),
+    lower_than: keys.filter(other => other < row.key and sound_of(other, rows) > row.pitch),
+  })
+}
+
+test "two keys that are tuned to one pitch aren't out of order" {
+  rows = [Change { key: 300, pitch: 370 }, Change { key: 400, pitch: 370 }]
+  expect for_setup(rows, [300, 400])
+    .all(it => it.higher_than.is_empty() and it.lower_than.is_empty())
 }

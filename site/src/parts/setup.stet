@@ -1,0 +1,62 @@
+// What to do to the keyboard before a run of pieces.
+import fields { Fields }
+import extra/data_table { Query }
+import ../rules/cautions
+import ../rules/pitch { hertz, key_name }
+import ../rules/retuning { Change }
+import ../rules/setups { Run, Setup }
+import ./retuning_list { turn }
+import ./warnings { Warnings, in_words }
+
+// Such as "Setup 2, for pieces 3 to 5".
+pub fn heading(number: Int, run: Run) -> Text {
+  pieces = match run.end - run.first {
+    1 => "piece {run.end}"
+    2 => "pieces {run.first + 1} and {run.end}"
+    else => "pieces {run.first + 1} to {run.end}"
+  }
+
+  "Setup {number}, for {pieces}"
+}
+
+pub view Setups(all: List<Setup>) {
+  <div class="panels setups">
+    for at, setup in all key at {
+      <div class="panel setup">
+        <h3 class="verdict">{heading(at + 1, setup.run)}</h3>
+        for clash in setup.clashes key clash.key {
+          <p>"{key_name(clash.key)} would have to cover {clash.span().with_noun("cent", "cents")}."</p>
+        }
+        if not setup.put_back.is_empty() { <p><b>"Put back {in_words(setup.put_back)}."</b></p> }
+        if setup.rows.is_empty() {
+          <p>"This is the untouched keyboard."</p>
+        } else {
+          <Rows label="Setup {at + 1}" changes={setup.rows}/>
+        }
+        <Warnings cautions={cautions.for_setup(setup.rows, setup.keys)}/>
+      </div>
+    }
+  </div>
+}
+
+data Row { key: Text, turn: Text, frequency: Text }
+pub Row is Fields
+
+view Rows(label: Str, changes: List<Change>) {
+  live rows = changes.map(change => Row {
+    key: key_name(change.key),
+    turn: turn(change),
+    frequency: "{hertz(change.pitch).to_fixed(1)} Hz",
+  })
+
+  live columns = [
+    data_table.column("key", "Key", sortable: false),
+    data_table.column("turn", "From untouched", sortable: false),
+    data_table.column("frequency", "Sounds at", sortable: false),
+  ]
+
+  // A setup can have more rows than a table's usual page.
+  live table = data_table.table(@rows, row => row.key, @columns, Query { page_size: changes.size })
+
+  <data_table.Table table={@table} label={label} cards={false}/>
+}
