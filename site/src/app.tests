@@ -13,14 +13,15 @@ fn tour(tab: BrowserTab) -> List<Text> {
   tab.type(note_slider("#compare", 2), "161")
   tab.type("Starting pitch", "-222")
   tab.type(tolerance_slider(), "25")
+  tab.click("Add to the set")
 
   labels = tab.texts(css(".play"))
-  expect labels.size == 13
+  expect labels.size == 14
   var seen: List<Text> = [shown(tab, ".verdict, .bead, .beating p, .name, .gauge, li, td")]
   for label in labels {
-    tab.click(label)
+    tab.click(css(".play", text: label))
     wait(600ms)
-    expect tab.count(css(".bead.lit, .slot.lit, .gauge.lit")) == 1
+    expect tab.count(css(".bead.lit, .slot.lit, .gauge.lit, .fingering .lit")) == 1
     seen.push(shown(tab, ".lit"))
   }
 

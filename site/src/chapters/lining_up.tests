@@ -1,6 +1,6 @@
 // Helpers with which tests line up a set in Figure 7, and read it back.
 import test_tabs { BrowserTab, css }
-import ./reading { shown }
+import ./reading { number, shown }
 
 // The ticket's cases call these by their first words.
 pub const rast = "Rast + Rast (Maqam Rast)"
@@ -17,6 +17,10 @@ pub fn add(tab: BrowserTab, scales: [Str]) {
 
 pub fn summary(tab: BrowserTab) -> Text { shown(tab, "#plan .summary p") }
 pub fn titles(tab: BrowserTab) -> List<Text> { tab.texts(css("#plan .piece-title")) }
+
+pub fn worst_misses(tab: BrowserTab) -> List<Int> {
+  tab.texts(css("#plan .worst")).map(line => number(line.words().list()[5]))
+}
 
 pub fn set_tolerance(tab: BrowserTab, cents: Int) { tab.type(css("#plan .slider"), "{cents}") }
 

@@ -5,12 +5,20 @@ import ../evening
 import ../parts/choices { ScaleChoices }
 import ../parts/essay { Chapter, Figure }
 import ../parts/nudges { Nudges }
-import ../parts/piece { PieceTitle, title }
+import ../parts/piece { PieceCard, title }
 import ../parts/settings { Settings }
 import ../parts/setup { Setups }
 import ../rules/set_list { Item }
+import ../sound/player { PlayButton }
 
 const figure = 7
+
+// A piece can be removed while it's playing, in this tab or another.
+task stop_removed_piece {
+  run while player.playing_row is some(id) and evening.items.all(item => item.id != id)
+
+  player.stop()
+}
 
 pub view PlanChapter() {
   <Chapter id="plan" title="Plan the whole evening">
@@ -84,10 +92,25 @@ view Pieces() {
 
 pub view PieceRow(at: Size, item: Item) {
   live number = at + 1
+  live phrase = item.piece.phrase()
+  live setup = evening.plan.setups[evening.plan.setup_of(at)]
+  live playhead = if player.playing_row == item.id { player.playhead(figure) } else { none }
 
-  <div class="piece">
-    <PieceTitle number={@number} piece={item.piece}/>
+  <PieceCard
+    piece={item.piece}
+    at={at}
+    plan={evening.plan}
+    playing={@playhead.map(now => @phrase.notes[now.index].pitch)}
+  >
     <div class="buttons">
+      <PlayButton
+        figure={figure}
+        row={item.id}
+        label="Play"
+        aria-label="Play piece {@number}"
+        phrase={@setup.sounding(@phrase, evening.plan.parts[at])}
+        is_keyed={true}
+      />
       <MoveButton label="Move piece {@number} earlier" id={item.id} to={at - 1}>
         <Icon name={icons.arrow_up}/>
       </MoveButton>
@@ -98,7 +121,7 @@ pub view PieceRow(at: Size, item: Item) {
         "Remove"
       </button>
     </div>
-  </div>
+  </PieceCard>
 }
 
 // At the end of the set it's only marked as disabled, so that it keeps the focus.

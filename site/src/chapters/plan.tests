@@ -1,8 +1,10 @@
 // The setups that Figure 7 gives for a set.
-import test_tabs { css, open_tab }
-import ../sound/listening { FakeSpeaker }
+import test_tabs { css, open_tab, wait }
+import ../sound/listening { FakeSpeaker, plucked }
 import ../sound/speaker { Speaker }
-import ./lining_up { add, bayati, hijaz, lines_of, nahawand, rast, set_tolerance, setups, summary }
+import ./lining_up {
+  add, bayati, hijaz, lines_of, nahawand, rast, set_tolerance, setups, summary, worst_misses,
+}
 import ./reading { note_slider, press, shown, turns }
 
 with test_tabs, Speaker = FakeSpeaker {}
@@ -12,16 +14,25 @@ test "case 1: two pieces share a key that's tuned between them" {
   add(tab, [rast])
   expect summary(tab) == "1 piece, 1 setup"
   expect lines_of(tab, 1)[1..] == ["E♭4 up 42 cents 318.8 Hz", "B♭4 up 44 cents 478.2 Hz"]
+  expect shown(tab, "#plan .fingering b") == "C | D | E½♭ | F | G | A | B½♭ | C"
+  expect shown(tab, "#plan kbd") == "C4 | D4 | E♭4 | F4 | G4 | A4 | B♭4 | C5"
+  expect shown(tab, "#plan .fingering small") == "0¢ | −4¢ | 0¢ | +2¢ | −2¢ | −6¢ | 0¢ | 0¢"
+  expect shown(tab, ".worst") == "Worst miss in setup 1: 6 cents"
+
   add(tab, [bayati])
-  expect summary(tab) == "2 pieces, 1 setup"
+  expect summary(tab) == "2 pieces, 1 setup" and worst_misses(tab) == [6, 6]
   expect lines_of(tab, 1)[1..] == ["E♭4 up 37 cents 317.8 Hz", "B♭4 up 42 cents 477.6 Hz"]
   expect turns(tab) == ["E♭4 up 32", "B♭4 up 40"]
+  tab.click("Play piece 1")
+  wait(1s)
+  expect Speaker.pluck.calls[2].args.hertz.to_fixed(1) == "317.8"
 }
 
 test "case 2: a key can cover twice the tolerance, and no more" {
   tab = open_tab("/")
   add(tab, [rast, bayati, hijaz])
   expect setups(tab) == ["Setup 1, for pieces 1 to 3 | E♭4 up 32 | F♯4 down 18 | B♭4 up 42"]
+  expect worst_misses(tab) == [10, 6, 10]
   set_tolerance(tab, 9)
   expect setups(tab) == [
     "Setup 1, for pieces 1 and 2 | E♭4 up 37 | B♭4 up 42",
@@ -85,6 +96,7 @@ test "case 6: a note keeps its spare key, and two rows are warned of each other"
   }
 
   tab.click("Add to the set")
+  expect shown(tab, "#plan kbd") == "C4 | D4 | E4 | E♭4 | F4 | A4 | B♭4 | C5"
   press(tab, "#plan", "Our singer")
   tab.click("Add to the set")
   expect setups(tab) == [
@@ -112,4 +124,29 @@ test "a setup with dozens of rows shows them all" {
 
   expect summary(tab) == "7 pieces, 1 setup" and keys.size > 40
   expect tab.count(css("#plan tbody tr"), showing: "up 10 cents") == keys.size
+}
+
+test "of two repeats, only the one that's played is lit, and it plays on when it's moved" {
+  tab = open_tab("/")
+  add(tab, [rast, nahawand, rast, bayati])
+  tab.click("Play piece 3")
+  wait(800ms)
+  expect shown(tab, ".lit") == "E½♭ E♭4 −5¢" and tab.count(css(".pieces > :nth-child(3) .lit")) == 1
+  tab.click("Move piece 3 earlier")
+  expect tab.attribute("Play piece 2", "aria-pressed") == "true"
+  expect tab.count(css(".pieces > :nth-child(2) .lit")) == 1
+  wait(8s)
+  expect plucked() == [0, 200, 337, 200, 500, 342, 700, 1200, 1044, 900, 700, 500, 342, 200, 0]
+  expect tab.count(css(".lit")) == 0
+}
+
+test "a piece that's removed while it plays stops, whichever tab removes it" {
+  tabs = [open_tab("/"), open_tab("/")]
+  add(tabs[0], [rast, rast])
+  tabs[0].click("Play piece 1")
+  wait(600ms)
+  expect tabs[0].is_visible("Stop")
+  tabs[each(0, 1)].click("Remove piece 1")
+  wait(8s)
+  expect plucked() == [0, 200] and not tabs[0].is_visible("Stop")
 }

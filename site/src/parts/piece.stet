@@ -1,5 +1,7 @@
-import ../rules/pitch { spell }
+// One of the set's pieces, and how it's played.
+import ../rules/pitch { key_name, signed, spell }
 import ../rules/set_list { Piece }
+import ../rules/setups { Plan }
 import ../tuning
 import ./choices { describe }
 
@@ -9,6 +11,29 @@ pub fn title(piece: Piece) -> Text {
   "{describe(piece.maqam)} on {spell(piece.pitches())[0].exact()}, {piece.tuning_label()}{mark}"
 }
 
-pub view PieceTitle(number: Int, piece: Piece) {
-  <p class="piece-title"><b>"{number}. "</b>{title(piece)}</p>
+// `at` is its position in the plan, and `playing` is the pitch of the note that it has reached.
+pub view PieceCard(piece: Piece, at: Size, plan: Plan, playing: Int? = none, children: view()) {
+  live part = plan.parts[at]
+  live position = plan.setup_of(at)
+  live setup = plan.setups[@position]
+  live names = spell(piece.pitches())
+
+  <div class="piece">
+    <p class="piece-title"><b>"{at + 1}. "</b>{title(piece)}</p>
+    <ol class="fingering" aria-label="Each note, its key and its miss">
+      for degree, press in @part.presses key degree {
+        <li class.lit={playing == press.pitch}>
+          <b>{@names[degree].short()}</b>" "
+          <kbd>{key_name(press.key)}</kbd>" "
+          <small>"{signed(@setup.miss(press))}¢"</small>
+        </li>
+      }
+    </ol>
+    <footer>
+      <p class="worst">
+        "Worst miss in setup {@position + 1}: {@setup.worst_miss(@part).with_noun("cent", "cents")}"
+      </p>
+      children()
+    </footer>
+  </div>
 }

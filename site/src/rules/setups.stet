@@ -1,6 +1,7 @@
 // How a set is cut into runs of pieces, each of which is played with no retuning in between.
 import ./keyboard { Keyboard }
-import ./retuning { Change, Tolerance, key_for, retuning_list }
+import ./phrase { Note, Phrase, has_same_rhythm }
+import ./retuning { Change, Tolerance, key_for, retuning_list, sound_of }
 import ./set_list { Piece }
 import ./sharing { Press, Reach, can_share }
 
@@ -88,4 +89,42 @@ pub fn plan(pieces: [Piece], keyboard: Keyboard, tolerance: Tolerance) -> Plan {
   })
 
   Plan { parts, setups }
+}
+
+// The position of the setup that a piece is played in.
+pub fn Plan.setup_of(self, piece: Size) -> Size {
+  claim @setups[result].run.first <= piece < @setups[result].run.end
+
+  @setups.find_where(setup => setup.run.first <= piece < setup.run.end)
+    else panic("every piece has a setup")
+}
+
+// How far above its note a key sounds. It's negative if the key is below.
+pub fn Setup.miss(self, press: Press) -> Int { sound_of(press.key, @rows) - press.pitch }
+
+pub fn Setup.worst_miss(self, part: Part) -> Int {
+  claim every press in part.presses { @miss(press).abs() <= result }
+  claim any press in part.presses { @miss(press).abs() == result }
+
+  part.presses.map(press => @miss(press).abs()).max() else panic("a piece has notes")
+}
+
+// A piece's phrase, as this setup sounds it.
+pub fn Setup.sounding(self, phrase: Phrase, part: Part) -> Phrase {
+  claim has_same_rhythm(result, phrase)
+  claim every i in 0..phrase.notes.size {
+    any press in part.presses {
+      press.pitch == phrase.notes[i].pitch and result.notes[i].pitch == sound_of(press.key, @rows)
+    }
+  }
+
+  Phrase {
+    notes: phrase.notes.map(note => Note { ..note, pitch: sound_of(part.key_for(note.pitch), @rows) }),
+  }
+}
+
+fn Part.key_for(self, pitch: Int) -> Int {
+  claim @presses.has(Press { key: result, pitch })
+
+  @presses.first_where(press => press.pitch == pitch)?.key else panic("that note isn't in the piece")
 }

@@ -7,8 +7,8 @@ import ./sound
 
 const beat = 250ms
 
-// A button is known by its label and the number of its figure.
-type Track { figure: Int, label: Text }
+// A button is known by its label and the number of its figure, and in a list by its row's id too.
+type Track { figure: Int, label: Text, row: Int? }
 
 // The note that's playing: its place in the phrase, and the pitch that it was given.
 pub data Playhead { index: Int, pitch: Int }
@@ -20,6 +20,7 @@ pub fn playhead(figure: Int) -> Playhead? {
   if @track?.figure == figure { @reached } else { none }
 }
 
+pub live playing_row = @track?.row
 pub live is_playing = @track is not none
 
 pub fn stop() {
@@ -33,13 +34,13 @@ pub fn audition(pitch: Int, home: Int) {
 }
 
 // `is_keyed` colors the button as a keyboard's.
-pub view PlayButton(figure: Int, label: Str, phrase: Phrase, is_keyed: Bool = false) {
-  live is_mine = @track == Track { figure, label }
+pub view PlayButton(figure: Int, label: Str, phrase: Phrase, is_keyed: Bool = false, row: Int? = none, ...button) {
+  live is_mine = @track == Track { figure, label, row }
 
   fn toggle() {
     was_mine = @is_mine
     stop()
-    if not was_mine { @track = Track { figure, label } }
+    if not was_mine { @track = Track { figure, label, row } }
   }
 
   // Each note is read when its turn comes, so the reader can retune a phrase while it plays.
@@ -56,7 +57,7 @@ pub view PlayButton(figure: Int, label: Str, phrase: Phrase, is_keyed: Bool = fa
     stop()
   }
 
-  <button class="play" class.keyed={is_keyed} aria-pressed={@is_mine} on.click={toggle()}>
+  <button class="play" class.keyed={is_keyed} aria-pressed={@is_mine} on.click={toggle()} ...>
     <Icon name={if @is_mine { icons.square } else { icons.play }}/>
     {label}
   </button>
