@@ -1,6 +1,6 @@
 // Helpers with which tests line up a set in Figure 7, and read it back.
 import test_tabs { BrowserTab, css }
-import ./reading { number, shown }
+import ./reading { note_slider, number, press, shown }
 
 // The ticket's cases call these by their first words.
 pub const rast = "Rast + Rast (Maqam Rast)"
@@ -13,6 +13,20 @@ pub fn add(tab: BrowserTab, scales: [Str]) {
     tab.type(css("#plan select"), scale)
     tab.click("Add to the set")
   }
+}
+
+// Twelve pieces that need twelve setups, with long titles and names, far turns and many keys.
+pub fn add_the_hardest_set(tab: BrowserTab, steps: Int) {
+  set_tolerance(tab, 0)
+  press(tab, "#plan", "{steps} steps")
+  tab.type(css("#plan select"), "Nahawand + Bayati (Maqam Ushaq Masri)")
+  for note in 2..=7 { tab.type(note_slider("#build", note), "{51 * (note - 1)}") }
+  for at in 0..12 {
+    tab.type("Starting pitch", "{103 * at - 467}")
+    tab.click("Add to the set")
+  }
+
+  tab.type(note_slider("#build", 7), "1000")
 }
 
 pub fn summary(tab: BrowserTab) -> Text { shown(tab, "#plan .summary p") }

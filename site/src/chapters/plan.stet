@@ -4,6 +4,7 @@ import extra/sortable { Sortable }
 import ../evening
 import ../parts/choices { ScaleChoices }
 import ../parts/essay { Chapter, Figure }
+import ../parts/key_chart { KeyChart }
 import ../parts/nudges { Nudges }
 import ../parts/piece { PieceCard, title }
 import ../parts/settings { Settings }
@@ -30,7 +31,7 @@ pub view PlanChapter() {
     </p>
     <Figure
       number={figure}
-      caption="Line up the evening’s pieces. Each note stays on the key that Figure 6 gives it, and a setup lasts for as long as your tolerance allows."
+      caption="Line up the evening’s pieces. Under each note are the key that Figure 6 gives it, and how far the note is from that key once it’s set up. A setup lasts for as long as your tolerance allows."
     >
       <ScaleChoices/>
       <Nudges/>
@@ -44,6 +45,7 @@ pub view PlanChapter() {
       <div class="set" tabindex="-1">
         <Summary/>
         if not evening.items.is_empty() {
+          <KeyChart plan={evening.plan}/>
           <Pieces/>
           <Setups all={evening.plan.setups}/>
         }

@@ -16,7 +16,7 @@ test "case 1: two pieces share a key that's tuned between them" {
   expect lines_of(tab, 1)[1..] == ["E♭4 up 42 cents 318.8 Hz", "B♭4 up 44 cents 478.2 Hz"]
   expect shown(tab, "#plan .fingering b") == "C | D | E½♭ | F | G | A | B½♭ | C"
   expect shown(tab, "#plan kbd") == "C4 | D4 | E♭4 | F4 | G4 | A4 | B♭4 | C5"
-  expect shown(tab, "#plan .fingering small") == "0¢ | −4¢ | 0¢ | +2¢ | −2¢ | −6¢ | 0¢ | 0¢"
+  expect shown(tab, "#plan .fingering small") == "0¢ | +4¢ | 0¢ | −2¢ | +2¢ | +6¢ | 0¢ | 0¢"
   expect shown(tab, ".worst") == "Worst miss in setup 1: 6 cents"
 
   add(tab, [bayati])
@@ -131,7 +131,7 @@ test "of two repeats, only the one that's played is lit, and it plays on when it
   add(tab, [rast, nahawand, rast, bayati])
   tab.click("Play piece 3")
   wait(800ms)
-  expect shown(tab, ".lit") == "E½♭ E♭4 −5¢" and tab.count(css(".pieces > :nth-child(3) .lit")) == 1
+  expect shown(tab, ".lit") == "E½♭ E♭4 +5¢" and tab.count(css(".pieces > :nth-child(3) .lit")) == 1
   tab.click("Move piece 3 earlier")
   expect tab.attribute("Play piece 2", "aria-pressed") == "true"
   expect tab.count(css(".pieces > :nth-child(2) .lit")) == 1

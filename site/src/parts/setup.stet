@@ -25,7 +25,9 @@ pub view Setups(all: List<Setup>) {
       <div class="panel setup">
         <h3 class="verdict">{heading(at + 1, setup.run)}</h3>
         for clash in setup.clashes key clash.key {
-          <p>"{key_name(clash.key)} would have to cover {clash.span().with_noun("cent", "cents")}."</p>
+          <p>
+            "{key_name(clash.key)} would have to cover {clash.span().with_noun("cent", "cents")}."
+          </p>
         }
         if not setup.put_back.is_empty() { <p><b>"Put back {in_words(setup.put_back)}."</b></p> }
         if setup.rows.is_empty() {

@@ -99,8 +99,8 @@ pub fn Plan.setup_of(self, piece: Size) -> Size {
     else panic("every piece has a setup")
 }
 
-// How far above its note a key sounds. It's negative if the key is below.
-pub fn Setup.miss(self, press: Press) -> Int { sound_of(press.key, @rows) - press.pitch }
+// How far a note is above its key, as this setup tunes it. It's negative if the note is below.
+pub fn Setup.miss(self, press: Press) -> Int { press.pitch - sound_of(press.key, @rows) }
 
 pub fn Setup.worst_miss(self, part: Part) -> Int {
   claim every press in part.presses { @miss(press).abs() <= result }
@@ -119,12 +119,16 @@ pub fn Setup.sounding(self, phrase: Phrase, part: Part) -> Phrase {
   }
 
   Phrase {
-    notes: phrase.notes.map(note => Note { ..note, pitch: sound_of(part.key_for(note.pitch), @rows) }),
+    notes: phrase.notes.map(note => Note {
+      ..note,
+      pitch: sound_of(part.key_for(note.pitch), @rows),
+    }),
   }
 }
 
 fn Part.key_for(self, pitch: Int) -> Int {
   claim @presses.has(Press { key: result, pitch })
 
-  @presses.first_where(press => press.pitch == pitch)?.key else panic("that note isn't in the piece")
+  @presses.first_where(press => press.pitch == pitch)?.key
+    else panic("that note isn't in the piece")
 }

@@ -34,7 +34,14 @@ pub fn audition(pitch: Int, home: Int) {
 }
 
 // `is_keyed` colors the button as a keyboard's.
-pub view PlayButton(figure: Int, label: Str, phrase: Phrase, is_keyed: Bool = false, row: Int? = none, ...button) {
+pub view PlayButton(
+  figure: Int,
+  label: Str,
+  phrase: Phrase,
+  is_keyed: Bool = false,
+  row: Int? = none,
+  ...button,
+) {
   live is_mine = @track == Track { figure, label, row }
 
   fn toggle() {

@@ -1,0 +1,93 @@
+// What Figure 7 looks like: its picture, and whether it can all be read.
+import test_tabs { BoundingBox, BrowserTab, css, open_tab }
+import ../sound/listening { FakeSpeaker }
+import ../sound/speaker { Speaker }
+import ./lining_up { add, add_the_hardest_set, bayati, nahawand, rast, summary }
+import ./reading { centers, is_same_pixel, shown }
+
+with test_tabs, Speaker = FakeSpeaker {}
+
+fn boxes(tab: BrowserTab, selector: Str) -> List<BoundingBox> {
+  tab.bounding_boxes(css("#plan {selector}"))
+}
+
+fn middle(box: BoundingBox) -> F64 { box.y + box.height / 2.0 }
+
+// The key that's level with each mark, and the piece that it's under or just before, as in "2 E♭4".
+fn marked(tab: BrowserTab, mark: Str) -> Text {
+  (names, rows) = (tab.texts(css(".key-name")), boxes(tab, ".key-name"))
+  columns = boxes(tab, ".piece-number")
+  boxes(tab, ".key-chart .{mark}")
+    .map(box => {
+      row = rows.find_where(it => is_same_pixel(middle(it), middle(box))) else panic("no key")
+      column =
+        columns.find_where(it => it.x < box.x + box.width < it.x + it.width) else panic("no piece")
+      "{column + 1} {names[row]}"
+    })
+    .join(", ")
+}
+
+test "the picture shows who shares a setup, and which keys are retuned and fought over" {
+  tab = open_tab("/")
+  add(tab, [rast, bayati, nahawand])
+  expect shown(tab, ".key-name") == "D5 | C5 | B4 | B♭4 | A4 | A♭4 | G4 | F4 | E♭4 | D4 | C4"
+  expect marked(tab, "raised") == "1 E♭4, 1 B♭4, 2 E♭4, 2 B♭4, 3 A♭4"
+  expect marked(tab, "lowered") == "3 E♭4, 3 B4"
+  expect marked(tab, "fought") == "3 E♭4"
+  expect marked(tab, "untouched").ends_with("2 D5, 3 C4, 3 D4, 3 F4, 3 G4, 3 C5")
+
+  pieces = centers(tab, ".piece-number")
+  expect boxes(tab, ".key-chart .run").map(run => pieces.count(x => run.x < x < run.x + run.width))
+    == [2, 1]
+
+  expect tab.name_of(css(".key-chart"))
+    == [
+      "The pieces and their keys.",
+      "Setup 1, for pieces 1 and 2, retunes E♭4 and B♭4.",
+      "Setup 2, for piece 3, retunes E♭4, A♭4 and B4, after a fight over E♭4.",
+    ].join(" ")
+}
+
+test "no two kinds of mark have the same shape" {
+  tab = open_tab("/")
+  add(tab, [rast])
+  expect shown(tab, ".marks li")
+    == "Played untouched | Retuned up | Retuned down | Fought over | One setup"
+  shapes = [1, 2, 3, 4].filter_map(n => tab.attribute(css(".marks li:nth-child({n}) path"), "d"))
+  expect Set.of(shapes).size == 4
+}
+
+fn expect_apart(tab: BrowserTab, selector: Str) {
+  (all, figure) = (boxes(tab, selector), tab.bounding_box(css("#plan figure")))
+  expect all.size >= 12
+  for i, box in all {
+    expect figure.x < box.x and box.x + box.width < figure.x + figure.width
+    inner = BoundingBox {
+      x: box.x + 0.1,
+      y: box.y + 0.1,
+      width: box.width - 0.2,
+      height: box.height - 0.2,
+    }
+
+    expect all[..i].all(other => not other.overlaps(inner))
+  }
+}
+
+// At 641 pixels a piece's notes go into one row, and at 784 the setups go into two columns.
+test "twelve pieces can be read in any window, and nothing scrolls sideways" {
+  set_time_limit(180s)
+  tab = open_tab("/")
+  add_the_hardest_set(tab, each(12, 24))
+  expect summary(tab).starts_with("12 pieces, 12 setups")
+  for width in [340, 390, 641, 784, 1280] {
+    tab.resize(width, 800)
+    expect not tab.overflows_horizontally(css("html"))
+    for part in [".key-chart > :is(span, b)", ".piece, .fingering li", ".setup, .setup div, td"] {
+      expect not tab.overflows_horizontally(css("#plan :is({part})"))
+    }
+
+    expect_apart(tab, ".key-chart > :is(span, .mark)")
+    expect_apart(tab, ".pieces :is(p, button, .fingering li > *)")
+    expect_apart(tab, ".setup :is(h3, p, th, td)")
+  }
+}
