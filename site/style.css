@@ -101,3 +101,9 @@ body { background: var(--paper); color: var(--ink); }
   .panel td { font-size: 0.875rem; white-space: normal; }
   .figure { margin-inline: -1.25rem; padding-inline: 0.9rem; border-radius: 0; }
 }
+
+/* While the set's sheet is there, it comes first, and is all that's printed. */
+@media print {
+  html:has(.sheet), body:has(.sheet) { background: #fff; color-scheme: light; }
+  .sheet ~ * { display: none; }
+}

@@ -10,6 +10,7 @@ import ./chapters/retune { RetuneChapter }
 import ./chapters/slide { SlideChapter }
 import ./evening
 import ./parts/keys { Keys }
+import ./parts/sheet { Sheet }
 import ./parts/sound_bar { SoundBar }
 import ./rules/notebook { Notebook }
 import ./rules/pitch
@@ -40,6 +41,7 @@ claim never uses evening.remove except [PieceRow]
 claim never uses pitch.note_name except [Keys, SlideChapter]
 
 view Page() {
+  <Sheet/>
   <header class="masthead">
     <h1><em>"Between"</em>" the Piano Keys"</h1>
     <p>"A letter from a Cairo ensemble to the pianist who joins us on Thursday"</p>

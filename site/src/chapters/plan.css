@@ -1,4 +1,4 @@
-.add { min-height: 2.5rem; border: 0; background: var(--ivory); color: var(--deep-night); font-weight: 600; }
+.add { border: 0; background: var(--ivory); color: var(--deep-night); font-weight: 600; }
 .set, .summary { display: grid; grid-template-columns: minmax(0, 1fr); gap: 1rem; }
 .full { color: var(--coral); }
 

@@ -9,6 +9,7 @@ import ../parts/nudges { Nudges }
 import ../parts/piece { PieceCard, title }
 import ../parts/settings { Settings }
 import ../parts/setup { Setups }
+import ../parts/sheet { PrintButton }
 import ../rules/set_list { Item }
 import ../sound/player { PlayButton }
 
@@ -41,6 +42,7 @@ pub view PlanChapter() {
           <Icon name={icons.plus}/>
           "Add to the set"
         </button>
+        <PrintButton/>
       </div>
       <div class="set" tabindex="-1">
         <Summary/>

@@ -87,6 +87,10 @@ async function newPage(call, url) {
       });
     },
 
+    async usePrintStyles(theme) {
+      await send("Emulation.setEmulatedMedia", { media: "print", features: [{ name: "prefers-color-scheme", value: theme }] });
+    },
+
     // The function runs in the page, so it sees only its arguments.
     async run(action, ...args) {
       const expression = `(${action})(...${JSON.stringify(args)})`;
