@@ -40,7 +40,9 @@ test "every scale, in every example and in the reader's own tuning, is shown wit
   }
 
   tab.type(note_slider("#build", 2), "50")
+  tab.click("Add to the set")
   tab.type("Starting pitch", "-120")
+  tab.click("Add to the set")
   expect tab.count(css(".crowded")) > 0
   expect_only_examples(tab, title, "Yours")
 }

@@ -17,6 +17,7 @@ await withPage(async (page) => {
 
   for (const width of [340, 700, 1280]) {
     await page.open(width);
+    await page.run(() => document.querySelector("#plan .add").click());
     for (const slider of await page.run(everySlider)) {
       for (const end of ["max", "min"]) await checkStaysInPlace(page, slider, end, `at ${width} pixels`);
     }

@@ -1,12 +1,14 @@
-// A pianist follows Figure 6 to the letter. This knows only what the page prints and plays, and
-// does its own arithmetic, so it covers the stretch from the proved rules to the reader.
+// A pianist follows Figures 6 and 7 to the letter. This knows only what the page prints and plays,
+// and does its own arithmetic, so it covers the stretch from the proved rules to the reader.
 import random
 import test_tabs { BrowserTab, css, open_tab, wait }
 import ../rules/jins { Example }
 import ../rules/maqam
+import ../rules/musician { write_out }
 import ../sound/listening { FakeSpeaker, plucked }
 import ../sound/speaker { Speaker }
-import ./reading { build_scale, note_slider, number, press, tolerance_slider }
+import ./lining_up { lines_of, set_tolerance, worst_misses }
+import ./reading { build_scale, note_slider, number, press, tolerance_slider, tune }
 
 with test_tabs, Speaker = FakeSpeaker {}
 
@@ -151,4 +153,90 @@ test "the list can be followed, and springs no surprise, wherever notes are pack
   }
 
   expect_list_to_work(tab, dice.below(1201) - 500, dice.below(40), 12)
+}
+
+// A piece's pitches, and the keys that Figure 6 gave them when it was added.
+data Learned { pitches: List<Int>, keys: List<Int> }
+
+// Adds a piece that begins near `home`, and has two notes as close as they go.
+fn learn_a_piece(tab: BrowserTab, edit dice: random.Rng, home: Int, steps: Int) -> Learned {
+  press(tab, "#plan", Example.all[dice.below(3)].label)
+  squeezed = 2 + dice.below(6)
+  below = number(tab.texts(css("#build .bead small"))[squeezed - 2])
+  tab.type(note_slider("#build", squeezed), "{below + 50}")
+  start = home + dice.below(15)
+  tab.type("Starting pitch", "{start}")
+  tab.click("Add to the set")
+
+  pitches = tab.texts(css("#build .bead small")).map(cents => start + number(cents))
+  retuned = follow_the_list(tab)
+  keys = List.filled_by(3 * steps, i => i * 1200 / steps - 1200)
+  Learned {
+    pitches,
+    keys: pitches.map(pitch => {
+      retuned.keys().first_where(key => retuned.get(key) == pitch) else nearest(keys, pitch)
+    }),
+  }
+}
+
+// Does as a setup says, and returns its warnings.
+fn follow_a_setup(lines: [Text], edit retuned: Map<Int, Int>) -> List<Surprise> {
+  var told = List<Surprise>()
+  for line in lines {
+    plain = line.replace(",", "").replace(" and", "").strip_suffix(".").map(it => "{it}") else line
+    words = plain.words().list()
+    match words {
+      ["Put", "back", ..] => for name in words[2..] {
+        expect retuned.swap_remove(key_called(name)) is not none
+      }
+      [name, way, cents, _, _, "Hz"] => {
+        key = key_called(name)
+        retuned[key] = key + if way == "up" { number(cents) } else { -number(cents) }
+      }
+      ["This", "is", "the", "untouched", "keyboard"] => expect retuned.is_empty()
+      [_, "would", "have", "to", "cover", _, _] => {}
+      else => told.push(read_surprise(line))
+    }
+  }
+
+  told
+}
+
+test "whoever follows the setups in turn plays every piece within their tolerance" {
+  set_time_limit(120s)
+  (seed, tolerance, steps) =
+    each((1, 0, 12), (2, 8, 24), (3, 14, 12), (4, 22, 12), (5, 27, 12), (6, 35, 12))
+  var dice = random.new(u64(seed))
+  tab = open_tab("/")
+  set_tolerance(tab, tolerance)
+  press(tab, "#plan", "{steps} steps")
+  build_scale(tab, maqam.pairings[3 * seed].lower.label, maqam.pairings[3 * seed].upper.label)
+  home = dice.below(1101) - 500
+  var pieces = List<Learned>()
+  for _ in 0..5 { pieces.push(learn_a_piece(tab, edit dice, home, steps)) }
+
+  expect tab.texts(css("#plan kbd")).map(key_called) == pieces.flat_map(piece => piece.keys)
+  expect tab.texts(css(".fingering b"))
+    == pieces.flat_map(piece => write_out(piece.pitches).map(note => note.short))
+
+  var retuned = Map<Int, Int>(), played = 0
+  misses = worst_misses(tab)
+  for setup in 1..=tab.count(css("#plan .setup")) {
+    lines = lines_of(tab, setup)
+    told = follow_a_setup(lines[1..], edit retuned)
+    last = number(lines[0].cut_last(' ').1 else panic("that's no heading"))
+    pressed = Set.of(pieces[played..last].flat_map(piece => piece.keys)).keys().sorted()
+    expect told == surprises_met(retuned, pressed)
+
+    for at in played..last {
+      sounds = pieces[at].keys.map(key => retuned.get(key) else key)
+      worst = List.filled_by(8, degree => (sounds[degree] - pieces[at].pitches[degree]).abs()).max()
+      expect worst == misses[at] and misses[at] <= tolerance
+      expect listen_to(tab, "Play piece {at + 1}") == tune.map(degree => sounds[degree])
+    }
+
+    played = last
+  }
+
+  expect played == 5
 }

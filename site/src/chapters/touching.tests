@@ -69,6 +69,7 @@ test "scrolling past a bead doesn't retune it" {
 // A point on a figure's slider, where a press would change its value.
 fn slider_point(tab: BrowserTab, figure: Str) -> (Text, F64, F64) {
   if figure == "#retune" { return (tolerance_slider(), 12.0, 18.0) }
+  if figure == "#plan" { return (css("#plan .slider"), 12.0, 18.0) }
   if figure == "#move" {
     (roll, track) = (tab.bounding_box(css("#move .roll")), tab.bounding_box("Starting pitch"))
     return (css("#move .roll"), track.x - roll.x + 13.0, track.y - roll.y + 13.0)
@@ -81,7 +82,8 @@ fn slider_point(tab: BrowserTab, figure: Str) -> (Text, F64, F64) {
 test "scrolling past any figure's slider changes nothing" {
   tab = open_touch_screen(each(340, 800))
   as_opened = shown(tab, "figure")
-  (target, x, y) = slider_point(tab, each("#slide", "#build", "#compare", "#move", "#retune"))
+  (target, x, y) =
+    slider_point(tab, each("#slide", "#build", "#compare", "#move", "#retune", "#plan"))
   scroll_from(tab, target, x, y)
   expect shown(tab, "figure") == as_opened
   for slider in [
@@ -168,4 +170,24 @@ test "a string stays where it is in the window, whatever a drag changes around i
     expect is_same_pixel(tab.bounding_box(string).y, height)
     expect shown(tab, "#compare [aria-pressed=true]") == label
   }
+}
+
+test "Figure 7's tolerance stays under the pointer while the lists above and below it change" {
+  set_time_limit(120s)
+  tab = open_touch_screen(each(340, 1280))
+  for start in ["0", "13", "31"] {
+    tab.type("Starting pitch", start)
+    tab.click("Add to the set")
+  }
+
+  slider = css("#plan .slider")
+  tab.hover(slider)
+  box = tab.bounding_box(slider)
+  tab.pointer_down()
+  for (x, cents) in [(1.0, 0), (box.width - 1.0, 50), (1.0, 0)] {
+    tab.point_at(slider, x, 18.0)
+    expect tab.value(slider) == "{cents}" and is_same_pixel(tab.bounding_box(slider).y, box.y)
+  }
+
+  tab.pointer_up()
 }
