@@ -21,7 +21,8 @@ task put_sheet_away {
 
   await Window.wait_for(["afterprint"])
 
-  // A phone may say that it has printed before it has read the page, so wait for its owner to return.
+  // A phone may say that it has printed before it has read the page, so wait for its owner to
+  // return.
   if Window.matches_media("(pointer: coarse)") { await Window.wait_for(["pointerdown"]) }
   @is_printing = false
 }

@@ -51,6 +51,10 @@ pub fn retuning_list(phrase: Phrase, keyboard: Keyboard, tolerance: Tolerance) -
   claim result.map(change => change.pitch) == pitches_to_retune(phrase, keyboard, tolerance)
   claim every change in result { has_key(keyboard, change.key) }
   claim every change in result { not serves_as_it_is(change.key, phrase, keyboard, tolerance) }
+  claim every note in phrase.notes {
+    result.any(change => change.pitch == note.pitch)
+      == no_key_will_do(note.pitch, keyboard, tolerance)
+  }
 
   // Of two listed notes, the higher one is on the higher key.
   claim has_rising_keys(result)

@@ -88,5 +88,11 @@ pub fn SetList.move(edit self, id: Int, place: Size) {
 
   from = @items.find_where(item => item.id == id) else return
   moved = @items.remove(from)
-  @items.insert(min(place, @items.size), moved)
+  spec others = @items
+  to = min(place, @items.size)
+  @items.insert(to, moved)
+
+  prove before == others[..from] + [before[from]] + others[from..]
+  prove @items == others[..to] + [before[from]] + others[to..]
+  prove others == others[..from] + others[from..] and others == others[..to] + others[to..]
 }

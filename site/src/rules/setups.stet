@@ -21,15 +21,24 @@ fn part_for(piece: Piece, keyboard: Keyboard, tolerance: Tolerance) -> Part {
   claim can_share(result.presses, tolerance)
 
   changes = retuning_list(piece.phrase(), keyboard, tolerance)
-  Part {
-    presses: piece.pitches().map(pitch => Press { key: key_for(pitch, keyboard, changes), pitch }),
+  presses = piece.pitches().map(pitch => Press { key: key_for(pitch, keyboard, changes), pitch })
+
+  // A listed note has a key to itself, and any other is near enough to its untouched key.
+  prove every press in presses { piece.phrase().notes.any(note => note.pitch == press.pitch) }
+  prove every press in presses {
+    changes.has(Change { key: press.key, pitch: press.pitch })
+      or (retuning.serves_as_it_is(press.key, piece.phrase(), keyboard, tolerance)
+        and (press.pitch - press.key).abs() <= tolerance)
   }
+
+  Part { presses }
 }
 
 // The pieces from `first` up to `end`, but not that one.
 pub data Run { first: Size, end: Size }
 
-fn Run.presses(self, parts: [Part]) -> List<Press> {
+pub fn Run.presses(self, parts: [Part]) -> List<Press> {
+  require @first <= @end <= parts.size
   claim every press: Press {
     result.has(press) == any at in @first..@end { parts[at].presses.has(press) }
   }
@@ -38,14 +47,55 @@ fn Run.presses(self, parts: [Part]) -> List<Press> {
 }
 
 // The run's pieces, with the one that comes next.
-fn Run.extended(self) -> Run { Run { first: @first, end: @end + 1 } }
+pub fn Run.extended(self) -> Run { Run { first: @first, end: @end + 1 } }
+
+// Among these pieces, no key's notes span more than twice the tolerance.
+pub spec fn can_join(parts: [Part], first: Int, end: Int, tolerance: Int) -> Bool {
+  every i in first..end {
+    every j in first..end {
+      every one in parts[i].presses {
+        every other in parts[j].presses {
+          one.key != other.key or one.pitch - other.pitch <= 2 * tolerance
+        }
+      }
+    }
+  }
+}
+
+// The runs take the first `count` pieces in turn, and each goes on for as long as it can.
+pub spec fn are_runs(runs: [Run], parts: [Part], count: Int, tolerance: Int) -> Bool {
+  (if runs.is_empty() {
+    count == 0
+  } else {
+    runs[0].first == 0 and runs[runs.size - 1].end == count
+  })
+    and runs.all(
+      run => run.first < run.end <= count and can_join(parts, run.first, run.end, tolerance)
+    )
+    and every i in 1..runs.size {
+      runs[i].first == runs[i - 1].end
+        and not can_join(parts, runs[i - 1].first, runs[i].first + 1, tolerance)
+    }
+}
+
+fn Run.fits(self, parts: [Part], tolerance: Tolerance) -> Bool {
+  require @first <= @end <= parts.size
+  claim result == can_join(parts, @first, @end, tolerance)
+
+  sharing.clashes(@presses(parts), tolerance).is_empty()
+}
 
 // Each piece joins the latest run if it can.
 fn runs_of(parts: [Part], tolerance: Tolerance) -> List<Run> {
+  proved require every part in parts { can_share(part.presses, tolerance) }
+  claim are_runs(result, parts, parts.size, tolerance)
+
   var runs = List<Run>()
   for at in 0..parts.size {
+    invariant are_runs(runs, parts, at, tolerance)
+
     joined = runs.last().map(latest => latest.extended())
-    if joined is some(run) and sharing.clashes(run.presses(parts), tolerance).is_empty() {
+    if joined is some(run) and run.fits(parts, tolerance) {
       runs[runs.size - 1] = run
     } else {
       runs.push(Run { first: at, end: at + 1 })
@@ -65,8 +115,27 @@ pub data Setup {
   keys: List<Int>,
 }
 
+pub spec fn has_row(rows: [Change], key: Int) -> Bool { rows.any(row => row.key == key) }
+
 fn setup_for(run: Run, earlier: Run, parts: [Part], tolerance: Tolerance) -> Setup {
+  claim result.run == run and result.rows == sharing.rows(run.presses(parts), tolerance)
+  claim every key: Int {
+    result.put_back.has(key)
+      == (has_row(sharing.rows(earlier.presses(parts), tolerance), key)
+        and not has_row(result.rows, key))
+  }
+
+  claim if can_join(parts, run.first, run.end, tolerance) { serves(result, parts, tolerance) }
+
   rows = sharing.rows(run.presses(parts), tolerance)
+  prove if can_join(parts, run.first, run.end, tolerance) {
+    can_share(run.presses(parts), tolerance)
+  }
+
+  prove every at in run.first..run.end {
+    every press in parts[at].presses { run.presses(parts).has(press) }
+  }
+
   turned = sharing.rows(earlier.presses(parts), tolerance).map(row => row.key)
   Setup {
     run,
@@ -77,10 +146,49 @@ fn setup_for(run: Run, earlier: Run, parts: [Part], tolerance: Tolerance) -> Set
   }
 }
 
+// With just its rows retuned, a keyboard plays all of the setup's pieces within the tolerance.
+pub spec fn serves(setup: Setup, parts: [Part], tolerance: Int) -> Bool {
+  every at in setup.run.first..setup.run.end {
+    every press in parts[at].presses {
+      (sound_of(press.key, setup.rows) - press.pitch).abs() <= tolerance
+    }
+  }
+}
+
+// Each setup puts back just the keys that had rows in the one before, and have none now.
+pub spec fn puts_keys_back(setups: [Setup]) -> Bool {
+  every i in 0..setups.size {
+    every key: Int {
+      setups[i].put_back.has(key)
+        == (i > 0 and has_row(setups[i - 1].rows, key) and not has_row(setups[i].rows, key))
+    }
+  }
+}
+
 // There's a part for each piece.
 pub data Plan { parts: List<Part>, setups: List<Setup> }
 
 pub fn plan(pieces: [Piece], keyboard: Keyboard, tolerance: Tolerance) -> Plan {
+  claim result.parts == pieces.map(piece => part_for(piece, keyboard, tolerance))
+  claim every at, piece in pieces {
+    result.parts[at].presses.size == 8 and every degree in 0..8 {
+      result.parts[at].presses[degree].pitch == piece.start + piece.scale.offsets[degree]
+    }
+  }
+
+  claim are_runs(result.setups.map(setup => setup.run), result.parts, pieces.size, tolerance)
+  claim every setup in result.setups { serves(setup, result.parts, tolerance) }
+  claim puts_keys_back(result.setups)
+  claim every setup in result.setups {
+    played = setup.run.presses(result.parts)
+    setup.rows == sharing.rows(played, tolerance) and setup.keys == sharing.keys_of(played)
+  }
+
+  claim every i in 1..result.setups.size {
+    wanted = result.setups[i - 1].run.extended().presses(result.parts)
+    result.setups[i].clashes == sharing.clashes(wanted, tolerance)
+  }
+
   parts = pieces.map(piece => part_for(piece, keyboard, tolerance))
   runs = runs_of(parts, tolerance)
   setups = List.filled_by(runs.size, i => {

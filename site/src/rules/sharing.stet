@@ -61,7 +61,11 @@ fn reaches(presses: [Press]) -> List<Reach> {
     every j in 0..i { result[j].key < result[i].key }
   }
 
-  keys_of(presses).map(key => reach_of(key, presses))
+  keys = keys_of(presses)
+  found = keys.map(key => reach_of(key, presses))
+  prove every i in 0..keys.size { found[i].key == keys[i] }
+  prove every press in presses { keys.has(press.key) }
+  found
 }
 
 // The keys that no one pitch could serve, from low to high.

@@ -1,0 +1,88 @@
+// What a plan promises the pianist. These are worded from the pianist's side, and not the
+// planner's.
+import ./keyboard { Keyboard }
+import ./retuning { Tolerance, sound_of }
+import ./set_list { Piece }
+import ./setups { Part, Run, Setup, are_runs, plan, puts_keys_back }
+
+// A key's pitch, for someone who began with an untouched keyboard and has followed `count` setups.
+spec fn pitch_after(setups: [Setup], count: Int, key: Int) -> Int {
+  if count <= 0 or count > setups.size { return key }
+  setup = setups[count - 1]
+  if setup.rows.last_where(row => row.key == key) is some(row) { return row.pitch }
+  if setup.put_back.has(key) { key } else { pitch_after(setups, count - 1, key) }
+}
+
+// After a setup, just its own rows are retuned.
+proof fn nothing_is_left_over(setups: [Setup], count: Int) {
+  require puts_keys_back(setups) and 0 <= count <= setups.size
+  claim every i in 0..count {
+    every key: Int {
+      pitch_after(setups, i + 1, key) == sound_of(key, setups[i].rows)
+    }
+  }
+
+  if count > 0 { nothing_is_left_over(setups, count - 1) }
+}
+
+// Whoever follows the setups in turn plays every note of every piece within the tolerance.
+pub proof fn every_note_is_near_enough(pieces: [Piece], keyboard: Keyboard, tolerance: Tolerance) {
+  claim if plan(pieces, keyboard, tolerance) returns made {
+    every i, setup in made.setups {
+      every at in setup.run.first..setup.run.end {
+        every degree in 0..8 {
+          key = made.parts[at].presses[degree].key
+          wanted = pieces[at].start + pieces[at].scale.offsets[degree]
+          (pitch_after(made.setups, i + 1, key) - wanted).abs() <= tolerance
+        }
+      }
+    }
+  }
+
+  if plan(pieces, keyboard, tolerance) returns made {
+    nothing_is_left_over(made.setups, made.setups.size)
+  }
+}
+
+// Someone else's plan. It has each setup's pitches for its keys, and the setup for each piece.
+pub data Rival { tunings: List<Map<Int, Int>>, setup_of: List<Size> }
+
+// It takes the pieces in order, and plays every note within the tolerance, on the same key.
+spec fn works(rival: Rival, parts: [Part], tolerance: Int) -> Bool {
+  rival.setup_of.size == parts.size and every at in 0..parts.size {
+    rival.setup_of[at] < rival.tunings.size
+      and (every earlier in 0..at { rival.setup_of[earlier] <= rival.setup_of[at] })
+      and every press in parts[at].presses {
+        ((rival.tunings[rival.setup_of[at]].get(press.key) else press.key) - press.pitch).abs()
+          <= tolerance
+      }
+  }
+}
+
+// By the time that a run begins, the rival has used at least as many setups.
+proof fn rival_is_never_ahead(rival: Rival, runs: [Run], parts: [Part], tolerance: Int, i: Int) {
+  require works(rival, parts, tolerance) and are_runs(runs, parts, parts.size, tolerance)
+  require 0 <= i < runs.size
+  claim rival.setup_of[runs[i].first] >= i
+
+  if i > 0 { rival_is_never_ahead(rival, runs, parts, tolerance, i - 1) }
+}
+
+// No fewer setups could do, with the pieces in that order and on those keys.
+pub proof fn no_fewer_setups_would_do(
+  pieces: [Piece],
+  keyboard: Keyboard,
+  tolerance: Tolerance,
+  rival: Rival,
+) {
+  spec made = plan(pieces, keyboard, tolerance)
+
+  require works(rival, made.parts, tolerance)
+
+  claim made.setups.size <= rival.tunings.size
+
+  if made.setups.size > 0 {
+    runs = made.setups.map(setup => setup.run)
+    rival_is_never_ahead(rival, runs, made.parts, tolerance, runs.size - 1)
+  }
+}
