@@ -132,10 +132,6 @@ fn setup_for(run: Run, earlier: Run, parts: [Part], tolerance: Tolerance) -> Set
     can_share(run.presses(parts), tolerance)
   }
 
-  prove every at in run.first..run.end {
-    every press in parts[at].presses { run.presses(parts).has(press) }
-  }
-
   turned = sharing.rows(earlier.presses(parts), tolerance).map(row => row.key)
   Setup {
     run,

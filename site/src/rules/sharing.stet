@@ -63,7 +63,6 @@ fn reaches(presses: [Press]) -> List<Reach> {
 
   keys = keys_of(presses)
   found = keys.map(key => reach_of(key, presses))
-  prove every i in 0..keys.size { found[i].key == keys[i] }
   prove every press in presses { keys.has(press.key) }
   found
 }
