@@ -1,7 +1,7 @@
 // Figure 7's set: adding to it, changing it and keeping it.
 import random
-import test_tabs { BrowserTab, css, open_blank_tab, open_tab }
-import ../sound/listening { FakeSpeaker }
+import test_tabs { BrowserTab, css, open_blank_tab, open_tab, wait }
+import ../sound/listening { FakeSpeaker, plucked }
 import ../sound/speaker { Speaker }
 import ./lining_up { add, bayati, hijaz, rast, setups, summary, titles }
 import ./reading { note_slider, press, shown }
@@ -197,4 +197,32 @@ test "two tabs that take turns keep one set, which is there on the next visit" {
 
   for tab in tabs { tab.close() }
   expect order(open_tab("/")) == expected.join(" ")
+}
+
+test "a damaged set isn't shown, but its text is kept, and so are the reader's tunings" {
+  tab = open_tab("/")
+  tab.type(note_slider("#build", 3), "333")
+  add(tab, [rast, bayati])
+  saved = tab.stored(:unsent, "set") else panic("nothing was saved")
+  (good, bad) = each(("333", "999"), (`"id":2`, `"id":1`), (`"start":0`, `"start":9000`))
+  damaged = saved.replace(good, bad)
+  tab.store(:unsent, "set", damaged)
+  tab.reload()
+  expect titles(tab).is_empty()
+  add(tab, [rast])
+  expect titles(tab) == ["1. {rast} on C4, Yours"] and tab.stored(:unsent, "set.unread") == damaged
+}
+
+test "a piece plays on, just once, while it's carried by its handle" {
+  tab = open_tab("/")
+  add(tab, [rast, hijaz])
+  tab.click("Play piece 1")
+  tab.focus(handle(1))
+  for key in ["space", "down", "space"] {
+    wait(600ms)
+    tab.press(key)
+  }
+
+  wait(8s)
+  expect order(tab) == "Hijaz Rast" and plucked().size == 15
 }
