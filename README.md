@@ -1,6 +1,6 @@
 # Between the Piano Keys
 
-An interactive essay for pianists who have never met maqam, the Arabic system of melodic modes. It's a letter from a made-up Cairo ensemble, with six figures:
+An interactive essay for pianists who have never met maqam, the Arabic system of melodic modes. It's a letter from a made-up Cairo ensemble, with seven figures:
 
 1. Slide one note between E♭ and E, and see it beat against each key.
 2. Build a scale from overlapping note groups, and slide its notes.
@@ -8,12 +8,13 @@ An interactive essay for pianists who have never met maqam, the Arabic system of
 4. Compare twelve equal steps with twenty-four.
 5. Move the phrase to a new starting pitch.
 6. Choose a tolerance, and get the list of keys to retune.
+7. Line up an evening's pieces, get the fewest setups that play them, and print the plan.
 
-Drag the large beads, or give one the focus and use the arrow keys. Figures 2 to 6 share one scale. The sound switch stays in the window's corner.
+Drag the large beads, or give one the focus and use the arrow keys. Figures 2 to 7 share one scale. The sound switch stays in the window's corner.
 
     stet run --watch    # serves the page, and needs Node 22.15 or later
     stet test           # some tests need Chromium
-    stet test --scripts # also checks the sliders' paint, the real sound and the source's words
+    stet test --scripts # also checks the sliders' paint, the sheet's colors, the real sound and the source's words
     stet prove
     stet release        # writes the site to site/dist, to be served at the top of a site
 
@@ -44,6 +45,22 @@ The proofs are about functions, and say nothing of a call that panics or never e
 **Figure 6 warns of a key exactly when it's turned more than 100 cents or will sound out of order.** That's proved of each row, and so is that the warning has just the keys that it passes, among those that the phrase plays without retuning, from low to high. It's also proved that no two of the phrase's keys can sound out of order without a warning.
 
 The wording of the rows and the warnings, and the order of the sentences, are only tested, by a model pianist who turns keys as the printed rows say, in 37 tunings. It's also only tested that no example tuning needs a piano key turned by a whole semitone, or played out of order, at any start and tolerance.
+
+**Whoever begins with an untouched keyboard and follows Figure 7's setups in turn plays every note of every piece within the tolerance.** That's proved, for a pianist who does only what the rows and "Put back" say. So are these:
+
+- Each note is on the key that Figure 6's list gives it, or else on its nearest.
+- The setups take all the pieces in turn, and a piece begins a new one only if it can't join the latest. The new one has just the keys that would span too much, with their lowest and highest notes.
+- A setup has rows for just the keys that play a note beyond the tolerance, from low to high, each tuned halfway. It puts back just the keys that have lost their rows.
+- A row's warnings have just the keys that it passes, among those that it's given. That it's given the setup's keys is only tested.
+- Play sounds each note at its key's pitch in the setup, and the worst miss is the largest of the eight.
+
+The wording, the frequencies, the subtractions that give a span and a miss, the order of the keys to put back and the picture are only tested: by the ticket's cases, and by a model pianist who follows the setups on the page.
+
+**No fewer setups could do that, with the pieces in that order and on those keys.** That's proved against any other plan, whatever pitches it gives the keys. A different order, or other keys, might need fewer setups, and the page doesn't search for them.
+
+**A piece stays in the set, with the pitches that it was added with, until the reader removes it.** It's proved that adding and moving lose or change no piece, that a move leaves the others in order, that a removal takes only the piece that it names, and that a set never has more than twelve. The compiler checks that only a piece's row calls for a removal. That the page adds the piece that's showing, the mark "(as it was)" and all of the saving are only tested, in one tab and two. The set is kept in the storage that Stet restores after a crash, though no test here crashes a browser. If two tabs change it within a few milliseconds, one change may be lost. If its saved text is damaged, no piece is shown, and that text is put aside under "set.unread".
+
+**Twelve pieces can be read from 340 to 1280 pixels wide, and the printed sheet has only the plan, dark on white.** These are only tested, in Chromium, with its print styles and not on paper.
 
 **The reader's tunings are kept until they delete one.** It's proved that keeping or deleting a tuning changes no other, that a scale's list of them leaves none out, and that a deletion comes only after a yes. That the page passes on the tuning that's showing, and all of the saving, are only tested: after drawn runs of steps, in one tab or two, every figure reads the same after a reload and every tuning is in its row. If the browser can't save, the page says so and goes on working. If one saved tuning is damaged, none is shown. A browser that's killed may lose its last minute.
 
@@ -81,22 +98,16 @@ It's also proved that a scale's notes stay in order however they're slid, and th
 
 ## The evening's set
 
-Figure 7 plans the retuning for a set of up to twelve pieces. Three things must hold:
-
-- Whoever begins with an untouched keyboard and follows the setups in turn plays every note of every piece within the tolerance.
-- No fewer setups could do that, with the pieces in that order and on those keys. A different order, or other keys, might need fewer setups, and the page doesn't search for them.
-- A piece stays in the set, with the pitches that it was added with, until the reader removes it.
-
-Its rules are these:
-
-- A piece is a scale, a tuning and a start. It's marked "(as it was)" while its scale has no tuning with that name and those intervals. The browser keeps the set for all its tabs, and each tab plans it for its own keyboard and tolerance.
+- A set holds up to twelve pieces, each of which is a scale, a tuning and a start. It's marked "(as it was)" while its scale has no tuning with that name and those intervals. The browser keeps the set for all its tabs, and each tab plans it for its own keyboard and tolerance.
 - Each note is played on the key that Figure 6 gives it for its piece alone. A piece joins the latest setup unless some key's notes would then span more than twice the tolerance.
 - A setup has a row for each key that plays a note beyond the tolerance from its untouched pitch. The key is tuned halfway between its lowest and highest notes, or to the lower of two whole cents. Its turn is counted from the untouched pitch, and not from the setup before. Keys that had rows in the setup before, and have none now, are put back.
 - Each row gets Figure 6's "this far" and "will sound" warnings, against every other key that the setup plays, as the setup tunes it. Two keys that are tuned to the very same pitch get no warning, since neither sounds higher.
-- "Print the set" prints only the keyboard, the tolerance, the pieces and the setups. The browser's own Print still prints the essay.
+- Under each note are its key, and how far the note is above or below that key as it's set up. The picture has only the keys that are played, with the highest on top, and a cross between two setups for each key that parted them.
+- A piece is removed without a question, and stops if it was playing. One that's moved plays on, in its new setup.
+- "Print the set" prints only the keyboard, the tolerance, the pieces and the setups. The browser's own Print still prints the essay. On a touch screen it gives the sheet again until the page is next touched, since a phone may say that it has printed before it has read the page.
 
 ## The code
 
-In site/src, rules/ has the music's arithmetic, the placing of labels and their claims, with no vars or views. tuning.stet has the state that the figures share, bookmark.stet saves the reader's choices, chapters/ has the text and figures, parts/ has the drawings and controls, and sound/ has the player and the synthesizer. After changing a type that's saved, run `stet accept` and commit saved/.
+In site/src, rules/ has the music's arithmetic, the placing of labels and their claims, with no vars or views. rules/promises.stet has the proofs of what a plan promises. tuning.stet has the state that the figures share, bookmark.stet saves the reader's choices, evening.stet saves the set, chapters/ has the text and figures, parts/ has the drawings and controls, and sound/ has the player and the synthesizer. After changing a type that's saved, run `stet accept` and commit saved/.
 
-Of Stet's parts, it uses the look, icons, extra/data_table for the retuning list, widgets/dialog to confirm a deletion, and widgets/list_keys for the drawn keyboards. It leaves widgets/range_slider, which is for two thumbs, so each bead is the browser's own slider. It leaves widgets/tabs, since the rows of buttons change shared settings and don't switch panels.
+Of Stet's parts, it uses the look, icons, extra/data_table for the retuning list and the setups, extra/sortable for the set, widgets/dialog to confirm a deletion, and widgets/list_keys for the drawn keyboards. It leaves widgets/range_slider, which is for two thumbs, so each bead is the browser's own slider. It leaves widgets/tabs, since the rows of buttons change shared settings and don't switch panels. Figure 7's picture and a piece's eight notes are drawings with no rows to sort or select, so they aren't data tables.
