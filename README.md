@@ -100,7 +100,9 @@ It's also proved that a scale's notes stay in order however they're slid, and th
 
 - A set holds up to twelve pieces, each of which is a scale, a tuning and a start. It's marked "(as it was)" while its scale has no tuning with that name and those intervals. The browser keeps the set for all its tabs, and each tab plans it for its own keyboard and tolerance.
 - Each note is played on the key that Figure 6 gives it for its piece alone. A piece joins the latest setup unless some key's notes would then span more than twice the tolerance.
-- A setup has a row for each key that plays a note beyond the tolerance from its untouched pitch. The key is tuned halfway between its lowest and highest notes, or to the lower of two whole cents. Its turn is counted from the untouched pitch, and not from the setup before. Keys that had rows in the setup before, and have none now, are put back.
+- A setup has a row for each key that plays a note beyond the tolerance from its untouched pitch. The key is tuned halfway between its lowest and highest notes, or to the lower of two whole cents. Its turn is counted from the untouched pitch, and not from the setup before.
+- A setup puts back the keys that it plays without a row, if they're still retuned. A key that it doesn't play is left as it is, so it's put back by the next setup that plays it, unless that one has a row for it. Some keys may still be retuned when the evening ends. Over the evening, that's never more keys than if each were put back as soon as it lost its row.
+- A setup with no rows says "This setup plays only untouched keys.", after any that it puts back.
 - Each row gets Figure 6's "this far" and "will sound" warnings, against every other key that the setup plays, as the setup tunes it. Two keys that are tuned to the very same pitch get no warning, since neither sounds higher.
 - Under each note are its key, and how far the note is above or below that key as it's set up. The picture has only the keys that are played, with the highest on top, and a cross between two setups for each key that parted them.
 - A piece is removed without a question, and stops if it was playing. One that's moved plays on, in its new setup.
