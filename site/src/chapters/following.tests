@@ -193,7 +193,7 @@ fn follow_a_setup(lines: [Text], edit retuned: Map<Int, Int>) -> List<Surprise> 
         key = key_called(name)
         retuned[key] = key + if way == "up" { number(cents) } else { -number(cents) }
       }
-      ["This", "is", "the", "untouched", "keyboard"] => expect retuned.is_empty()
+      ["This", "setup", "plays", "only", "untouched", "keys"] => expect retuned.is_empty()
       [_, "would", "have", "to", "cover", _, _] => {}
       else => told.push(read_surprise(line))
     }

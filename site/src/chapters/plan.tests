@@ -50,7 +50,7 @@ test "case 3: a piece that needs no retuning has the last one's put back" {
     "E♭4 would have to cover 42 cents.",
     "B♭4 would have to cover 44 cents.",
     "Put back E♭4 and B♭4.",
-    "This is the untouched keyboard.",
+    "This setup plays only untouched keys.",
   ]
 }
 

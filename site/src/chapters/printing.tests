@@ -33,7 +33,7 @@ test "case 3: the sheet has the keyboard, the tolerance, the pieces and the setu
       "Setup 1, for piece 1 Key From untouched Sounds at",
       "E♭4 up 42 cents 318.8 Hz B♭4 up 44 cents 478.2 Hz",
       "Setup 2, for piece 2 E♭4 would have to cover 42 cents. B♭4 would have to cover 44 cents.",
-      "Put back E♭4 and B♭4. This is the untouched keyboard.",
+      "Put back E♭4 and B♭4. This setup plays only untouched keys.",
     ].join(" ")
 
   expect not tab.is_visible(css("button, input, select, svg"))

@@ -31,7 +31,7 @@ pub view Setups(all: List<Setup>) {
         }
         if not setup.put_back.is_empty() { <p><b>"Put back {in_words(setup.put_back)}."</b></p> }
         if setup.rows.is_empty() {
-          <p>"This is the untouched keyboard."</p>
+          <p>"This setup plays only untouched keys."</p>
         } else {
           <Rows label="Setup {at + 1}" changes={setup.rows}/>
         }
