@@ -179,21 +179,23 @@ fn learn_a_piece(tab: BrowserTab, edit dice: random.Rng, home: Int, steps: Int) 
   }
 }
 
-// Does as a setup says, and returns its warnings.
-fn follow_a_setup(lines: [Text], edit retuned: Map<Int, Int>) -> List<Surprise> {
+// Does as a setup says, and returns its warnings. `pressed` has the keys that its pieces play.
+fn follow_a_setup(lines: [Text], pressed: [Int], edit retuned: Map<Int, Int>) -> List<Surprise> {
   var told = List<Surprise>()
   for line in lines {
     plain = line.replace(",", "").replace(" and", "").strip_suffix(".").map(it => "{it}") else line
     words = plain.words().list()
     match words {
       ["Put", "back", ..] => for name in words[2..] {
+        expect pressed.has(key_called(name))
         expect retuned.swap_remove(key_called(name)) is not none
       }
       [name, way, cents, _, _, "Hz"] => {
         key = key_called(name)
         retuned[key] = key + if way == "up" { number(cents) } else { -number(cents) }
       }
-      ["This", "setup", "plays", "only", "untouched", "keys"] => expect retuned.is_empty()
+      ["This", "setup", "plays", "only", "untouched", "keys"] =>
+        expect not pressed.any(key => retuned.has(key))
       [_, "would", "have", "to", "cover", _, _] => {}
       else => told.push(read_surprise(line))
     }
@@ -223,10 +225,13 @@ test "whoever follows the setups in turn plays every piece within their toleranc
   misses = worst_misses(tab)
   for setup in 1..=tab.count(css("#plan .setup")) {
     lines = lines_of(tab, setup)
-    told = follow_a_setup(lines[1..], edit retuned)
     last = number(lines[0].cut_last(' ').1 else panic("that's no heading"))
     pressed = Set.of(pieces[played..last].flat_map(piece => piece.keys)).keys().sorted()
-    expect told == surprises_met(retuned, pressed)
+    told = follow_a_setup(lines[1..], pressed, edit retuned)
+
+    // A key that's left over from an earlier setup can't surprise someone who doesn't play it.
+    in_use = Map.of(pressed.filter(key => retuned.has(key)), key => (key, retuned[key]))
+    expect told == surprises_met(in_use, pressed)
 
     for at in played..last {
       sounds = pieces[at].keys.map(key => retuned.get(key) else key)

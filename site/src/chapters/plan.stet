@@ -54,6 +54,11 @@ pub view PlanChapter() {
       </div>
     </Figure>
     <p>
+      "Nobody wants to wait while you put back a key that you won’t play, so leave it as it is. "
+      "If a later setup needs it untouched, that setup will tell you. And count each turn from the "
+      "key’s untouched pitch, wherever you last left it."
+    </p>
+    <p>
       "If you find yourself retuning after every piece, try another order, or forgive a few more "
       "cents. We’ve changed the running order for worse reasons."
     </p>

@@ -57,12 +57,11 @@ test "case 3: a piece that needs no retuning has the last one's put back" {
 test "case 4: another order, or another keyboard, needs fewer setups" {
   tab = open_tab("/")
   add(tab, [rast, nahawand, bayati])
-  for_nahawand =
-    "E♭4 would have to cover 60 cents. | Put back B♭4. | E♭4 down 18 | A♭4 up 24 | B4 down 16"
+  for_nahawand = "E♭4 would have to cover 60 cents. | E♭4 down 18 | A♭4 up 24 | B4 down 16"
   expect summary(tab) == "3 pieces, 3 setups"
   expect setups(tab)[1..] == [
     "Setup 2, for piece 2 | {for_nahawand}",
-    "Setup 3, for piece 3 | E♭4 would have to cover 50 cents. | Put back A♭4 and B4. | E♭4 up 32 | B♭4 up 40",
+    "Setup 3, for piece 3 | E♭4 would have to cover 50 cents. | E♭4 up 32 | B♭4 up 40",
   ]
 
   tab.click("Move piece 3 earlier")

@@ -117,12 +117,27 @@ pub data Setup {
 
 pub spec fn has_row(rows: [Change], key: Int) -> Bool { rows.any(row => row.key == key) }
 
-fn setup_for(run: Run, earlier: Run, parts: [Part], tolerance: Tolerance) -> Setup {
+// One of the first `count` setups has a row for the key, and none of them has played it since.
+pub spec fn is_left_retuned(setups: [Setup], count: Int, key: Int) -> Bool {
+  any turned in 0..count {
+    has_row(setups[turned].rows, key)
+      and every later in turned + 1..count { not setups[later].keys.has(key) }
+  }
+}
+
+// A setup leaves alone the keys that it doesn't play, so a key is as its last player left it.
+fn is_still_retuned(key: Int, earlier: [Setup]) -> Bool {
+  earlier.last_where(setup => setup.keys.has(key)) is some(latest)
+    and latest.rows.any(row => row.key == key)
+}
+
+fn setup_for(run: Run, earlier: [Setup], parts: [Part], tolerance: Tolerance) -> Setup {
   claim result.run == run and result.rows == sharing.rows(run.presses(parts), tolerance)
   claim every key: Int {
     result.put_back.has(key)
-      == (has_row(sharing.rows(earlier.presses(parts), tolerance), key)
-        and not has_row(result.rows, key))
+      == (result.keys.has(key)
+        and not has_row(result.rows, key)
+        and is_left_retuned(earlier, earlier.size, key))
   }
 
   claim if can_join(parts, run.first, run.end, tolerance) { serves(result, parts, tolerance) }
@@ -132,13 +147,16 @@ fn setup_for(run: Run, earlier: Run, parts: [Part], tolerance: Tolerance) -> Set
     can_share(run.presses(parts), tolerance)
   }
 
-  turned = sharing.rows(earlier.presses(parts), tolerance).map(row => row.key)
+  keys = sharing.keys_of(run.presses(parts))
+  previous = earlier.last()?.run else Run { first: 0, end: 0 }
   Setup {
     run,
-    clashes: sharing.clashes(earlier.extended().presses(parts), tolerance),
-    put_back: turned.filter(key => rows.all(row => row.key != key)),
+    clashes: sharing.clashes(previous.extended().presses(parts), tolerance),
+    put_back: keys.filter(
+      key => rows.all(row => row.key != key) and is_still_retuned(key, earlier)
+    ),
     rows,
-    keys: sharing.keys_of(run.presses(parts)),
+    keys,
   }
 }
 
@@ -151,12 +169,14 @@ pub spec fn serves(setup: Setup, parts: [Part], tolerance: Int) -> Bool {
   }
 }
 
-// Each setup puts back just the keys that had rows in the one before, and have none now.
+// Each setup puts back just the keys that it plays without a row, and that were left retuned.
 pub spec fn puts_keys_back(setups: [Setup]) -> Bool {
-  every i in 0..setups.size {
+  every i, setup in setups {
     every key: Int {
-      setups[i].put_back.has(key)
-        == (i > 0 and has_row(setups[i - 1].rows, key) and not has_row(setups[i].rows, key))
+      setup.put_back.has(key)
+        == (setup.keys.has(key)
+          and not has_row(setup.rows, key)
+          and is_left_retuned(setups, i, key))
     }
   }
 }
@@ -186,11 +206,8 @@ pub fn plan(pieces: [Piece], keyboard: Keyboard, tolerance: Tolerance) -> Plan {
   }
 
   parts = pieces.map(piece => part_for(piece, keyboard, tolerance))
-  runs = runs_of(parts, tolerance)
-  setups = List.filled_by(runs.size, i => {
-    earlier = if i == 0 { Run { first: 0, end: 0 } } else { runs[i - 1] }
-    setup_for(runs[i], earlier, parts, tolerance)
-  })
+  var setups = List<Setup>()
+  for run in runs_of(parts, tolerance) { setups.push(setup_for(run, setups, parts, tolerance)) }
 
   Plan { parts, setups }
 }

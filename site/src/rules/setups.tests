@@ -57,6 +57,16 @@ fn fewest_setups(pieces: [List<(Int, Int)>], tolerance: Int) -> Int {
   fewest[pieces.size]
 }
 
+// How many keys would be put back, if each were as soon as it lost its row.
+fn rows_lost(setups: [Setup]) -> Int {
+  var lost = 0
+  for i in 1..setups.size {
+    lost += setups[i - 1].rows.count(row => setups[i].rows.all(next => next.key != row.key))
+  }
+
+  lost
+}
+
 test "a plan can be followed from an untouched keyboard, and no search finds a shorter one" (
   seed: u64,
   keyboard: Keyboard,
@@ -70,15 +80,22 @@ test "a plan can be followed from an untouched keyboard, and no search finds a s
 
   var turned = Map<Int, Int>(), played = 0
   for setup in setups {
+    expect setup.run.first == played and setup.clashes.is_empty() == (played == 0)
+    played = setup.run.end
+    pressed = notes[setup.run.first..played].flat_map(eight => eight)
+    in_the_way = turned.keys().filter(key => {
+      pressed.any(note => note.0 == key) and setup.rows.all(row => row.key != key)
+    })
+
+    expect setup.put_back == in_the_way.sorted()
     for key in setup.put_back { expect turned.swap_remove(key) is not none }
     for row in setup.rows { turned[row.key] = row.pitch }
-    expect turned.size == setup.rows.size and setup.run.first == played
-    expect setup.clashes.is_empty() == (played == 0)
-    played = setup.run.end
-    for (key, pitch) in notes[setup.run.first..played].flat_map(eight => eight) {
+    expect turned.count((key, _) => pressed.any(note => note.0 == key)) == setup.rows.size
+    for (key, pitch) in pressed {
       expect ((turned.get(key) else key) - pitch).abs() <= tolerance
     }
   }
 
   expect played == pieces.size
+  expect setups.sum(setup => setup.put_back.size) <= rows_lost(setups)
 }
