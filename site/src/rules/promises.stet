@@ -3,7 +3,7 @@
 import ./keyboard { Keyboard }
 import ./retuning { Tolerance, sound_of }
 import ./set_list { Piece }
-import ./setups { Part, Run, Setup, are_runs, plan, puts_keys_back }
+import ./setups { Part, Run, Setup, are_runs, is_left_retuned, plan, plays, puts_keys_back }
 
 // A key's pitch, for someone who began with an untouched keyboard and has followed `count` setups.
 spec fn pitch_after(setups: [Setup], count: Int, key: Int) -> Int {
@@ -13,16 +13,21 @@ spec fn pitch_after(setups: [Setup], count: Int, key: Int) -> Int {
   if setup.put_back.has(key) { key } else { pitch_after(setups, count - 1, key) }
 }
 
-// After a setup, just its own rows are retuned.
-proof fn nothing_is_left_over(setups: [Setup], count: Int) {
+// A key has its own pitch unless it was left retuned, and a setup finds each key that it plays just
+// as its rows say.
+proof fn nothing_is_left_in_the_way(setups: [Setup], count: Int) {
   require puts_keys_back(setups) and 0 <= count <= setups.size
+  claim every key: Int {
+    is_left_retuned(setups, count, key) or pitch_after(setups, count, key) == key
+  }
+
   claim every i in 0..count {
-    every key: Int {
+    every key in setups[i].keys {
       pitch_after(setups, i + 1, key) == sound_of(key, setups[i].rows)
     }
   }
 
-  if count > 0 { nothing_is_left_over(setups, count - 1) }
+  if count > 0 { nothing_is_left_in_the_way(setups, count - 1) }
 }
 
 // Whoever follows the setups in turn plays every note of every piece within the tolerance.
@@ -40,7 +45,18 @@ pub proof fn every_note_is_near_enough(pieces: [Piece], keyboard: Keyboard, tole
   }
 
   if plan(pieces, keyboard, tolerance) returns made {
-    nothing_is_left_over(made.setups, made.setups.size)
+    nothing_is_left_in_the_way(made.setups, made.setups.size)
+    prove every i, setup in made.setups {
+      every at in setup.run.first..setup.run.end {
+        every degree in 0..8 {
+          key = made.parts[at].presses[degree].key
+          pitch_after(made.setups, i + 1, key) == sound_of(key, setup.rows)
+        }
+      }
+    } by {
+      prove plays(setup.run, made.parts, made.parts[at].presses[degree].key)
+      prove setup.keys.has(made.parts[at].presses[degree].key)
+    }
   }
 }
 

@@ -107,15 +107,21 @@ fn runs_of(parts: [Part], tolerance: Tolerance) -> List<Run> {
 
 // `clashes` has the keys that kept its first piece out of the setup before, and `keys` has all that
 // it plays. Every list goes from the lowest key to the highest.
-pub data Setup {
-  run: Run,
-  clashes: List<Reach>,
-  put_back: List<Int>,
-  rows: List<Change>,
-  keys: List<Int>,
+pub type Setup {
+  pub readonly run: Run,
+  pub readonly clashes: List<Reach>,
+  pub readonly put_back: List<Int>,
+  pub readonly rows: List<Change>,
+  pub readonly keys: List<Int>,
 }
+  claim every row in @rows { @keys.has(row.key) }
 
 pub spec fn has_row(rows: [Change], key: Int) -> Bool { rows.any(row => row.key == key) }
+
+// The key is under a note of one of the run's pieces.
+pub spec fn plays(run: Run, parts: [Part], key: Int) -> Bool {
+  any at in run.first..run.end { parts[at].presses.any(press => press.key == key) }
+}
 
 // One of the first `count` setups has a row for the key, and none of them has played it since.
 pub spec fn is_left_retuned(setups: [Setup], count: Int, key: Int) -> Bool {
@@ -127,12 +133,15 @@ pub spec fn is_left_retuned(setups: [Setup], count: Int, key: Int) -> Bool {
 
 // A setup leaves alone the keys that it doesn't play, so a key is as its last player left it.
 fn is_still_retuned(key: Int, earlier: [Setup]) -> Bool {
+  claim result == is_left_retuned(earlier, earlier.size, key)
+
   earlier.last_where(setup => setup.keys.has(key)) is some(latest)
     and latest.rows.any(row => row.key == key)
 }
 
 fn setup_for(run: Run, earlier: [Setup], parts: [Part], tolerance: Tolerance) -> Setup {
   claim result.run == run and result.rows == sharing.rows(run.presses(parts), tolerance)
+  claim every key: Int { result.keys.has(key) == plays(run, parts, key) }
   claim every key: Int {
     result.put_back.has(key)
       == (result.keys.has(key)
@@ -196,6 +205,10 @@ pub fn plan(pieces: [Piece], keyboard: Keyboard, tolerance: Tolerance) -> Plan {
   claim every setup in result.setups { serves(setup, result.parts, tolerance) }
   claim puts_keys_back(result.setups)
   claim every setup in result.setups {
+    every key: Int { setup.keys.has(key) == plays(setup.run, result.parts, key) }
+  }
+
+  claim every setup in result.setups {
     played = setup.run.presses(result.parts)
     setup.rows == sharing.rows(played, tolerance) and setup.keys == sharing.keys_of(played)
   }
@@ -206,9 +219,18 @@ pub fn plan(pieces: [Piece], keyboard: Keyboard, tolerance: Tolerance) -> Plan {
   }
 
   parts = pieces.map(piece => part_for(piece, keyboard, tolerance))
+  runs = runs_of(parts, tolerance)
   var setups = List<Setup>()
-  for run in runs_of(parts, tolerance) { setups.push(setup_for(run, setups, parts, tolerance)) }
+  for at, run in runs {
+    invariant setups.size == at and every i in 0..at { setups[i].run == runs[i] }
+    invariant every i in 1..setups.size {
+      setups[i].clashes == sharing.clashes(setups[i - 1].run.extended().presses(parts), tolerance)
+    }
 
+    setups.push(setup_for(run, setups, parts, tolerance))
+  }
+
+  prove setups.map(setup => setup.run) == runs
   Plan { parts, setups }
 }
 
