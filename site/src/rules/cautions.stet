@@ -67,7 +67,7 @@ fn between(keys: [Int], low: Int, high: Int) -> List<Int> {
   keys.filter(key => low < key < high)
 }
 
-spec fn is_rising(keys: [Int]) -> Bool {
+pub spec fn is_rising(keys: [Int]) -> Bool {
   every i in 0..keys.size {
     every j in 0..i { keys[j] < keys[i] }
   }

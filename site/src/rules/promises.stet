@@ -3,7 +3,9 @@
 import ./keyboard { Keyboard }
 import ./retuning { Tolerance, sound_of }
 import ./set_list { Piece }
-import ./setups { Part, Run, Setup, are_runs, is_left_retuned, plan, plays, puts_keys_back }
+import ./setups {
+  Part, Run, Setup, are_runs, has_row, is_left_retuned, plan, plays, puts_keys_back,
+}
 
 // A key's pitch, for someone who began with an untouched keyboard and has followed `count` setups.
 spec fn pitch_after(setups: [Setup], count: Int, key: Int) -> Int {
@@ -57,6 +59,69 @@ pub proof fn every_note_is_near_enough(pieces: [Piece], keyboard: Keyboard, tole
       prove plays(setup.run, made.parts, made.parts[at].presses[degree].key)
       prove setup.keys.has(made.parts[at].presses[degree].key)
     }
+  }
+}
+
+// No setup sends the pianist to put back a key that none of its pieces plays.
+pub proof fn only_played_keys_are_put_back(
+  pieces: [Piece],
+  keyboard: Keyboard,
+  tolerance: Tolerance,
+) {
+  claim if plan(pieces, keyboard, tolerance) returns made {
+    every setup in made.setups {
+      every key in setup.put_back {
+        any at in setup.run.first..setup.run.end {
+          made.parts[at].presses.any(press => press.key == key)
+        }
+      }
+    }
+  }
+}
+
+// The keys that had rows in the setup before this one, and have none in it.
+spec fn rows_lost(setups: [Setup], i: Int) -> [Int] {
+  if i <= 0 or i >= setups.size { return [] }
+  setups[i - 1].rows.map(row => row.key).filter(key => not has_row(setups[i].rows, key))
+}
+
+// The keys that have lost their rows in the first `count` setups, and haven't been played since.
+spec fn waiting(setups: [Setup], count: Int) -> [Int] {
+  if count <= 0 or count > setups.size { return [] }
+  (waiting(setups, count - 1) + rows_lost(setups, count - 1)).filter(
+    key => not setups[count - 1].keys.has(key)
+  )
+}
+
+// A key waits from when it loses its row, and is put back at most once for each wait.
+proof fn putting_back_is_only_put_off(setups: [Setup], count: Int) {
+  require puts_keys_back(setups) and 0 <= count <= setups.size
+  claim every key: Int {
+    if is_left_retuned(setups, count, key) {
+      has_row(setups[count - 1].rows, key) or waiting(setups, count).has(key)
+    }
+  }
+
+  claim setups[..count].sum(setup => setup.put_back.size) + waiting(setups, count).size
+    <= range_list(0, count).sum(i => rows_lost(setups, i).size)
+
+  if count > 0 {
+    putting_back_is_only_put_off(setups, count - 1)
+    setup = setups[count - 1]
+    left = waiting(setups, count - 1) + rows_lost(setups, count - 1)
+    pigeonhole(setup.put_back, key => key, left.filter(key => setup.keys.has(key)))
+  }
+}
+
+// An evening has no more keys to put back than if each were put back as soon as it lost its row.
+pub proof fn waiting_adds_no_work(pieces: [Piece], keyboard: Keyboard, tolerance: Tolerance) {
+  claim if plan(pieces, keyboard, tolerance) returns made {
+    made.setups.sum(setup => setup.put_back.size)
+      <= range_list(0, made.setups.size).sum(i => rows_lost(made.setups, i).size)
+  }
+
+  if plan(pieces, keyboard, tolerance) returns made {
+    putting_back_is_only_put_off(made.setups, made.setups.size)
   }
 }
 

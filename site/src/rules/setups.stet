@@ -1,4 +1,5 @@
 // How a set is cut into runs of pieces, each of which is played with no retuning in between.
+import ./cautions { is_rising }
 import ./keyboard { Keyboard }
 import ./phrase { Note, Phrase, has_same_rhythm }
 import ./retuning { Change, Tolerance, key_for, retuning_list, sound_of }
@@ -115,6 +116,7 @@ pub type Setup {
   pub readonly keys: List<Int>,
 }
   claim every row in @rows { @keys.has(row.key) }
+  claim is_rising(@put_back)
 
 pub spec fn has_row(rows: [Change], key: Int) -> Bool { rows.any(row => row.key == key) }
 
