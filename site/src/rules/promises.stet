@@ -3,9 +3,7 @@
 import ./keyboard { Keyboard }
 import ./retuning { Tolerance, sound_of }
 import ./set_list { Piece }
-import ./setups {
-  Part, Run, Setup, are_runs, has_row, is_left_retuned, plan, plays, puts_keys_back,
-}
+import ./setups { Part, Run, Setup, are_runs, has_row, is_left_retuned, plan, puts_keys_back }
 
 // A key's pitch, for someone who began with an untouched keyboard and has followed `count` setups.
 spec fn pitch_after(setups: [Setup], count: Int, key: Int) -> Int {
@@ -56,7 +54,6 @@ pub proof fn every_note_is_near_enough(pieces: [Piece], keyboard: Keyboard, tole
         }
       }
     } by {
-      prove plays(setup.run, made.parts, made.parts[at].presses[degree].key)
       prove setup.keys.has(made.parts[at].presses[degree].key)
     }
   }
