@@ -50,13 +50,16 @@ The wording of the rows and the warnings, and the order of the sentences, are on
 
 - Each note is on the key that Figure 6's list gives it, or else on its nearest.
 - The setups take all the pieces in turn, and a piece begins a new one only if it can't join the latest. The new one has just the keys that would span too much, with their lowest and highest notes.
-- A setup has rows for just the keys that play a note beyond the tolerance, from low to high, each tuned halfway. It puts back just the keys that have lost their rows.
+- A setup has rows for just the keys that play a note beyond the tolerance, from low to high, each tuned halfway.
+- A setup puts back just the keys that it plays without a row, and that had a row when they were last played, from low to high.
 - A row's warnings have just the keys that it passes, among those that it's given. That it's given the setup's keys is only tested.
 - Play sounds each note at its key's pitch in the setup, and the worst miss is the largest of the eight.
 
-The wording, the frequencies, the subtractions that give a span and a miss, the order of the keys to put back and the picture are only tested: by the ticket's cases, and by a model pianist who follows the setups on the page.
+The wording, the frequencies, the subtractions that give a span and a miss, and the picture are only tested: by the ticket's cases, and by a model pianist who follows the setups on the page.
 
 **No fewer setups could do that, with the pieces in that order and on those keys.** That's proved against any other plan, whatever pitches it gives the keys. A different order, or other keys, might need fewer setups, and the page doesn't search for them.
+
+**No setup asks the pianist to put back a key that none of its pieces plays.** That's proved. So is that an evening never has more keys to put back than if each were put back as soon as it lost its row. That the figure and the sheet name just those keys is only tested.
 
 **A piece stays in the set, with the pitches that it was added with, until the reader removes it.** It's proved that adding and moving lose or change no piece, that a move leaves the others in order, that a removal takes only the piece that it names, and that a set never has more than twelve. The compiler checks that only a piece's row calls for a removal. That the page adds the piece that's showing, the mark "(as it was)" and all of the saving are only tested, in one tab and two. The set is kept in the storage that Stet restores after a crash, though no test here crashes a browser. If two tabs change it within a few milliseconds, one change may be lost. If its saved text is damaged, no piece is shown, and that text is put aside under "set.unread".
 
@@ -101,7 +104,7 @@ It's also proved that a scale's notes stay in order however they're slid, and th
 - A set holds up to twelve pieces, each of which is a scale, a tuning and a start. It's marked "(as it was)" while its scale has no tuning with that name and those intervals. The browser keeps the set for all its tabs, and each tab plans it for its own keyboard and tolerance.
 - Each note is played on the key that Figure 6 gives it for its piece alone. A piece joins the latest setup unless some key's notes would then span more than twice the tolerance.
 - A setup has a row for each key that plays a note beyond the tolerance from its untouched pitch. The key is tuned halfway between its lowest and highest notes, or to the lower of two whole cents. Its turn is counted from the untouched pitch, and not from the setup before.
-- A setup puts back the keys that it plays without a row, if they're still retuned. A key that it doesn't play is left as it is, so it's put back by the next setup that plays it, unless that one has a row for it. Some keys may still be retuned when the evening ends. Over the evening, that's never more keys than if each were put back as soon as it lost its row.
+- A setup puts back the keys that it plays without a row, if they're still retuned. A key that it doesn't play is left as it is, so it's put back by the next setup that plays it, unless that one has a row for it. Some keys may still be retuned when the evening ends.
 - A setup with no rows says "This setup plays only untouched keys.", after any that it puts back.
 - Each row gets Figure 6's "this far" and "will sound" warnings, against every other key that the setup plays, as the setup tunes it. Two keys that are tuned to the very same pitch get no warning, since neither sounds higher.
 - Under each note are its key, and how far the note is above or below that key as it's set up. The picture has only the keys that are played, with the highest on top, and a cross between two setups for each key that parted them.
