@@ -22,13 +22,13 @@ It's written in Stet, whose pages are experimental. It has no server, and has be
 
 ## The rules that it keeps
 
-The proofs are about functions, and say nothing of a call that panics or never ends. That the page gives them the reader's choices and draws their answers is only tested, by page tests that read back each figure.
+The proofs are about functions, and say nothing of a call that panics or never ends. That the page gives them the reader's choices, and draws, prints and plays their answers, is only tested, by page tests that read back each figure and the printed sheet.
 
 **Moving a phrase preserves every interval exactly, in whole cents.** It's proved that the moved phrase begins on the chosen pitch, and keeps its rhythm and the distance between every two notes. Moving it back restores it. Figure 5's count of changed intervals is only tested.
 
 **The phrase's notes are the scale's.** It's proved that the phrase has all eight and no others, wherever it's moved, that it begins at home, and that it ends by coming down the whole scale. The rest of the tune's order, and its rhythm, are only tested.
 
-**A note's name stands for its nearest quarter tone, however it's spelled.** That's proved of every name's letter, sign and octave number. It's also proved that a scale's first note has its plain letter, and that each other note has its due letter if a sign can reach it from there, and otherwise its plain one. The table of plain letters, the letters' and signs' cents and the printing are only tested, against a model musician. So is that a note has the same name in all figures that show it from the same start, and for a screen reader.
+**A note's name stands for its nearest quarter tone, however it's spelled.** That's proved of every name's letter, sign and octave number. It's also proved that a scale's notes take the letters in turn from its first, wherever a sign can spell them that way, and otherwise have their plain spellings, such as E♭ for D♯. Those plain spellings, the cents that each letter and sign stands for, and how a name is written out are only tested, against a model musician. So is that a note has the same name in all figures that show it from the same start, and for a screen reader.
 
 **A keyboard plays each note on its nearest key.** That's proved for both keyboards, and so is that a tie goes to the lower key and the rhythm is kept. It's also proved that twenty-four steps never miss a note by more than twelve do, and that a move by whole semitones changes none of the piano's misses.
 
@@ -37,35 +37,35 @@ The proofs are about functions, and say nothing of a call that panics or never e
 **Whoever follows the list can play the phrase within the tolerance.** These are proved:
 
 - Each row names a key that the keyboard has. No key is listed twice, or taken from a note that needed no retuning.
-- Each listed note picks its nearest key, or the nearest spare one if another note is using that. The rows have just those keys, and trade them only if they'd be out of order.
+- Each listed note gets its nearest key, or the nearest spare one if another note is using that. Listed notes then trade those keys only if they'd be out of order.
 - Of two listed notes, the higher is on the higher key. A spare key may still pass a note that isn't listed, and be turned any distance.
-- The retuned phrase has only pitches that those keys can sound, at one pitch each. Listed notes are exact, the rest are on their nearest keys, and none is further out than the tolerance.
+- "Play after retuning" has only pitches that the retuned keyboard can sound. Listed notes are exact, the rest are on their nearest keys, and none is further out than the tolerance.
 - A key is reported as shared exactly when two different notes fall on it. A scale never puts three on one.
 
-**Figure 6 warns of a key exactly when it's turned more than 100 cents or will sound out of order.** That's proved of each row, and so is that the warning has just the keys that it passes, among those that the phrase plays without retuning, from low to high. It's also proved that no two of the phrase's keys can sound out of order without a warning.
+**Figure 6 warns of a key exactly when it's turned more than 100 cents or will sound out of order.** That's proved of each row, and so is that the warning names just the keys that it passes, from low to high. Only keys that the phrase plays without retuning count. It's also proved that no two of the phrase's keys can sound out of order without a warning.
 
 The wording of the rows and the warnings, and the order of the sentences, are only tested, by a model pianist who turns keys as the printed rows say, in 37 tunings. It's also only tested that no example tuning needs a piano key turned by a whole semitone, or played out of order, at any start and tolerance.
 
 **Whoever begins with an untouched keyboard and follows Figure 7's setups in turn plays every note of every piece within the tolerance.** That's proved, for a pianist who does only what the rows and "Put back" say. So are these:
 
 - Each note is on the key that Figure 6's list gives it, or else on its nearest.
-- The setups take all the pieces in turn, and a piece begins a new one only if it can't join the latest. The new one has just the keys that would span too much, with their lowest and highest notes.
-- A setup has rows for just the keys that play a note beyond the tolerance, from low to high, each tuned halfway.
+- The setups take all the pieces in turn, and a piece begins a new one only if it can't join the latest. The new setup names just the keys that would have had to cover more than twice the tolerance.
+- A setup has rows for just the keys that would miss a note by more than the tolerance if untouched, from low to high. Each is tuned halfway between its lowest and highest notes.
 - A setup puts back just the keys that it plays without a row, and that had a row when they were last played, from low to high.
-- A row's warnings have just the keys that it passes, among those that it's given. That it's given the setup's keys is only tested.
+- A row's warnings say whether it's turned more than 100 cents, and which keys it passes. That it's compared with every key that the setup plays is only tested.
 - Play sounds each note at its key's pitch in the setup, and the worst miss is the largest of the eight.
 
-The wording, the frequencies, the subtractions that give a span and a miss, and the picture are only tested: by the ticket's cases, and by a model pianist who follows the setups on the page.
+The wording, the picture, and the printed frequencies and cents of each turn, miss and "would have to cover" are only tested: by worked examples, and by a model pianist who follows the setups on the page.
 
 **No fewer setups could do that, with the pieces in that order and on those keys.** That's proved against any other plan, whatever pitches it gives the keys. A different order, or other keys, might need fewer setups, and the page doesn't search for them.
 
-**No setup asks the pianist to put back a key that none of its pieces plays.** That's proved. So is that an evening never has more keys to put back than if each were put back as soon as it lost its row. That the figure and the sheet name just those keys is only tested.
+**No setup asks the pianist to put back a key that none of its pieces plays.** That's proved. So is that waiting adds no work: an evening never has more keys to put back than if each were put back at the first setup with no row for it. But keys may still be retuned when the evening ends, and nothing lists them.
 
-**A piece stays in the set, with the pitches that it was added with, until the reader removes it.** It's proved that adding and moving lose or change no piece, that a move leaves the others in order, that a removal takes only the piece that it names, and that a set never has more than twelve. The compiler checks that only a piece's row calls for a removal. That the page adds the piece that's showing, the mark "(as it was)" and all of the saving are only tested, in one tab and two. The set is kept in the storage that Stet restores after a crash, though no test here crashes a browser. If two tabs change it within a few milliseconds, one change may be lost. If its saved text is damaged, no piece is shown, and that text is put aside under "set.unread".
+**A piece stays in the set, with the pitches that it was added with, until the reader removes it.** It's proved that adding and moving lose or change no piece, that a move leaves the others in order, that a removal takes only the piece that it names, and that a set never has more than twelve. The compiler checks that only a piece's row calls for a removal. That the page adds the piece that's showing, the mark "(as it was)" and all of the saving are only tested, in one tab and two. The set is kept in the storage that Stet restores after a crash, though no test here crashes a browser. If two tabs change it within a few milliseconds, one change may be lost. If its saved text is damaged, the set is shown as empty, with no warning, and that text is put aside under "set.unread".
 
 **Twelve pieces can be read from 340 to 1280 pixels wide, and the printed sheet has only the plan, dark on white.** These are only tested, in Chromium, with its print styles and not on paper.
 
-**The reader's tunings are kept until they delete one.** It's proved that keeping or deleting a tuning changes no other, that a scale's list of them leaves none out, and that a deletion comes only after a yes. That the page passes on the tuning that's showing, and all of the saving, are only tested: after drawn runs of steps, in one tab or two, every figure reads the same after a reload and every tuning is in its row. If the browser can't save, the page says so and goes on working. If one saved tuning is damaged, none is shown. A browser that's killed may lose its last minute.
+**The reader's tunings are kept until they delete one.** It's proved that keeping or deleting a tuning changes no other, that a scale's list of them leaves none out, and that a deletion comes only after a yes. It's only tested that the page keeps the tuning that's showing, and deletes the one that it asked about. So is all of the saving: after random steps, in one tab or two, every figure reads the same after a reload and every tuning is in its row. If the browser can't save, the page says so and goes on working. If one saved tuning is damaged, none is shown, with no warning. A browser that's killed may lose its last minute.
 
 **No example tuning is marked as the only correct one.** This is only tested. All twenty scales have three different examples, each with room for its six inner notes to slide both ways. For each of those, and a tuning of the reader's own in each scale, every row of tunings is titled as examples, only the reader's choice is marked, and the page has no word from site/src/verdicts.txt, such as "correct" or "authentic". site/test/sources.mjs searches the source for the same words, which covers text that no test brings up. A verdict in other words would get past both.
 
@@ -79,7 +79,7 @@ The wording, the frequencies, the subtractions that give a span and a miss, and 
 
 **In Figures 2 and 4, every note's name, cents and miss can be read, wherever it's slid.** It's proved that labels of given widths come out in order with none over another, that they stay inside their row if together they fit it, and that none moves if all have room. The widths are estimates, so that the real text fits is only tested: Chromium measures it for generated and extreme tunings, in windows from 340 to 1280 pixels wide. The lines that join a label to its bead are only tested too.
 
-**In Figures 3 and 5, each of the eight notes is named, and no name prints over another or over a bar.** Each note has a refuge for its name, on the phrase's last descent. Given those and the names' sizes, it's proved that every note is named, that a name in its usual spot overlaps no bar and no other name, and that one is moved or left out only if that spot is taken. The test for overlap is shared by the code and its claims. That the refuges are clear is only tested, in 8,000 drawn cases. The sizes are estimates, so Chromium also measures the real text, from 340 to 1280 pixels wide. With enlarged text in a narrow window, names in their refuges may touch.
+**In Figures 3 and 5, each of the eight notes is named, and no name prints over another or over a bar.** A name's usual spot is over its bar, and each note has a fallback spot on the phrase's last descent. Given those spots and the names' sizes, it's proved that every note is named, and that a name in its usual spot overlaps no bar and no other name. The proof uses the code's own checks for overlap and for room, so it's only tested that those are right, and that a name with room stays over its bar. That every note has a clear fallback spot is only tested too, in 8,000 random cases. The sizes are estimates, so Chromium also measures the real text, from 340 to 1280 pixels wide. With enlarged text in a narrow window, names in their fallback spots may touch.
 
 It's also proved that a scale's notes stay in order however they're slid, and that a note goes where it's put or stops 50 cents short of its neighbor. That an example's notes are in order is checked each time its scale is built, and tested for all sixty. Homes, frequencies and the chaining of the groups' tunings are only tested. The tests check the pitches that the synthesizer is asked for, and measure the one that it makes for a single key.
 
