@@ -119,6 +119,71 @@ test "a finger can drag the phrase by its bead" {
   expect shown(tab, "#move .controls .verdict") == "Maqam Rast on G4, up 700 cents"
 }
 
+// Where Figure 5's bead is in its roll.
+fn start_point(tab: BrowserTab) -> (F64, F64) {
+  (roll, track) = (tab.bounding_box(css("#move .roll")), tab.bounding_box("Starting pitch"))
+  note = tab.bounding_boxes(css("#move .slot .note"))[0]
+  (track.x - roll.x + 13.0, note.y - roll.y + note.height / 2.0)
+}
+
+type Gesture = pinch | pinch_from_other_finger | scroll
+
+// Finger 1 lands on a point of `part`, and finger 2 lands 90 pixels right and 60 up.
+fn use_two_fingers(tab: BrowserTab, gesture: Gesture, figure: Str, part: Str, at: (F64, F64)) {
+  whole = css("{figure} figure")
+  tab.hover(part)
+  (outer, inner) = (tab.bounding_box(whole), tab.bounding_box(part))
+  (x, y) = (inner.x - outer.x + at.0, inner.y - outer.y + at.1)
+  if gesture is :pinch_from_other_finger { tab.finger_down(whole, x + 90.0, y - 60.0, finger: 2) }
+  tab.finger_down(whole, x, y)
+  if gesture is not :pinch_from_other_finger {
+    tab.finger_down(whole, x + 90.0, y - 60.0, finger: 2)
+  }
+
+  (spread, rise) = if gesture is :scroll { (0.0, 150.0) } else { (48.0, 0.0) }
+  tab.finger_move(whole, x - spread, y - rise)
+  tab.finger_move(whole, x + 90.0 + spread, y - 60.0 - rise, finger: 2)
+  for finger in [1, 2] { tab.finger_up(finger: finger) }
+}
+
+fn third_note(tab: BrowserTab) -> Text {
+  "{shown(tab, "#compare [aria-pressed=true]")}: {tab.texts(css("#build .bead small"))[2]}"
+}
+
+test "two fingers leave the reader's tuning alone, and one still drags its bead" {
+  set_time_limit(120s)
+  tab = open_touch_screen(390)
+  tab.type(note_slider("#build", 3), "347")
+  string = css("#build .string")
+  (x, y) = bead_point(tab, "#build", 3)
+  for gesture in Gesture.all {
+    aside = if gesture is :scroll { 5.0 } else { 0.0 }
+    use_two_fingers(tab, gesture, "#build", string, (x + aside, y))
+    expect third_note(tab) == "Yours: 347"
+  }
+
+  tab.reload()
+  expect third_note(tab) == "Yours: 347"
+  tab.finger_down(string, x, y)
+  tab.finger_move(string, x + 60.0, y)
+  tab.finger_up()
+  expect third_note(tab) == "Yours: 448"
+}
+
+test "two fingers leave an example, the tolerance and the start alone" {
+  set_time_limit(120s)
+  tab = open_touch_screen(390)
+  use_two_fingers(tab, :pinch, "#build", css("#build .string"), bead_point(tab, "#build", 3))
+  expect third_note(tab) == "Our oud player: 342" and tab.stored(:local, "tunings") is none
+
+  handle = 8.0 + (tab.bounding_box(tolerance_slider()).width - 16.0) / 5.0
+  use_two_fingers(tab, :pinch, "#retune", tolerance_slider(), (handle, 18.0))
+  expect shown(tab, "#retune .tolerance") == "Tolerance: 10 cents"
+
+  use_two_fingers(tab, :scroll, "#move", css("#move .roll"), start_point(tab))
+  expect shown(tab, "#move .controls .verdict") == "Maqam Rast on C4, its usual home"
+}
+
 // Scrolls the page until the figure's string is this far down the window.
 fn scroll_string_to(tab: BrowserTab, figure: Str, height: F64) {
   string = css("{figure} .string")
