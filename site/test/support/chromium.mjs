@@ -87,6 +87,23 @@ async function newPage(call, url) {
       });
     },
 
+    // A laptop's touch screen leaves the mouse as its main pointer. Use a page for only one of these.
+    async openTouchScreen(width, isPhone) {
+      await send("Emulation.setTouchEmulationEnabled", { enabled: isPhone, maxTouchPoints: 5 });
+      await this.open(width);
+      await send("Emulation.setDeviceMetricsOverride", { width, height: 800, deviceScaleFactor: 1, mobile: isPhone });
+    },
+
+    // Each finger has an id, an x and a y. A "touchEnd" names those that lift, or none for all.
+    // The browser takes a flick's speed from `seconds`, so it doesn't depend on this machine's.
+    async touch(type, fingers, seconds) {
+      await send("Input.dispatchTouchEvent", { type, touchPoints: fingers, timestamp: seconds });
+    },
+
+    async zoomOut() {
+      await send("Emulation.setPageScaleFactor", { pageScaleFactor: 1 });
+    },
+
     async usePrintStyles(theme) {
       await send("Emulation.setEmulatedMedia", { media: "print", features: [{ name: "prefers-color-scheme", value: theme }] });
     },
