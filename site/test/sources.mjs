@@ -29,8 +29,9 @@ assert(hasVerdict('<p>"its " <i>"true"</i> " home"</p>'));
 assert(!hasVerdict('<Play label="Play it" aria-hidden="true" is_keyed={true}/>'));
 assert.deepEqual(lines.filter(({ text }) => hasVerdict(text)), []);
 
-// Web Audio comes with the browser's own API, which only the synthesizer has a use for.
+// Web Audio comes with the browser's own API, which only the synthesizer and the count of fingers
+// have a use for. package.stet keeps its sound to the synthesizer.
 assert.deepEqual(
-  lines.filter(({ text }) => /^import (browser|sound)\b|<(audio|video)\b/.test(text)),
-  [{ path: "src/sound/synthesizer.stet", text: "import browser" }],
+  lines.filter(({ text }) => /^import (browser|sound)\b|<(audio|video)\b/.test(text)).map(({ path, text }) => `${path}: ${text}`).sort(),
+  ["src/parts/fingers.stet: import browser", "src/sound/synthesizer.stet: import browser"],
 );

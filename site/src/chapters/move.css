@@ -13,7 +13,7 @@
   writing-mode: vertical-lr;
   direction: rtl;
   cursor: ns-resize;
-  touch-action: none;
+  touch-action: pinch-zoom;
 }
 
 .handle::-webkit-slider-runnable-track { width: var(--thumb); height: auto; background: none; }

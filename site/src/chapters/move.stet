@@ -3,6 +3,7 @@ import ../parts/choices { ScaleChoices }
 import ../parts/essay { Chapter, Figure }
 import ../parts/nudges { Nudges, move_to }
 import ../parts/roll { Ghost, Legend, Roll }
+import ../parts/slider { Slider }
 import ../parts/span { Span }
 import ../rules/phrase { Phrase, highest_start, lowest_start }
 import ../rules/pitch { intervals, octave, signed }
@@ -68,16 +69,15 @@ pub view MoveChapter() {
 }
 
 view Handle() {
-  <input
+  <Slider
     class="handle"
-    type="range"
     aria-label="Starting pitch"
     aria-orientation="vertical"
     aria-valuetext={tuning.moved_names[0].exact()}
     min={lowest_start}
     max={highest_start}
-    value={tuning.start}
-    on.input={move_to(value)}
+    at={tuning.start}
+    on.slide={move_to(value)}
     style.bottom="{two_octaves.percent(lowest_start)}%"
     style.--reach="{two_octaves.share(highest_start - lowest_start)}%"
   />

@@ -1,7 +1,9 @@
 import page
+import ./fingers
 
 // The browser moves a slider as soon as a finger lands on it, even if that finger goes on to scroll
 // the page. So this one holds that first move back, until the finger has slid along it or lifted.
+// It doesn't follow two fingers at all.
 pub view Slider(at: Int, on.slide: Int, ...input) {
   var id = page.uuid()
   var is_held = false
@@ -10,6 +12,7 @@ pub view Slider(at: Int, on.slide: Int, ...input) {
   live position = @held_back else at
 
   fn move(to: Int) {
+    if fingers.are_several() { return }
     @held_back = if @has_just_landed { to } else { none }
     @has_just_landed = false
     if @held_back is none { slide(to) }
@@ -41,7 +44,7 @@ pub view Slider(at: Int, on.slide: Int, ...input) {
   }
 
   fn let_go(is_tap: Bool) {
-    if is_tap and @held_back is some(tapped) { slide(tapped) }
+    if is_tap and not fingers.are_several() and @held_back is some(tapped) { slide(tapped) }
     @is_held = false
     @held_back = none
     @has_just_landed = false

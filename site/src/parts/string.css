@@ -56,7 +56,6 @@ polyline { fill: none; vector-effect: non-scaling-stroke; }
   box-shadow: none;
   clip-path: inset(0 0 0 calc(var(--grip) / 2 + var(--halfway)));
   pointer-events: none;
-  touch-action: pan-y;
 }
 
 .grip:only-of-type { pointer-events: auto; cursor: pointer; }
