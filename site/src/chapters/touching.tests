@@ -1,9 +1,9 @@
 // The pointer moves the note that the reader meant, and no other.
-import test_tabs { BrowserTab, css, open_blank_tab }
+import test_tabs { BrowserTab, css, open_blank_tab, open_tab }
 import ../sound/listening { FakeSpeaker }
 import ../sound/speaker { Speaker }
 import ./reading {
-  build_scale, centers, is_same_pixel, note_slider, press, shown, tolerance_slider,
+  build_scale, centers, is_same_pixel, note_slider, press, shown, tolerance_slider, turns,
 }
 
 with test_tabs, Speaker = FakeSpeaker {}
@@ -182,6 +182,32 @@ test "two fingers leave an example, the tolerance and the start alone" {
 
   use_two_fingers(tab, :scroll, "#move", css("#move .roll"), start_point(tab))
   expect shown(tab, "#move .controls .verdict") == "Maqam Rast on C4, its usual home"
+}
+
+test "on a laptop, a finger on Figure 5's track scrolls, and a click there moves the phrase" {
+  tab = open_tab("/")
+  tab.resize(1100, 800)
+  roll = css("#move .roll")
+  tab.hover(roll)
+  (x, y) = start_point(tab)
+  top = tab.bounding_box(roll).y
+  tab.finger_down(roll, x, y - 70.0)
+  expect tab.value("Starting pitch") == "0"
+  tab.finger_move(roll, x, y - 220.0)
+  tab.finger_up()
+  expect tab.bounding_box(roll).y < top - 100.0
+  expect shown(tab, "#move .controls .verdict") == "Maqam Rast on C4, its usual home"
+  expect turns(tab) == ["E♭4 up 42", "B♭4 up 44"]
+
+  tab.point_at(roll, x, y - 70.0)
+  tab.pointer_down()
+  tab.pointer_up()
+  expect is_same_pixel(start_point(tab).1, y - 70.0)
+
+  tab.finger_down(roll, x, y - 70.0)
+  tab.finger_move(roll, x, y + 30.0)
+  tab.finger_up()
+  expect is_same_pixel(start_point(tab).1, y + 30.0)
 }
 
 // Scrolls the page until the figure's string is this far down the window.
