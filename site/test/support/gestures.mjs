@@ -2,8 +2,12 @@
 import { withPage } from "./chromium.mjs";
 
 const steps = 5;
+
+// Chromium scrolls nothing for two fingers that go much faster, wherever they land.
+const stepSeconds = 0.04;
+
 let seed = 1;
-let clock = 0;
+let clock = Date.now() / 1000;
 
 // Tries the checks on every slider of the page, on a phone and on a laptop's touch screen. Each is
 // given the page and where the slider is, and returns its complaint if it has one.
@@ -38,6 +42,9 @@ export async function watch(page, gesture) {
   const before = await page.run(state);
   await gesture();
   await touch(page, "touchEnd", [], 0.5);
+
+  // The next finger mustn't make a double tap.
+  clock += 1;
   return { before, after: await page.run(state) };
 }
 
@@ -56,9 +63,9 @@ export async function glide(page, fingers, ways) {
   return at(1);
 }
 
-export function touch(page, type, fingers, secondsLater = 0.016) {
+export function touch(page, type, fingers, secondsLater = stepSeconds) {
   clock += secondsLater;
-  return page.touch(type, fingers, Date.now() / 1000 + clock);
+  return page.touch(type, fingers, clock);
 }
 
 export function between(low, high) {
@@ -90,7 +97,7 @@ async function bringToMiddle(selector) {
   const bead = isUpright
     ? { x: box.left + box.width / 2, y: box.bottom - box.width / 2 - part * (box.height - box.width) }
     : { x: drawn ? drawn.left + drawn.width / 2 : box.left + 8 + part * (box.width - 16), y: box.top + box.height / 2 };
-  return { value: input.value, box, bead, isUpright, along: isUpright ? { x: 0, y: -distance } : { x: distance, y: 0 } };
+  return { selector, value: input.value, box, bead, isUpright, along: isUpright ? { x: 0, y: -distance } : { x: distance, y: 0 } };
 }
 
 function setValue(selector, value) {
