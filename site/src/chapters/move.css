@@ -13,7 +13,6 @@
   writing-mode: vertical-lr;
   direction: rtl;
   cursor: ns-resize;
-  touch-action: pinch-zoom;
 }
 
 .handle::-webkit-slider-runnable-track { width: var(--thumb); height: auto; background: none; }
@@ -21,11 +20,14 @@
 .handle::-webkit-slider-thumb { appearance: none; width: var(--thumb); height: var(--thumb); margin: 0; border: 0; border-radius: 50%; background: var(--bead); box-shadow: 0 0 0 4px #f2bb5530; }
 .handle::-moz-range-thumb { width: var(--thumb); height: var(--thumb); border: 0; border-radius: 50%; background: var(--bead); }
 
-/* A finger that misses the bead scrolls the page, even if it lands on the faint track. */
+/* A finger that misses the bead scrolls the page, even if it lands on the faint track. A click
+   there still reaches the input itself, except on a phone. */
+.handle::-webkit-slider-runnable-track { pointer-events: none; }
+.handle::-webkit-slider-thumb { pointer-events: auto; touch-action: pinch-zoom; }
+.handle::-moz-range-thumb { pointer-events: auto; touch-action: pinch-zoom; }
+
 @media (pointer: coarse) {
   .handle { pointer-events: none; }
-  .handle::-webkit-slider-thumb { pointer-events: auto; }
-  .handle::-moz-range-thumb { pointer-events: auto; }
 }
 
 .two-octaves { --note-thickness: 5px; }

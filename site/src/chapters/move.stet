@@ -71,8 +71,8 @@ pub view MoveChapter() {
 view Handle() {
   <Slider
     class="handle"
+    axis={:upright}
     aria-label="Starting pitch"
-    aria-orientation="vertical"
     aria-valuetext={tuning.moved_names[0].exact()}
     min={lowest_start}
     max={highest_start}

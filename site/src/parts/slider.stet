@@ -1,21 +1,15 @@
 import page
-import ./fingers
+import ./fingers { Axis }
 
-// The browser moves a slider as soon as a finger lands on it, even if that finger goes on to scroll
-// the page. So this one holds that first move back, until the finger has slid along it or lifted.
-// It doesn't follow two fingers at all.
-pub view Slider(at: Int, on.slide: Int, ...input) {
+// The browser moves a slider under any finger that lands on it, even one that's scrolling or
+// zooming the page. So this one follows only a lone finger that slides along it, or taps it.
+pub view Slider(at: Int, on.slide: Int, axis: Axis = :level, ...input) {
   var id = page.uuid()
   var is_held = false
-  var has_just_landed = false
   var held_back: Int? = none
-  live position = @held_back else at
 
   fn move(to: Int) {
-    if fingers.are_several() { return }
-    @held_back = if @has_just_landed { to } else { none }
-    @has_just_landed = false
-    if @held_back is none { slide(to) }
+    if fingers.let_slide("slider-{@id}", axis) { slide(to) } else { @held_back = to }
   }
 
   fn slide(to: Int) {
@@ -38,26 +32,25 @@ pub view Slider(at: Int, on.slide: Int, ...input) {
     }
   }
 
-  fn press(is_touch: Bool) {
+  fn press() {
     @is_held = true
-    @has_just_landed = is_touch
+    @held_back = none
   }
 
-  fn let_go(is_tap: Bool) {
-    if is_tap and not fingers.are_several() and @held_back is some(tapped) { slide(tapped) }
+  fn let_go() {
+    if fingers.are_tapping() and @held_back is some(tapped) { slide(tapped) }
     @is_held = false
-    @held_back = none
-    @has_just_landed = false
   }
 
   <input
     type="range"
     id="slider-{@id}"
-    value={@position}
-    on.pointerdown={press(is_touch: event.touch)}
+    aria-orientation={if axis is :upright { "vertical" } else { none }}
+    value={at}
+    on.pointerdown={press()}
     on.input={move(value)}
-    on.pointerup={let_go(is_tap: true)}
-    on.pointercancel={let_go(is_tap: false)}
+    on.pointerup={let_go()}
+    on.pointercancel={@is_held = false}
     ...
   />
 }
