@@ -51,3 +51,9 @@ pub fn setups(tab: BrowserTab, parent: Str = "#plan") -> List<Text> {
       .join(" | ")
   })
 }
+
+// The sentences that belong to no setup, with "…" where the setups stand.
+pub fn around_setups(tab: BrowserTab, parent: Str = "#plan") -> List<Text> {
+  tab.texts(css("{parent} :is(.setups, .bookend)"))
+    .map(text => if text.starts_with("Setup 1") { "…" } else { text })
+}

@@ -1,0 +1,53 @@
+// How Figure 7's plan begins and ends.
+import test_tabs { BrowserTab, css, open_tab }
+import ../sound/listening { FakeSpeaker }
+import ../sound/speaker { Speaker }
+import ./lining_up { add, around_setups, lines_of, nahawand, rast, setups }
+import ./reading { press }
+
+with test_tabs, Speaker = FakeSpeaker {}
+
+const opening = "Begin with an untouched keyboard."
+
+// The figure and the sheet each have these sentences, before the first setup and after the last.
+fn expect_ending(tab: BrowserTab, closing: Str) {
+  expect around_setups(tab) == [opening, "…", closing]
+  tab.click("Print the set")
+  tab.set_printing(true)
+  expect around_setups(tab, parent: ".sheet") == [opening, "…", closing]
+  tab.set_printing(false)
+}
+
+test "the plan ends with the keys that are still retuned, even if the last setup has no rows" {
+  tab = open_tab("/")
+  add(tab, [rast])
+  expect_ending(tab, "After the last piece, put back E♭4 and B♭4.")
+  press(tab, "#plan", "On paper")
+  add(tab, [nahawand])
+  expect lines_of(tab, 2)[2..] == ["Put back E♭4.", "This setup plays only untouched keys."]
+  expect_ending(tab, "After the last piece, put back B♭4.")
+}
+
+test "the plan's end follows the set's order, and an empty set has neither sentence" {
+  tab = open_tab("/")
+  add(tab, [rast])
+  press(tab, "#plan", "On paper")
+  add(tab, ["Hijaz + Nahawand (Maqam Hijaz)"])
+  expect lines_of(tab, 2).has("Put back E♭4 and B♭4.")
+  expect_ending(tab, "After the last piece, the keyboard is untouched.")
+  tab.click("Move piece 2 earlier")
+  expect_ending(tab, "After the last piece, put back E♭4 and B♭4.")
+  for _ in 0..2 { tab.click("Remove piece 1") }
+  for words in [opening, "After the last piece"] { expect not tab.has_text(css("#plan"), words) }
+}
+
+test "the keys that several setups left retuned are named once each, from low to high" {
+  tab = open_tab("/")
+  add(tab, ["Sikah + Bayati (Maqam Iraq)", nahawand])
+  expect setups(tab) == [
+    "Setup 1, for piece 1 | B♭3 up 44 | E♭4 up 36 | B♭4 up 44",
+    "Setup 2, for piece 2 | E♭4 would have to cover 54 cents. | E♭4 down 18 | A♭4 up 24 | B4 down 16",
+  ]
+
+  expect_ending(tab, "After the last piece, put back B♭3, E♭4, A♭4, B♭4 and B4.")
+}
