@@ -7,7 +7,7 @@ import ../rules/maqam
 import ../rules/musician { write_out }
 import ../sound/listening { FakeSpeaker, plucked }
 import ../sound/speaker { Speaker }
-import ./lining_up { lines_of, set_tolerance, worst_misses }
+import ./lining_up { around_setups, lines_of, set_tolerance, worst_misses }
 import ./reading { build_scale, note_slider, number, press, tolerance_slider, tune }
 
 with test_tabs, Speaker = FakeSpeaker {}
@@ -204,7 +204,15 @@ fn follow_a_setup(lines: [Text], pressed: [Int], edit retuned: Map<Int, Int>) ->
   told
 }
 
-test "whoever follows the setups in turn plays every piece within their tolerance" {
+fn follow_the_ending(sentence: Str, edit retuned: Map<Int, Int>) {
+  names = sentence.strip_prefix("After the last piece, put back ") else return
+  plain = names.replace(",", "").replace(" and", "").replace(".", "")
+  keys = plain.words().list().map(key_called)
+  expect keys == keys.sorted()
+  for key in keys { expect retuned.swap_remove(key) is not none }
+}
+
+test "whoever follows the setups plays every piece within their tolerance, and leaves no key turned" {
   set_time_limit(120s)
   (seed, tolerance, steps) =
     each((1, 0, 12), (2, 8, 24), (3, 14, 12), (4, 22, 12), (5, 27, 12), (6, 35, 12))
@@ -244,4 +252,6 @@ test "whoever follows the setups in turn plays every piece within their toleranc
   }
 
   expect played == 5
+  follow_the_ending(around_setups(tab).last() else panic("there are setups"), edit retuned)
+  expect retuned.is_empty()
 }

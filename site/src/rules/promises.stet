@@ -59,6 +59,17 @@ pub proof fn every_note_is_near_enough(pieces: [Piece], keyboard: Keyboard, tole
   }
 }
 
+// Whoever follows a plan to its end has an untouched keyboard again.
+pub proof fn keyboard_ends_untouched(pieces: [Piece], keyboard: Keyboard, tolerance: Tolerance) {
+  claim if plan(pieces, keyboard, tolerance) returns made {
+    every key: Int { pitch_after(made.setups, made.setups.size, key) == key }
+  }
+
+  if plan(pieces, keyboard, tolerance) returns made {
+    nothing_is_left_in_the_way(made.setups, made.setups.size)
+  }
+}
+
 // No setup sends the pianist to put back a key that none of its pieces plays.
 pub proof fn only_played_keys_are_put_back(
   pieces: [Piece],
