@@ -41,6 +41,15 @@ test "the plan's end follows the set's order, and an empty set has neither sente
   for words in [opening, "After the last piece"] { expect not tab.has_text(css("#plan"), words) }
 }
 
+test "a sheet whose last piece another tab removes has neither sentence" {
+  tab = open_tab("/")
+  add(tab, [rast])
+  tab.click("Print the set")
+  open_tab("/").click("Remove piece 1")
+  tab.set_printing(true)
+  expect tab.is_visible("The setups") and around_setups(tab, parent: ".sheet") == []
+}
+
 test "the keys that several setups left retuned are named once each, from low to high" {
   tab = open_tab("/")
   add(tab, ["Sikah + Bayati (Maqam Iraq)", nahawand])

@@ -49,7 +49,7 @@ pub view PlanChapter() {
         if not evening.items.is_empty() {
           <KeyChart plan={evening.plan}/>
           <Pieces/>
-          <Setups all={evening.plan.setups}/>
+          <Setups plan={evening.plan}/>
         }
       </div>
     </Figure>

@@ -30,10 +30,12 @@ test "case 3: the sheet has the keyboard, the tolerance, the pieces and the setu
       "2. Hijaz + Nahawand (Maqam Hijaz) on D4, On paper",
       "D D4 0¢ E♭ E♭4 0¢ F♯ F♯4 0¢ G G4 0¢ A A4 0¢ B♭ B♭4 0¢ C C5 0¢ D D5 0¢",
       "Worst miss in setup 2: 0 cents The setups",
+      "Begin with an untouched keyboard.",
       "Setup 1, for piece 1 Key From untouched Sounds at",
       "E♭4 up 42 cents 318.8 Hz B♭4 up 44 cents 478.2 Hz",
       "Setup 2, for piece 2 E♭4 would have to cover 42 cents. B♭4 would have to cover 44 cents.",
       "Put back E♭4 and B♭4. This setup plays only untouched keys.",
+      "After the last piece, the keyboard is untouched.",
     ].join(" ")
 
   expect not tab.is_visible(css("button, input, select, svg"))

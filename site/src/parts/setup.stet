@@ -1,10 +1,10 @@
-// What to do to the keyboard before a run of pieces.
+// What to do to the keyboard before each run of pieces, and after the last.
 import fields { Fields }
 import extra/data_table { Query }
 import ../rules/cautions
 import ../rules/pitch { hertz, key_name }
 import ../rules/retuning { Change }
-import ../rules/setups { Run, Setup }
+import ../rules/setups { Plan, Run }
 import ./retuning_list { turn }
 import ./warnings { Warnings, in_words }
 
@@ -19,9 +19,10 @@ pub fn heading(number: Int, run: Run) -> Text {
   "Setup {number}, for {pieces}"
 }
 
-pub view Setups(all: List<Setup>) {
+pub view Setups(plan: Plan) {
+  <p class="bookend">"Begin with an untouched keyboard."</p>
   <div class="panels setups">
-    for at, setup in all key at {
+    for at, setup in plan.setups key at {
       <div class="panel setup">
         <h3 class="verdict">{heading(at + 1, setup.run)}</h3>
         for clash in setup.clashes key clash.key {
@@ -39,6 +40,11 @@ pub view Setups(all: List<Setup>) {
       </div>
     }
   </div>
+  <p class="bookend">"After the last piece, {ending(plan.left_retuned())}."</p>
+}
+
+fn ending(retuned: [Int]) -> Text {
+  if retuned.is_empty() { "the keyboard is untouched" } else { "put back {in_words(retuned)}" }
 }
 
 data Row { key: Text, turn: Text, frequency: Text }

@@ -46,7 +46,7 @@ pub view Sheet() {
         <PieceCard piece={item.piece} at={at} plan={evening.plan}></PieceCard>
       }
       <h2>"The setups"</h2>
-      <Setups all={evening.plan.setups}/>
+      if not evening.items.is_empty() { <Setups plan={evening.plan}/> }
     </article>
   }
 }

@@ -59,14 +59,29 @@ pub proof fn every_note_is_near_enough(pieces: [Piece], keyboard: Keyboard, tole
   }
 }
 
-// Whoever follows a plan to its end has an untouched keyboard again.
+// A key that was left retuned is off its own pitch, so long as every row really turns its key.
+proof fn what_is_left_is_off_pitch(setups: [Setup], count: Int) {
+  require puts_keys_back(setups) and 0 <= count <= setups.size
+  require every setup in setups { setup.rows.all(row => row.pitch != row.key) }
+  claim every key: Int {
+    if is_left_retuned(setups, count, key) { pitch_after(setups, count, key) != key }
+  }
+
+  if count > 0 { what_is_left_is_off_pitch(setups, count - 1) }
+}
+
+// Whoever follows a plan to its end has an untouched keyboard again, since the keys to put back
+// after the last piece are just those that are off their own pitches.
 pub proof fn keyboard_ends_untouched(pieces: [Piece], keyboard: Keyboard, tolerance: Tolerance) {
   claim if plan(pieces, keyboard, tolerance) returns made {
-    every key: Int { pitch_after(made.setups, made.setups.size, key) == key }
+    every key: Int {
+      made.left_retuned().has(key) == (pitch_after(made.setups, made.setups.size, key) != key)
+    }
   }
 
   if plan(pieces, keyboard, tolerance) returns made {
     nothing_is_left_in_the_way(made.setups, made.setups.size)
+    what_is_left_is_off_pitch(made.setups, made.setups.size)
   }
 }
 

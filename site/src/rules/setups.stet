@@ -151,7 +151,9 @@ fn setup_for(run: Run, earlier: [Setup], parts: [Part], tolerance: Tolerance) ->
         and is_left_retuned(earlier, earlier.size, key))
   }
 
-  claim if can_join(parts, run.first, run.end, tolerance) { serves(result, parts, tolerance) }
+  claim if can_join(parts, run.first, run.end, tolerance) {
+    serves(result, parts, tolerance) and result.rows.all(row => row.pitch != row.key)
+  }
 
   rows = sharing.rows(run.presses(parts), tolerance)
   prove if can_join(parts, run.first, run.end, tolerance) {
@@ -205,6 +207,7 @@ pub fn plan(pieces: [Piece], keyboard: Keyboard, tolerance: Tolerance) -> Plan {
 
   claim are_runs(result.setups.map(setup => setup.run), result.parts, pieces.size, tolerance)
   claim every setup in result.setups { serves(setup, result.parts, tolerance) }
+  claim every setup in result.setups { setup.rows.all(row => row.pitch != row.key) }
   claim puts_keys_back(result.setups)
   claim every setup in result.setups {
     every key: Int { setup.keys.has(key) == plays(setup.run, result.parts, key) }
@@ -234,6 +237,19 @@ pub fn plan(pieces: [Piece], keyboard: Keyboard, tolerance: Tolerance) -> Plan {
 
   prove setups.map(setup => setup.run) == runs
   Plan { parts, setups }
+}
+
+// The keys to put back after the last piece, from low to high.
+pub fn Plan.left_retuned(self) -> List<Int> {
+  claim every key: Int {
+    result.has(key) == is_left_retuned(@setups, @setups.size, key)
+  }
+
+  claim is_rising(result)
+
+  rows = @setups.flat_map(setup => setup.rows)
+  turned = sharing.keys_of(rows.map(row => Press { key: row.key, pitch: row.pitch }))
+  turned.filter(key => is_still_retuned(key, @setups))
 }
 
 // The position of the setup that a piece is played in.

@@ -75,7 +75,8 @@ test "a plan can be followed from an untouched keyboard, and no search finds a s
   var dice = random.new(seed)
   pieces = draw_set(edit dice)
   notes = pieces.map(piece => fingering(piece, keyboard, tolerance))
-  setups = plan(pieces, keyboard, tolerance).setups
+  made = plan(pieces, keyboard, tolerance)
+  setups = made.setups
   expect setups.size == fewest_setups(notes, tolerance)
 
   var turned = Map<Int, Int>(), played = 0
@@ -97,5 +98,6 @@ test "a plan can be followed from an untouched keyboard, and no search finds a s
   }
 
   expect played == pieces.size
+  expect made.left_retuned() == turned.keys().filter(key => turned[key] != key).sorted()
   expect setups.sum(setup => setup.put_back.size) <= rows_lost(setups)
 }

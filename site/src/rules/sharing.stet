@@ -112,6 +112,8 @@ pub fn rows(presses: [Press], tolerance: Tolerance) -> List<Change> {
     }
   }
 
+  claim if can_share(presses, tolerance) { result.all(row => row.pitch != row.key) }
+
   reaches(presses)
     .filter(reach => reach.key - reach.lowest > tolerance or reach.highest - reach.key > tolerance)
     .map(reach => Change { key: reach.key, pitch: reach.lowest + reach.span() / 2 })
