@@ -1,7 +1,8 @@
 // Nothing that the reader makes is lost.
 import random
 import test_tabs { BrowserTab, css, open_tab }
-import ./chapters/reading { build_scale, note_slider, press, shown, tolerance_slider }
+import ./chapters/lining_up { setups }
+import ./chapters/reading { build_scale, note_slider, press, shown, tolerance_slider, turns }
 import ./rules/jins { Example }
 import ./sound/listening { FakeSpeaker }
 import ./sound/speaker { Speaker }
@@ -133,6 +134,20 @@ test "two tabs keep each other's tunings, and each keeps its own choices" {
     expect figures(tab) == as_left
     expect_all_kept(tab, made)
   }
+}
+
+test "a tab that has only added a piece doesn't take another tab's choices when it's reloaded" {
+  (one, other) = (open_tab("/"), open_tab("/"))
+  other.click("Add to the set")
+  for label in ["24 steps", "Our singer"] { press(one, "#retune", label) }
+  other.reload()
+  expect shown(other, "#retune [aria-pressed=true]") == "Our oud player | 12 steps"
+  expect turns(other) == ["E♭4 up 42", "B♭4 up 44"]
+  expect setups(other) == ["Setup 1, for piece 1 | E♭4 up 42 | B♭4 up 44"]
+
+  third = open_tab("/")
+  expect shown(third, "#retune [aria-pressed=true]") == "Our singer | 24 steps"
+  expect turns(third) == ["E½♭4 up 12", "B½♭4 up 14"]
 }
 
 test "the figures work in a browser that can't save" {
