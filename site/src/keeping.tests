@@ -150,6 +150,44 @@ test "a tab that has only added a piece doesn't take another tab's choices when 
   expect turns(third) == ["E½♭4 up 12", "B½♭4 up 14"]
 }
 
+// The scale, the tuning, the keyboard, the start and the tolerance.
+fn choices(tab: BrowserTab) -> Text {
+  shown(tab, "#build [aria-pressed=true], #plan .controls :is([aria-pressed=true], p, .tolerance)")
+}
+
+test "however tabs are opened, used and reloaded, each keeps its choices and a new one has the latest" {
+  set_time_limit(120s)
+  var dice = random.new(u64(each(0..6)))
+  var tabs: List<BrowserTab> = [open_tab("/")]
+  var kept: List<Text> = [choices(tabs[0])]
+  var latest = copy kept[0], made = List<Made>()
+  for _ in 0..24 {
+    at = dice.below(tabs.size)
+    match dice.below(6) {
+      0 | 1 => {
+        if tabs.size == 3 {
+          tabs.remove(at).close()
+          _ = kept.remove(at)
+        }
+
+        tabs.push(open_tab("/"))
+        kept.push(latest)
+      }
+      2 | 3 => tabs[at].reload()
+      4 => tabs[at].click("Add to the set")
+      else => {
+        // A step may choose what's chosen already, so the keyboard changes too.
+        take_step(tabs[at], edit dice, edit made)
+        tabs[at].click(css("#retune [aria-label='Keyboard'] [aria-pressed=false]"))
+        latest = choices(tabs[at])
+        kept[at] = latest
+      }
+    }
+
+    expect tabs.map(choices) == kept
+  }
+}
+
 test "the figures work in a browser that can't save" {
   tab = open_tab("/")
   tab.set_storage_full(true)
