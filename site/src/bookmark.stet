@@ -24,10 +24,14 @@ pub data Place {
 pub Place is Json
 
 // Each tab keeps its own place, so that two can be compared. A new tab begins at the latest one.
-live in_this_tab = storage.slot("place", Place {}, area: :session)
+// If the browser can't save, `latest` says so, once the reader has changed something.
+live in_this_tab = storage.slot("place", Place {}, area: :session, shows_notice: false)
 live latest = storage.slot("latest-place", Place {})
 
 pub var place = @in_this_tab.found else @latest.value
+
+// The place that a tab opens on is its own from then on, whatever becomes the latest.
+task keep_opening_place { @in_this_tab.set(@place) }
 
 pub fn change(make_change: fn(edit Place)) {
   make_change(edit @place)

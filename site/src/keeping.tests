@@ -1,6 +1,6 @@
 // Nothing that the reader makes is lost.
 import random
-import test_tabs { BrowserTab, css, open_tab }
+import test_tabs { BrowserTab, css, open_blank_tab, open_tab }
 import ./chapters/lining_up { setups }
 import ./chapters/reading { build_scale, note_slider, press, shown, tolerance_slider, turns }
 import ./rules/jins { Example }
@@ -197,6 +197,15 @@ test "the figures work in a browser that can't save" {
   expect cents(tab) == "0 | 204 | 333 | 498 | 702 | 906 | 1033 | 1200"
   expect tab.is_visible("Nothing to retune.")
   expect tab.has_text(css("[role=alert]"), "couldn't be saved")
+}
+
+test "a browser that can't save says so only once there's a change to lose" {
+  tab = open_blank_tab()
+  tab.set_storage_full(true)
+  tab.visit("/")
+  expect not tab.screen().contains("couldn't be saved")
+  press(tab, "#retune", "24 steps")
+  expect tab.screen().contains("couldn't be saved")
 }
 
 test "a saved tuning that's no scale is left out" {
