@@ -108,6 +108,11 @@ async function newPage(call, url) {
       await send("Emulation.setEmulatedMedia", { media: "print", features: [{ name: "prefers-color-scheme", value: theme }] });
     },
 
+    // What the browser's own Print gives, with or without its "Background graphics".
+    async pdf(printBackground) {
+      return Buffer.from((await send("Page.printToPDF", { printBackground })).data, "base64");
+    },
+
     // The function runs in the page, so it sees only its arguments.
     async run(action, ...args) {
       const expression = `(${action})(...${JSON.stringify(args)})`;
