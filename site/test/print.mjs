@@ -35,8 +35,29 @@ await withPage(async (page) => {
 
     // A PDF has no blur, so a name's shadow would be a picture.
     expect(!(await printOnly(page, ".name")).includes("/Subtype /Image"), `${theme}: the names are smudged`);
+
+    // Whatever a figure has, be it a mark or the color of a text, is printed just as with backgrounds.
+    for (const figure of await page.run(everyFigure)) {
+      const whole = `${figure}, ${figure} *`;
+      const [without, withThem] = [await printOnly(page, whole), await printOnly(page, whole, true)];
+      expect(streams(without).join() === streams(withThem).join(), `${theme}: ${figure} needs background graphics`);
+    }
+  }
+
+  // Wherever the pages end, no drawing is cut in two.
+  const drawings = ["#melody .roll", "#move .roll", ".gauges", ".key-chart", "#build :is(.string, .keys)"];
+  for (const drop of [0, 250, 500, 750]) {
+    await page.run((drop) => (document.querySelector("main").style.paddingTop = `${drop}px`), drop);
+    for (const drawing of drawings) {
+      const pages = streams(await printOnly(page, `${drawing}, ${drawing} *`)).filter((stream) => /^BT$/m.test(stream));
+      expect(pages.length === 1, `${drop} pixels lower, ${drawing} is on ${pages.length} pages`);
+    }
   }
 });
+
+function everyFigure() {
+  return [...document.querySelectorAll("figure")].map((figure) => `#${figure.closest("section").id} figure`);
+}
 
 function expect(isTrue, complaint) {
   if (isTrue) return;
@@ -46,7 +67,7 @@ function expect(isTrue, complaint) {
 
 // Everything else keeps its place, but paints nothing. Nor does a mere border or shadow of a mark
 // that should be filled.
-async function printOnly(page, selector) {
+async function printOnly(page, selector, hasBackgrounds = false) {
   await page.run((selector) => {
     const sheet = new CSSStyleSheet();
     sheet.replaceSync(`
@@ -57,7 +78,7 @@ async function printOnly(page, selector) {
     `);
     document.adoptedStyleSheets = [sheet];
   }, selector);
-  return page.pdf(false);
+  return page.pdf(hasBackgrounds);
 }
 
 // The drawing instructions of the pages, and of the groups that they draw.
