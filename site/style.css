@@ -53,7 +53,7 @@ body { background: var(--paper); color: var(--ink); }
 .chapter { max-width: 62rem; margin: 0 auto; padding: 2rem 1.25rem 1.5rem; }
 .chapter > :not(figure) { max-width: 41rem; margin: 0 auto 1rem; }
 .chapter > p { font: 1.2rem/1.55 var(--font-serif); }
-.chapter > h2 { font: 2rem/1.2 var(--font-serif); color: var(--rubric); }
+.chapter > h2 { font: 2rem/1.2 var(--font-serif); color: var(--rubric); break-after: avoid; }
 
 /* What the figures share */
 
@@ -101,6 +101,11 @@ body { background: var(--paper); color: var(--ink); }
   .panel td { font-size: 0.875rem; white-space: normal; }
   .figure { margin-inline: -1.25rem; padding-inline: 0.9rem; border-radius: 0; }
 }
+
+/* A figure's marks are backgrounds, which the browser's own Print would leave out. A page may end
+   between a figure's parts, but not across a drawing. */
+.figure { print-color-adjust: exact; }
+.figure > :not(.set), .figure :is(.key-chart, .piece, .setup) { break-inside: avoid; }
 
 /* While the set's sheet is there, it comes first, and is all that's printed. */
 @media print {

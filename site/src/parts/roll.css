@@ -69,3 +69,9 @@
   .roll { --names: 2rem; }
   .name { font-size: 0.6rem; }
 }
+
+/* On paper a shadow is a smudge, and a faint outline is lost. */
+@media print {
+  .name { text-shadow: none; }
+  .ghost-note { border-color: var(--brass); }
+}
