@@ -82,12 +82,16 @@ test "twelve pieces can be read in any window, and nothing scrolls sideways" {
   for width in [340, 390, 641, 784, 1280] {
     tab.resize(width, 800)
     expect not tab.overflows_horizontally(css("html"))
-    for part in [".key-chart > :is(span, b)", ".piece, .fingering li", ".setup, .setup div, td"] {
+    for part in [
+      ".key-chart > :is(span, b)",
+      ".piece, .fingering li",
+      ".setup, .setup div, td, .bookend",
+    ] {
       expect not tab.overflows_horizontally(css("#plan :is({part})"))
     }
 
     expect_apart(tab, ".key-chart > :is(span, .mark)")
     expect_apart(tab, ".pieces :is(p, button, .fingering li > *)")
-    expect_apart(tab, ".setup :is(h3, p, th, td)")
+    expect_apart(tab, ".setup :is(h3, p, th, td), .bookend")
   }
 }

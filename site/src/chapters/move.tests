@@ -59,6 +59,18 @@ test "a chosen start outlasts a change of scale, and one that's at home follows 
   expect shown(tab, "#move .controls .verdict") == "Maqam Huzam on E½♭4 −8¢, its usual home"
 }
 
+test "a chosen start that matches a scale's home stays chosen, until it's moved onto that home" {
+  tab = open_tab("/")
+  tab.type("Starting pitch", "200")
+  build_scale(tab, "Bayati", "Rast")
+  build_scale(tab, "Sikah", "Rast")
+  expect shown(tab, "#move .controls .verdict") == "Maqam Sikah on D4, down 142 cents"
+  build_scale(tab, "Bayati", "Rast")
+  for nudge in ["+1", "−1"] { press(tab, "#move", nudge) }
+  build_scale(tab, "Sikah", "Rast")
+  expect shown(tab, "#move .controls .verdict") == "Maqam Sikah on E½♭4 −8¢, its usual home"
+}
+
 test "the first note follows the pointer, and its outline stays behind" {
   tab = open_tab("/")
   tab.hover("Starting pitch")

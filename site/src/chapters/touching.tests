@@ -184,6 +184,37 @@ test "two fingers leave an example, the tolerance and the start alone" {
   expect shown(tab, "#move .controls .verdict") == "Maqam Rast on C4, its usual home"
 }
 
+test "a key moves a slider while one finger rests elsewhere, but not from two until all have lifted" {
+  tab = open_tab("/")
+  (heading, slider) = (css("#retune figcaption"), tolerance_slider())
+  tab.hover(heading)
+  tab.finger_down(heading, 20.0, 8.0)
+  tab.press_in(slider, "right")
+  expect tab.value(slider) == "11"
+  tab.finger_down(heading, 200.0, 8.0, finger: 2)
+  tab.finger_up()
+  tab.press_in(slider, "right")
+  expect tab.value(slider) == "11"
+  tab.finger_up(finger: 2)
+  tab.press_in(slider, "right")
+  expect tab.value(slider) == "12"
+}
+
+test "the sliders work again after fingers lift from a piece that has gone meanwhile" {
+  tab = open_tab("/")
+  tab.click("Add to the set")
+  title = css("#plan .piece-title")
+  for finger in [1, 2] {
+    tab.finger_down(title, 100.0 * F64(finger), 8.0, finger: finger)
+  }
+
+  tab.store(:unsent, "set", none)
+  expect not tab.is_visible(title)
+  for finger in [1, 2] { tab.finger_up(finger: finger) }
+  tab.press_in(tolerance_slider(), "right")
+  expect tab.value(tolerance_slider()) == "11"
+}
+
 test "on a laptop, a finger on Figure 5's track scrolls, and a click there moves the phrase" {
   tab = open_tab("/")
   tab.resize(1100, 800)
