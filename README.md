@@ -14,7 +14,7 @@ Drag the large beads, or give one the focus and use the arrow keys. Figures 2 to
 
     stet run --watch    # serves the page, and needs Node 22.15 or later
     stet test           # some tests need Chromium
-    stet test --scripts # also checks the sliders' paint, the sheet's colors, the real sound and the source's words
+    stet test --scripts # also checks the sliders' paint, touch gestures, printing, the real sound and the source's words
     stet prove
     stet release        # writes the site to site/dist, to be served at the top of a site
 
@@ -59,11 +59,17 @@ The wording, the picture, and the printed frequencies and cents of each turn, mi
 
 **No fewer setups could do that, with the pieces in that order and on those keys.** That's proved against any other plan, whatever pitches it gives the keys. A different order, or other keys, might need fewer setups, and the page doesn't search for them.
 
-**No setup asks the pianist to put back a key that none of its pieces plays.** That's proved. So is that waiting adds no work: an evening never has more keys to put back than if each were put back at the first setup with no row for it. But keys may still be retuned when the evening ends, and nothing lists them.
+**No setup asks the pianist to put back a key that none of its pieces plays.** That's proved. So is that waiting adds no work: an evening never has more keys to put back than if each were put back at the first setup with no row for it.
+
+**Whoever follows a plan to its end has an untouched keyboard again.** It's proved that the keys to put back after the last piece are exactly those that are then off their own pitches, once each and from low to high. That the figure and the sheet name those keys is only tested.
 
 **A piece stays in the set, with the pitches that it was added with, until the reader removes it.** It's proved that adding and moving lose or change no piece, that a move leaves the others in order, that a removal takes only the piece that it names, and that a set never has more than twelve. The compiler checks that only a piece's row calls for a removal. That the page adds the piece that's showing, the mark "(as it was)" and all of the saving are only tested, in one tab and two. The set is kept in the storage that Stet restores after a crash, though no test here crashes a browser. If two tabs change it within a few milliseconds, one change may be lost. If its saved text is damaged, the set is shown as empty, with no warning, and that text is put aside under "set.unread".
 
 **Twelve pieces can be read from 340 to 1280 pixels wide, and the printed sheet has only the plan, dark on white.** These are only tested, in Chromium, with its print styles and not on paper.
+
+**The browser's own Print gives every figure its marks and text, even with background graphics off.** This is only tested, by site/test/print.mjs, which reads back Chromium's PDF in both themes, with one piece in the set. The figures print dark, as on the screen, so they take a lot of ink. A page may end inside a figure, but not across a drawing that fits on one.
+
+**A reload never changes a tab's scale, tuning, start, keyboard or tolerance.** This is only tested, with tabs that are opened, used and reloaded at random. It needs a browser that can save.
 
 **The reader's tunings are kept until they delete one.** It's proved that keeping or deleting a tuning changes no other, that a scale's list of them leaves none out, and that a deletion comes only after a yes. It's only tested that the page keeps the tuning that's showing, and deletes the one that it asked about. So is all of the saving: after random steps, in one tab or two, every figure reads the same after a reload and every tuning is in its row. If the browser can't save, the page says so and goes on working. If one saved tuning is damaged, none is shown, with no warning. A browser that's killed may lose its last minute.
 
@@ -71,11 +77,15 @@ The wording, the picture, and the printed frequencies and cents of each turn, mi
 
 **Every figure works with the sound off.** This is only tested: a tour of every figure and Play button shows the same with the sound on and off.
 
-**With the sound off, nothing is heard.** It's proved that the switch keeps the choice that it's given, that each tone goes to the speaker exactly when the switch is on and the browser has sound, and that turning it off asks for silence. The compiler checks that nothing else asks the speaker for a tone, and that only the sound bar calls the switch. These proofs rest on Stet's experimental model of a page's state. Both ends are only tested: that the checkbox passes on the reader's choice, that only the synthesizer imports the browser's audio, and, by a recording in site/test/sound.mjs, that it really falls silent.
+**With the sound off, nothing is heard.** It's proved that the switch keeps the choice that it's given, that each tone goes to the speaker exactly when the switch is on and the browser has sound, and that turning it off asks for silence. The compiler checks that nothing else asks the speaker for a tone, that only the sound bar calls the switch, and that only the synthesizer uses the browser's media. These proofs rest on Stet's experimental model of a page's state. Both ends are only tested: that the checkbox passes on the reader's choice, that no figure has an audio or video element, and, by a recording in site/test/sound.mjs, that it really falls silent.
 
 **No slider draws outside its figure or over another control.** This is only tested, by site/test/sliders.mjs, which compares pictures of the page with and without each slider, at both its ends and at three widths. It also checks that the tolerance's track runs from 0 to 50, and that its handle and focus ring are whole. It doesn't count a neighboring bead as another control, since on a phone two that are 50 cents apart overlap.
 
-**A press takes the nearest bead, scrolling past a slider doesn't move it, and a string stays where it is in the window throughout a drag.** This is only tested, with Chromium's pointer and its simulated touch screen.
+**Scrolling or zooming never changes a note, a tuning, the start or the tolerance.** Once a second finger is down, no slider moves until all have lifted, and what one finger had already dragged stays. Nor does a finger move a slider by landing on it to stop a gliding page. This is only tested, by site/test/one_finger.mjs and two_fingers.mjs, which make gestures from every slider on Chromium's simulated phone and laptop, and not on a real device.
+
+The page zooms and scrolls from a slider as it does elsewhere, with these limits. Once one finger has begun a drag, Chromium lets a second zoom but not scroll, until both have lifted. One finger on Figure 5's bead always drags it, and one that goes sideways on another slider drags that, even on a zoomed page. Zooming from a slider relies on a style that's Chromium's own, so another browser may refuse it. A piece's handle in Figure 7 neither zooms nor scrolls.
+
+**A press takes the nearest bead, and a string stays where it is in the window throughout a drag.** This is only tested, with Chromium's pointer and its simulated touch screen.
 
 **In Figures 2 and 4, every note's name, cents and miss can be read, wherever it's slid.** It's proved that labels of given widths come out in order with none over another, that they stay inside their row if together they fit it, and that none moves if all have room. The widths are estimates, so that the real text fits is only tested: Chromium measures it for generated and extreme tunings, in windows from 340 to 1280 pixels wide. The lines that join a label to its bead are only tested too.
 
@@ -92,9 +102,9 @@ It's also proved that a scale's notes stay in order however they're slid, and th
 - Crowded labels move sideways, and a bead never does. A line leads from each name to its bead, and a miss that moves takes the middle of its thread along. Figure 2's group names move too, and keep their outlines' colors.
 - In Figures 3 and 5, a name is centered over its bar if there's room, and otherwise left out. If that would leave a note unnamed, its name goes over or under its bar on the last descent, with a short line to the bar. Names keep clear of Figure 5's bead too. The dashed outline of where the phrase began doesn't count as a bar, and a name is drawn on top of it.
 - Sliding one of an example's notes adds a tuning to that scale's row: "Yours", then "Yours 2". Sliding one of the reader's own changes it in place, and Figure 2 can delete it. If a drag changes the height of anything above its string, as when the row needs another line, the page scrolls by as much.
-- The browser keeps those tunings, for all its tabs. Each tab keeps its own scale, tuning, start, keyboard and tolerance, and a new one begins with the latest. Figure 1's note and the sound switch start afresh.
+- The browser keeps those tunings, for all its tabs. Each tab keeps its own scale, tuning, start, keyboard and tolerance, even if it has never changed one. A new tab begins with the choices of the tab that last changed one, so merely opening or reloading a tab doesn't count. Figure 1's note and the sound switch start afresh.
 - A scale's usual home is its lower jins's: C4 for Rast and Nahawand, D4 for Bayati and Hijaz, and Rast's third note for Sikah. But Ushaq Masri's is D4, and Iraq's is an octave below Rast's seventh note. A saved tuning keeps the home that it was made on, and if no example of its scale begins there, Figure 5 says "its home" without "usual".
-- A chosen start outlasts a change of scale. A phrase that's at home follows each scale's usual home.
+- A chosen start outlasts a change of scale. A phrase that's at home follows each scale's usual home. A chosen start that merely matches a scale's home stays chosen, until the reader moves the phrase onto that home, though the page calls it home meanwhile.
 - Each quarter tone has one plain spelling, which keys, Figure 1 and a scale's first note use: C♯, E♭, F♯, A♭ and B♭ for the black keys. The scale's other notes are due the letters that follow, in turn. A note takes its due letter if that spells its quarter tone, alone or with ♭, ½♭, ½♯ or ♯, and otherwise has its plain spelling. An octave's number follows the letter, so C♭4 sounds as B3.
 - That rule has limits. It has no double or three-quarter signs, and never respells the first note, so some scales still repeat or skip a letter: Hijaz on A♭ begins A♭, A, C. So can a note that's slid far. A note and its key may have different names, as when G♯ is played on A♭4.
 - The oud player's and the singer's tunings are invented, and the page says so. No maqam musician has checked the essay.
@@ -104,15 +114,25 @@ It's also proved that a scale's notes stay in order however they're slid, and th
 - A set holds up to twelve pieces, each of which is a scale, a tuning and a start. It's marked "(as it was)" while its scale has no tuning with that name and those intervals. The browser keeps the set for all its tabs, and each tab plans it for its own keyboard and tolerance.
 - Each note is played on the key that Figure 6 gives it for its piece alone. A piece joins the latest setup unless some key's notes would then span more than twice the tolerance.
 - A setup has a row for each key that plays a note beyond the tolerance from its untouched pitch. The key is tuned halfway between its lowest and highest notes, or to the lower of two whole cents. Its turn is counted from the untouched pitch, and not from the setup before.
-- A setup puts back the keys that it plays without a row, if they're still retuned. A key that it doesn't play is left as it is, so it's put back by the next setup that plays it, unless that one has a row for it. Some keys may still be retuned when the evening ends.
+- A setup puts back the keys that it plays without a row, if they're still retuned. A key that it doesn't play is left as it is, so it's put back by the next setup that plays it, unless that one has a row for it.
+- "Begin with an untouched keyboard." comes before the first setup. After the last comes a sentence such as "After the last piece, put back B♭4.", or else "After the last piece, the keyboard is untouched." These belong to no setup, and an empty set has none of them.
 - A setup with no rows says "This setup plays only untouched keys.", after any that it puts back.
 - Each row gets Figure 6's "this far" and "will sound" warnings, against every other key that the setup plays, as the setup tunes it. Two keys that are tuned to the very same pitch get no warning, since neither sounds higher.
 - Under each note are its key, and how far the note is above or below that key as it's set up. The picture has only the keys that are played, with the highest on top, and a cross between two setups for each key that parted them.
 - A piece is removed without a question, and stops if it was playing. One that's moved plays on, in its new setup.
-- "Print the set" prints only the keyboard, the tolerance, the pieces and the setups. The browser's own Print still prints the essay. On a touch screen it gives the sheet again until the page is next touched, since a phone may say that it has printed before it has read the page.
+- "Print the set" prints only the keyboard, the tolerance, the pieces and the setups, with those two sentences. The browser's own Print still prints the essay. On a touch screen it gives the sheet again until the page is next touched, since a phone may say that it has printed before it has read the page.
+
+## Other limits
+
+- The page has no way to get back a damaged set or tuning that was put aside.
+- A piece can outlast a crash that loses its tuning, and can't be opened as a tuning again.
+- A yes to "Delete the tuning “Yours”?" deletes whichever has that name by then, even one that another tab made after the question.
+- In high contrast, Figures 3, 5 and 6 lose their marks, Figure 5's bead can't be seen, and black keys are only names.
+- A button in Figure 7 can move from under the pointer, when its press changes the height of Figure 6's list. Only a drag is kept in place.
+- On a touch screen in the dark theme, "Print the set" leaves the essay's background light until the next touch.
 
 ## The code
 
-In site/src, rules/ has the music's arithmetic, the placing of labels and their claims, with no vars or views. rules/promises.stet has the proofs of what a plan promises. tuning.stet has the state that the figures share, bookmark.stet saves the reader's choices, evening.stet saves the set, chapters/ has the text and figures, parts/ has the drawings and controls, and sound/ has the player and the synthesizer. After changing a type that's saved, run `stet accept` and commit saved/.
+In site/src, rules/ has the music's arithmetic, the placing of labels and their claims, with no vars or views. rules/promises.stet has the proofs of what a plan promises. tuning.stet has the state that the figures share, bookmark.stet saves the reader's choices, evening.stet saves the set, chapters/ has the text and figures, parts/ has the drawings and controls, of which fingers.stet tells every slider what a touch means, and sound/ has the player and the synthesizer. After changing a type that's saved, run `stet accept` and commit saved/.
 
-Of Stet's parts, it uses the look, icons, extra/data_table for the retuning list and the setups, extra/sortable for the set, widgets/dialog to confirm a deletion, and widgets/list_keys for the drawn keyboards. It leaves widgets/range_slider, which is for two thumbs, so each bead is the browser's own slider. It leaves widgets/tabs, since the rows of buttons change shared settings and don't switch panels. Figure 7's picture and a piece's eight notes are drawings with no rows to sort or select, so they aren't data tables.
+Of Stet's parts, it uses the look, icons, extra/data_table for the retuning list and the setups, extra/sortable for the set, widgets/dialog to confirm a deletion, and widgets/list_keys for the drawn keyboards. It leaves widgets/range_slider, which is for two thumbs, so each bead is the browser's own slider. It leaves extra/gestures, which is for a picture that takes all touches and zooms itself, since here the browser does the zooming. It leaves widgets/tabs, since the rows of buttons change shared settings and don't switch panels. Figure 7's picture and a piece's eight notes are drawings with no rows to sort or select, so they aren't data tables.
