@@ -95,7 +95,7 @@ async function newPage(call, url) {
     },
 
     // Each finger has an id, an x and a y. A "touchEnd" names those that lift, or none for all.
-    // The browser takes a flick's speed from `seconds`, so it doesn't depend on this machine's.
+    // The browser takes their speed from `seconds`, so it doesn't depend on this machine's.
     async touch(type, fingers, seconds) {
       await send("Input.dispatchTouchEvent", { type, touchPoints: fingers, timestamp: seconds });
     },
