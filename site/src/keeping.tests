@@ -33,6 +33,17 @@ test "a reload keeps the reader's tuning and their retuning list" {
   expect shown(tab, "#retune tbody tr") == "B♭3 up 37 cents B½♭ at 238.1 Hz"
 }
 
+test "a reload keeps the tolerance, but Figure 1's note and the sound switch start afresh" {
+  tab = open_tab("/")
+  tab.type("The note between E♭ and E", "377")
+  tab.click("Sound")
+  tab.type(tolerance_slider(), "25")
+  expect tab.value("The note between E♭ and E") == "377" and not tab.is_checked("Sound")
+  tab.reload()
+  expect tab.value("The note between E♭ and E") == "342" and tab.is_checked("Sound")
+  expect tab.value(tolerance_slider()) == "25"
+}
+
 // Presses each of the reader's own buttons in the row, and reads its tuning.
 fn own_tunings(tab: BrowserTab) -> List<Text> {
   labels = tab.texts(css("#build .choices button:enabled"))
@@ -58,6 +69,44 @@ test "a tuning is deleted only after a yes, and the others stay" {
   expect shown(tab, "#build [aria-pressed=true]") == "Rast | Rast | On paper"
   tab.reload()
   expect own_tunings(tab) == ["0 | 200 | 344 | 500 | 700 | 900 | 1050 | 1200"]
+}
+
+fn row_of_tunings(tab: BrowserTab) -> Text { shown(tab, "#melody .choices button") }
+fn chosen_tuning(tab: BrowserTab) -> Text { shown(tab, "#melody .choices [aria-pressed=true]") }
+
+test "a new tuning takes the name of one that was deleted, and its place in the row" {
+  tab = open_tab("/")
+  slider = note_slider("#build", 3)
+  for third in ["333", "344"] {
+    press(tab, "#build", "On paper")
+    tab.type(slider, third)
+  }
+
+  press(tab, "#build", "Yours")
+  tab.click("Delete “Yours”")
+  tab.click("Delete")
+  expect row_of_tunings(tab) == "Our oud player | Our singer | On paper | Yours 2"
+  expect chosen_tuning(tab) == "On paper"
+
+  tab.type(slider, "355")
+  expect row_of_tunings(tab) == "Our oud player | Our singer | On paper | Yours | Yours 2"
+  expect chosen_tuning(tab) == "Yours" and tab.value(slider) == "355"
+  press(tab, "#build", "Yours 2")
+  expect tab.value(slider) == "344"
+}
+
+test "a tab whose tuning another tab deletes goes back to its last example" {
+  slider = note_slider("#build", 3)
+  one = open_tab("/")
+  press(one, "#build", "Our singer")
+  one.type(slider, "333")
+  other = open_tab("/")
+  expect chosen_tuning(other) == "Yours" and other.value(slider) == "333"
+
+  one.click("Delete “Yours”")
+  one.click("Delete")
+  expect chosen_tuning(other) == "Our singer" and other.value(slider) == "362"
+  expect turns(other) == ["E4 down 38", "B4 down 36"]
 }
 
 // A tuning that the reader has made, and the lower jins of its scale.

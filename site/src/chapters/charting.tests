@@ -2,8 +2,10 @@
 import test_tabs { BoundingBox, BrowserTab, css, open_tab }
 import ../sound/listening { FakeSpeaker }
 import ../sound/speaker { Speaker }
-import ./lining_up { add, add_the_hardest_set, bayati, nahawand, rast, summary }
-import ./reading { centers, is_same_pixel, shown }
+import ./lining_up {
+  add, add_the_hardest_set, around_setups, bayati, nahawand, rast, setups, summary,
+}
+import ./reading { centers, is_same_pixel, press, shown }
 
 with test_tabs, Speaker = FakeSpeaker {}
 
@@ -45,6 +47,33 @@ test "the picture shows who shares a setup, and which keys are retuned and fough
       "The pieces and their keys.",
       "Setup 1, for pieces 1 and 2, retunes E♭4 and B♭4.",
       "Setup 2, for piece 3, retunes E♭4, A♭4 and B4, after a fight over E♭4.",
+    ].join(" ")
+}
+
+test "pieces an octave apart share a setup, and the picture has their common key once" {
+  tab = open_tab("/")
+  for start in ["-500", "700"] {
+    tab.type("Starting pitch", start)
+    tab.click("Add to the set")
+  }
+
+  expect summary(tab) == "2 pieces, 1 setup"
+  expect setups(tab)
+    == ["Setup 1, for pieces 1 and 2 | B♭3 up 42 | F4 up 44 | B♭4 up 42 | F5 up 44"]
+  expect tab.texts(css(".key-name")).join(" ") == "G5 F5 E5 D5 C5 B♭4 A4 G4 F4 E4 D4 C4 B♭3 A3 G3"
+  expect around_setups(tab).last() == "After the last piece, put back B♭3, F4, B♭4 and F5."
+}
+
+test "a screen reader is told of a setup that retunes no key" {
+  tab = open_tab("/")
+  add(tab, [rast])
+  press(tab, "#plan", "On paper")
+  add(tab, [nahawand])
+  expect tab.name_of(css(".key-chart"))
+    == [
+      "The pieces and their keys.",
+      "Setup 1, for piece 1, retunes E♭4 and B♭4.",
+      "Setup 2, for piece 2, retunes no key, after a fight over E♭4.",
     ].join(" ")
 }
 

@@ -1,7 +1,7 @@
 import test_tabs { css, open_tab, wait }
 import ../sound/listening { FakeSpeaker, plucked }
 import ../sound/speaker { Speaker }
-import ./reading { centers, is_same_pixel, note_slider, press, shown }
+import ./reading { build_scale, centers, is_same_pixel, note_slider, press, shown }
 
 with test_tabs, Speaker = FakeSpeaker {}
 
@@ -24,6 +24,15 @@ test "as the essay says, the singer gets major on twelve steps, and the oud's ke
   expect shown(tab, "#twenty-four .key.used") == "C | D | E½♭ | F | G | A | B½♭ | C"
   press(tab, "#compare", "On paper")
   expect tab.is_visible("On 24 steps, every note has a key.")
+}
+
+test "the piano's keys are called a mode only if they make a familiar one" {
+  tab = open_tab("/")
+  build_scale(tab, "Bayati", "Nahawand")
+  expect tab.is_visible("On 12 steps, the worst miss is 32 cents, and you get the Phrygian mode.")
+  expect tab.is_visible("On 24 steps, the worst miss is 20 cents.")
+  build_scale(tab, "Hijaz", "Nahawand")
+  expect shown(tab, "#twelve .verdict") == "On 12 steps, the worst miss is 22 cents."
 }
 
 test "a note that's slid here moves in the earlier figure too, and each keyboard rounds it" {

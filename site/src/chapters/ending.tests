@@ -2,8 +2,8 @@
 import test_tabs { BrowserTab, css, open_tab }
 import ../sound/listening { FakeSpeaker }
 import ../sound/speaker { Speaker }
-import ./lining_up { add, around_setups, lines_of, nahawand, rast, setups }
-import ./reading { press }
+import ./lining_up { add, around_setups, lines_of, nahawand, rast, set_tolerance, setups }
+import ./reading { press, shown }
 
 with test_tabs, Speaker = FakeSpeaker {}
 
@@ -59,4 +59,18 @@ test "the keys that several setups left retuned are named once each, from low to
   ]
 
   expect_ending(tab, "After the last piece, put back B♭3, E♭4, A♭4, B♭4 and B4.")
+}
+
+test "on 24 steps, the quarter-tone keys are put back too, and the sheet names that keyboard" {
+  tab = open_tab("/")
+  for label in ["24 steps", "Our singer"] { press(tab, "#plan", label) }
+  set_tolerance(tab, 1)
+  tab.click("Add to the set")
+  expect setups(tab)
+    == ["Setup 1, for piece 1 | D4 up 4 | E½♭4 up 12 | F4 down 2 | G4 up 2 | A4 up 6 | B½♭4 up 14"]
+
+  expect_ending(tab, "After the last piece, put back D4, E½♭4, F4, G4, A4 and B½♭4.")
+  tab.click("Print the set")
+  tab.set_printing(true)
+  expect shown(tab, "body").starts_with("Keyboard: 24 steps. Tolerance: 1 cent. ")
 }

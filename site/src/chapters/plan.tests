@@ -108,6 +108,18 @@ test "case 6: a note keeps its spare key, and two rows are warned of each other"
   ]
 }
 
+test "one piece's setup has Figure 6's warnings, but doesn't mark its keys as spare" {
+  tab = open_tab("/")
+  for note in reverse 2..=7 { tab.type(note_slider("#build", note), "{800 + 50 * note}") }
+  tab.click("Add to the set")
+  expect shown(tab, "#plan kbd") == "C4 | A4 | A♭4 | B♭4 | C♯5 | B4 | D5 | C5"
+
+  warnings = tab.texts(css("#retune .caution"))
+  expect warnings.size == 6 and warnings[3] == "C♯5 will sound lower than B4 and C5."
+  expect setups(tab)
+    == ["Setup 1, for piece 1 | A♭4 up 150 | C♯5 down 250 | D5 down 250 | {warnings.join(" | ")}"]
+}
+
 test "a setup with dozens of rows shows them all" {
   tab = open_tab("/")
   set_tolerance(tab, 0)
