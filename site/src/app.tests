@@ -1,7 +1,7 @@
 // The rules that cover the whole page. Each figure's own tests are beside its chapter.
 import test_tabs { BrowserTab, css, open_tab, wait }
-import ./chapters/reading { build_scale, centers, note_slider, shown, tolerance_slider }
-import ./sound/listening { FakeSpeaker, held, plucked }
+import ./test_helpers/figures { build_scale, centers, note_slider, shown, tolerance_slider }
+import ./test_helpers/listening { FakeSpeaker, held, plucked }
 
 with test_tabs, Speaker = FakeSpeaker {}
 

@@ -1,11 +1,11 @@
 // Nothing that the reader makes is lost.
 import random
 import test_tabs { BrowserTab, css, open_blank_tab, open_tab }
-import ./chapters/lining_up { setups }
-import ./chapters/reading { build_scale, note_slider, press, shown, tolerance_slider, turns }
 import ./rules/jins { Example }
-import ./sound/listening { FakeSpeaker }
 import ./sound/speaker { Speaker }
+import ./test_helpers/figures { build_scale, note_slider, press, shown, tolerance_slider, turns }
+import ./test_helpers/lining_up { setups }
+import ./test_helpers/listening { FakeSpeaker }
 
 with test_tabs, Speaker = FakeSpeaker {}
 

@@ -1,10 +1,10 @@
 // No tuning is marked as the correct one, whatever the reader has chosen.
 import test_tabs { BrowserTab, css, open_tab }
-import ./chapters/reading { build_scale, note_slider, press, shown }
 import ./rules/jins { Example }
 import ./rules/maqam
-import ./sound/listening { FakeSpeaker }
 import ./sound/speaker { Speaker }
+import ./test_helpers/figures { build_scale, note_slider, press, shown }
+import ./test_helpers/listening { FakeSpeaker }
 
 // The words that would set one tuning above the rest, one on each line.
 const verdicts: Str = embed "verdicts.txt"

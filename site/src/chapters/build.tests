@@ -1,7 +1,7 @@
 import test_tabs { css, open_tab, wait }
-import ../sound/listening { FakeSpeaker, held, plucked }
 import ../sound/speaker { Speaker }
-import ./reading { build_scale, centers, is_same_pixel, note_slider, press, shown }
+import ../test_helpers/figures { build_scale, centers, is_same_pixel, note_slider, press, shown }
+import ../test_helpers/listening { FakeSpeaker, held, plucked }
 
 with test_tabs, Speaker = FakeSpeaker {}
 

@@ -1,11 +1,11 @@
 // What Figure 7 looks like: its picture, and whether it can all be read.
 import test_tabs { BoundingBox, BrowserTab, css, open_tab }
-import ../sound/listening { FakeSpeaker }
 import ../sound/speaker { Speaker }
-import ./lining_up {
+import ../test_helpers/figures { centers, is_same_pixel, press, shown }
+import ../test_helpers/lining_up {
   add, add_the_hardest_set, around_setups, bayati, nahawand, rast, setups, summary,
 }
-import ./reading { centers, is_same_pixel, press, shown }
+import ../test_helpers/listening { FakeSpeaker }
 
 with test_tabs, Speaker = FakeSpeaker {}
 

@@ -1,9 +1,11 @@
 // How Figure 7's plan begins and ends.
 import test_tabs { BrowserTab, css, open_tab }
-import ../sound/listening { FakeSpeaker }
 import ../sound/speaker { Speaker }
-import ./lining_up { add, around_setups, lines_of, nahawand, rast, set_tolerance, setups }
-import ./reading { press, shown }
+import ../test_helpers/figures { press, shown }
+import ../test_helpers/lining_up {
+  add, around_setups, lines_of, nahawand, rast, set_tolerance, setups,
+}
+import ../test_helpers/listening { FakeSpeaker }
 
 with test_tabs, Speaker = FakeSpeaker {}
 

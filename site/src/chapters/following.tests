@@ -5,10 +5,10 @@ import test_tabs { BrowserTab, css, open_tab, wait }
 import ../rules/jins { Example }
 import ../rules/maqam
 import ../rules/musician { write_out }
-import ../sound/listening { FakeSpeaker, plucked }
 import ../sound/speaker { Speaker }
-import ./lining_up { around_setups, lines_of, set_tolerance, worst_misses }
-import ./reading { build_scale, note_slider, number, press, tolerance_slider, tune }
+import ../test_helpers/figures { build_scale, note_slider, number, press, tolerance_slider, tune }
+import ../test_helpers/lining_up { around_setups, lines_of, set_tolerance, worst_misses }
+import ../test_helpers/listening { FakeSpeaker, plucked }
 
 with test_tabs, Speaker = FakeSpeaker {}
 

@@ -2,9 +2,9 @@
 import test_tabs { BrowserTab, css, open_blank_tab, open_tab }
 import ../rules/jins { Example, Jins }
 import ../rules/maqam
-import ../sound/listening { FakeSpeaker }
 import ../sound/speaker { Speaker }
-import ./reading { build_scale, note_slider, press, shown, turns }
+import ../test_helpers/figures { build_scale, note_slider, press, shown, turns }
+import ../test_helpers/listening { FakeSpeaker }
 
 with test_tabs, Speaker = FakeSpeaker {}
 

@@ -3,9 +3,11 @@ import test_tabs { BoundingBox, BrowserTab, css, open_tab }
 import ../rules/jins { Example }
 import ../rules/maqam { Maqam }
 import ../rules/phrase { Start }
-import ../sound/listening { FakeSpeaker }
 import ../sound/speaker { Speaker }
-import ./reading { build_scale, centers, is_same_pixel, note_slider, press, shown, tune }
+import ../test_helpers/figures {
+  build_scale, centers, is_same_pixel, note_slider, press, shown, tune,
+}
+import ../test_helpers/listening { FakeSpeaker }
 
 with test_tabs, Speaker = FakeSpeaker {}
 

@@ -4,9 +4,11 @@ import test_tabs { BrowserTab, css, open_tab }
 import ../rules/jins { Example }
 import ../rules/maqam
 import ../rules/musician { Written, write_out }
-import ../sound/listening { FakeSpeaker }
 import ../sound/speaker { Speaker }
-import ./reading { build_scale, note_slider, number, press, shown, tune, tolerance_slider }
+import ../test_helpers/figures {
+  build_scale, note_slider, number, press, shown, tolerance_slider, tune,
+}
+import ../test_helpers/listening { FakeSpeaker }
 
 with test_tabs, Speaker = FakeSpeaker {}
 

@@ -1,11 +1,11 @@
 // The setups that Figure 7 gives for a set.
 import test_tabs { css, open_tab, wait }
-import ../sound/listening { FakeSpeaker, plucked }
 import ../sound/speaker { Speaker }
-import ./lining_up {
+import ../test_helpers/figures { note_slider, press, shown, turns }
+import ../test_helpers/lining_up {
   add, bayati, hijaz, lines_of, nahawand, rast, set_tolerance, setups, summary, worst_misses,
 }
-import ./reading { note_slider, press, shown, turns }
+import ../test_helpers/listening { FakeSpeaker, plucked }
 
 with test_tabs, Speaker = FakeSpeaker {}
 

@@ -1,9 +1,9 @@
 // The sheet that Figure 7 prints. site/test/sheet.mjs checks its colors.
 import test_tabs { BrowserTab, css, open_blank_tab, open_tab }
-import ../sound/listening { FakeSpeaker }
 import ../sound/speaker { Speaker }
-import ./lining_up { add, rast }
-import ./reading { press, shown }
+import ../test_helpers/figures { press, shown }
+import ../test_helpers/lining_up { add, rast }
+import ../test_helpers/listening { FakeSpeaker }
 
 with test_tabs, Speaker = FakeSpeaker {}
 

@@ -1,9 +1,11 @@
 // Which keys Figure 7's setups put back.
 import test_tabs { open_tab }
-import ../sound/listening { FakeSpeaker }
 import ../sound/speaker { Speaker }
-import ./lining_up { add, bayati, lines_of, nahawand, rast, set_tolerance, setups, summary }
-import ./reading { press, shown }
+import ../test_helpers/figures { press, shown }
+import ../test_helpers/lining_up {
+  add, bayati, lines_of, nahawand, rast, set_tolerance, setups, summary,
+}
+import ../test_helpers/listening { FakeSpeaker }
 
 with test_tabs, Speaker = FakeSpeaker {}
 

@@ -1,7 +1,9 @@
 import test_tabs { BrowserTab, css, open_tab, wait }
-import ../sound/listening { FakeSpeaker, plucked }
 import ../sound/speaker { Speaker }
-import ./reading { build_scale, is_same_pixel, note_slider, press, shown, tolerance_slider, turns }
+import ../test_helpers/figures {
+  build_scale, is_same_pixel, note_slider, press, shown, tolerance_slider, turns,
+}
+import ../test_helpers/listening { FakeSpeaker, plucked }
 
 with test_tabs, Speaker = FakeSpeaker {}
 

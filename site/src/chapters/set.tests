@@ -1,10 +1,10 @@
 // Figure 7's set: adding to it, changing it and keeping it.
 import random
 import test_tabs { BrowserTab, css, open_blank_tab, open_tab, wait }
-import ../sound/listening { FakeSpeaker, plucked }
 import ../sound/speaker { Speaker }
-import ./lining_up { add, bayati, hijaz, rast, setups, summary, titles }
-import ./reading { note_slider, press, shown }
+import ../test_helpers/figures { note_slider, press, shown }
+import ../test_helpers/lining_up { add, bayati, hijaz, rast, setups, summary, titles }
+import ../test_helpers/listening { FakeSpeaker, plucked }
 
 with test_tabs, Speaker = FakeSpeaker {}
 

@@ -1,7 +1,7 @@
 import test_tabs { css, open_tab }
-import ../sound/listening { FakeSpeaker, held }
 import ../sound/speaker { Speaker }
-import ./reading { centers, is_same_pixel, shown }
+import ../test_helpers/figures { centers, is_same_pixel, shown }
+import ../test_helpers/listening { FakeSpeaker, held }
 
 with test_tabs, Speaker = FakeSpeaker {}
 

@@ -1,10 +1,10 @@
 // The pointer moves the note that the reader meant, and no other.
 import test_tabs { BrowserTab, css, open_blank_tab, open_tab }
-import ../sound/listening { FakeSpeaker }
 import ../sound/speaker { Speaker }
-import ./reading {
+import ../test_helpers/figures {
   build_scale, centers, is_same_pixel, note_slider, press, shown, tolerance_slider, turns,
 }
+import ../test_helpers/listening { FakeSpeaker }
 
 with test_tabs, Speaker = FakeSpeaker {}
 

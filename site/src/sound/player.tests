@@ -1,6 +1,6 @@
 import test_tabs { css, open_tab, wait }
-import ../chapters/reading { press, shown }
-import ./listening { FakeSpeaker, held, plucked }
+import ../test_helpers/figures { press, shown }
+import ../test_helpers/listening { FakeSpeaker, held, plucked }
 import ./speaker { Speaker }
 
 with test_tabs, Speaker = FakeSpeaker {}

@@ -1,5 +1,5 @@
 // A Speaker for tests, which makes no sound. What it was asked for is in the port's `calls`.
-import ./speaker { Speaker }
+import ../sound/speaker { Speaker }
 
 pub data FakeSpeaker { is_present: Bool = true }
 

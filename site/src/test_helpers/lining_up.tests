@@ -1,8 +1,8 @@
 // Helpers with which tests line up a set in Figure 7, and read it back.
 import test_tabs { BrowserTab, css }
-import ./reading { note_slider, number, press, shown }
+import ./figures { note_slider, number, press, shown }
 
-// The ticket's cases call these by their first words.
+// Some scales, as Figure 7's menu lists them.
 pub const rast = "Rast + Rast (Maqam Rast)"
 pub const bayati = "Bayati + Rast (Maqam Bayati)"
 pub const hijaz = "Hijaz + Rast (Maqam Hijaz)"

@@ -1,4 +1,4 @@
-// Helpers with which the chapters' tests read a figure back.
+// Helpers with which tests use a figure's controls, and read it back.
 import test_tabs { BrowserTab, css }
 
 // Which of the scale's notes each of the phrase's is.
