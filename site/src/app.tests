@@ -1,6 +1,6 @@
 // The rules that cover the whole page. Each figure's own tests are beside its chapter.
 import test_tabs { BrowserTab, css, open_tab, wait }
-import ./test_helpers/figures { build_scale, centers, note_slider, shown, tolerance_slider }
+import ./test_helpers/figures { build_scale, note_slider, shown, tolerance_slider }
 import ./test_helpers/listening { FakeSpeaker, held, plucked }
 
 with test_tabs, Speaker = FakeSpeaker {}
@@ -39,37 +39,12 @@ test "with the sound off, nothing is heard and every figure shows just the same"
   expect not plucked().is_empty() and not held().is_empty()
 }
 
-test "every row of tunings is titled as examples, and none is called correct" {
-  tab = open_tab("/")
-  offers = tab.texts(css(".choices", showing: "Our singer"))
-  expect offers
-    == List.filled(6, "Maqam Rast: example tunings Our oud player Our singer On paper Yours")
-
-  words = tab.screen().lower_ascii()
-  expect words.contains("each tuning here is only an example")
-  for verdict in ["correct", "authentic", "proper", "true", "standard", "wrong", "out of tune"] {
-    expect not words.contains(verdict)
-  }
-}
-
 test "the page fits a small phone" {
   tab = open_tab("/")
   tab.resize(340, 700)
   build_scale(tab, "Sikah", "Hijaz")
   expect not tab.overflows_horizontally(css("html"))
   expect not tab.overflows_horizontally(css(".panel"))
-}
-
-test "a bead stays where it was when a touch is interrupted" {
-  tab = open_tab("/")
-  string = css("#slide .string")
-  box = tab.bounding_box(string)
-  (x, y) = (centers(tab, "#slide .bead")[2] - box.x, box.height - 2.0)
-  tab.finger_down(string, x, y)
-  tab.finger_move(string, x + 150.0, y)
-  tab.cancel_touch()
-  tab.point_at(string, x, y)
-  expect tab.value("The note between E♭ and E") == "400"
 }
 
 test "random use doesn't break the page" {

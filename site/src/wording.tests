@@ -6,6 +6,8 @@ import ./sound/speaker { Speaker }
 import ./test_helpers/figures { build_scale, note_slider, press, shown }
 import ./test_helpers/listening { FakeSpeaker }
 
+with test_tabs, Speaker = FakeSpeaker {}
+
 // The words that would set one tuning above the rest, one on each line.
 const verdicts: Str = embed "verdicts.txt"
 
@@ -27,8 +29,11 @@ fn expect_only_examples(tab: BrowserTab, title: Str, chosen: Str) {
   expect verdicts_in("{screen} {shown(tab, "body")}") == []
 }
 
-test "every scale, in every example and in the reader's own tuning, is shown without a verdict"
-    with test_tabs, Speaker = FakeSpeaker {} {
+test "a first visit is shown without a verdict" {
+  expect_only_examples(open_tab("/"), "Maqam Rast", "Our oud player")
+}
+
+test "every scale, in every example and in the reader's own tuning, is shown without a verdict" {
   set_time_limit(120s)
   pairing = each(maqam.pairings)
   title = if pairing.name() is some(name) { "Maqam {name}" } else { "Your pairing" }

@@ -1,5 +1,5 @@
 // Each scale begins where a musician would look for it.
-import test_tabs { BrowserTab, css, open_blank_tab, open_tab }
+import test_tabs { BrowserTab, open_blank_tab, open_tab }
 import ../rules/jins { Example, Jins }
 import ../rules/maqam
 import ../sound/speaker { Speaker }

@@ -313,3 +313,15 @@ test "Figure 7's tolerance stays under the pointer while the lists above and bel
 
   tab.pointer_up()
 }
+
+test "a bead stays where it was when a touch is interrupted" {
+  tab = open_tab("/")
+  string = css("#slide .string")
+  box = tab.bounding_box(string)
+  (x, y) = (centers(tab, "#slide .bead")[2] - box.x, box.height - 2.0)
+  tab.finger_down(string, x, y)
+  tab.finger_move(string, x + 150.0, y)
+  tab.cancel_touch()
+  tab.point_at(string, x, y)
+  expect tab.value("The note between E♭ and E") == "400"
+}

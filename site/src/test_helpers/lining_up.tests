@@ -8,11 +8,22 @@ pub const bayati = "Bayati + Rast (Maqam Bayati)"
 pub const hijaz = "Hijaz + Rast (Maqam Hijaz)"
 pub const nahawand = "Nahawand + Hijaz (Maqam Nahawand)"
 
+// These have Nahawand as their upper jins, so they play B♭4 from their usual homes.
+pub const other_hijaz = "Hijaz + Nahawand (Maqam Hijaz)"
+pub const two_nahawands = "Nahawand + Nahawand"
+
 pub fn add(tab: BrowserTab, scales: [Str]) {
   for scale in scales {
     tab.type(css("#plan select"), scale)
     tab.click("Add to the set")
   }
+}
+
+// The first piece retunes E♭4 and B♭4, and the second plays both of them untouched.
+pub fn add_rast_and_hijaz_on_paper(tab: BrowserTab) {
+  add(tab, [rast])
+  press(tab, "#plan", "On paper")
+  add(tab, [other_hijaz])
 }
 
 // Twelve pieces that need twelve setups, with long titles and names, far turns and many keys.
@@ -31,6 +42,14 @@ pub fn add_the_hardest_set(tab: BrowserTab, steps: Int) {
 
 pub fn summary(tab: BrowserTab) -> Text { shown(tab, "#plan .summary p") }
 pub fn titles(tab: BrowserTab) -> List<Text> { tab.texts(css("#plan .piece-title")) }
+
+// Each piece's lower jins.
+pub fn order(tab: BrowserTab) -> Text {
+  titles(tab).map(title => title.words().list()[1]).join(" ")
+}
+
+// What a piece is dragged by.
+pub fn handle(piece: Int) -> Text { css("#plan .pieces > li:nth-child({piece}) > button") }
 
 pub fn worst_misses(tab: BrowserTab) -> List<Int> {
   tab.texts(css("#plan .worst")).map(line => number(line.words().list()[5]))

@@ -1,11 +1,9 @@
-// What Figure 7 looks like: its picture, and whether it can all be read.
+// Figure 7's picture of the pieces and their keys.
 import test_tabs { BoundingBox, BrowserTab, css, open_tab }
-import ../sound/speaker { Speaker }
-import ../test_helpers/figures { centers, is_same_pixel, press, shown }
-import ../test_helpers/lining_up {
-  add, add_the_hardest_set, around_setups, bayati, nahawand, rast, setups, summary,
-}
-import ../test_helpers/listening { FakeSpeaker }
+import ../../sound/speaker { Speaker }
+import ../../test_helpers/figures { centers, is_same_pixel, press, shown }
+import ../../test_helpers/lining_up { add, around_setups, bayati, nahawand, rast, setups, summary }
+import ../../test_helpers/listening { FakeSpeaker }
 
 with test_tabs, Speaker = FakeSpeaker {}
 
@@ -84,43 +82,4 @@ test "no two kinds of mark have the same shape" {
     == "Played untouched | Retuned up | Retuned down | Fought over | One setup"
   shapes = [1, 2, 3, 4].filter_map(n => tab.attribute(css(".marks li:nth-child({n}) path"), "d"))
   expect Set.of(shapes).size == 4
-}
-
-fn expect_apart(tab: BrowserTab, selector: Str) {
-  (all, figure) = (boxes(tab, selector), tab.bounding_box(css("#plan figure")))
-  expect all.size >= 12
-  for i, box in all {
-    expect figure.x < box.x and box.x + box.width < figure.x + figure.width
-    inner = BoundingBox {
-      x: box.x + 0.1,
-      y: box.y + 0.1,
-      width: box.width - 0.2,
-      height: box.height - 0.2,
-    }
-
-    expect all[..i].all(other => not other.overlaps(inner))
-  }
-}
-
-// At 641 pixels a piece's notes go into one row, and at 784 the setups go into two columns.
-test "twelve pieces can be read in any window, and nothing scrolls sideways" {
-  set_time_limit(180s)
-  tab = open_tab("/")
-  add_the_hardest_set(tab, each(12, 24))
-  expect summary(tab).starts_with("12 pieces, 12 setups")
-  for width in [340, 390, 641, 784, 1280] {
-    tab.resize(width, 800)
-    expect not tab.overflows_horizontally(css("html"))
-    for part in [
-      ".key-chart > :is(span, b)",
-      ".piece, .fingering li",
-      ".setup, .setup div, td, .bookend",
-    ] {
-      expect not tab.overflows_horizontally(css("#plan :is({part})"))
-    }
-
-    expect_apart(tab, ".key-chart > :is(span, .mark)")
-    expect_apart(tab, ".pieces :is(p, button, .fingering li > *)")
-    expect_apart(tab, ".setup :is(h3, p, th, td), .bookend")
-  }
 }

@@ -1,21 +1,19 @@
 // The sheet that Figure 7 prints. site/test/sheet.mjs checks its colors.
 import test_tabs { BrowserTab, css, open_blank_tab, open_tab }
-import ../sound/speaker { Speaker }
-import ../test_helpers/figures { press, shown }
-import ../test_helpers/lining_up { add, rast }
-import ../test_helpers/listening { FakeSpeaker }
+import ../../sound/speaker { Speaker }
+import ../../test_helpers/figures { shown }
+import ../../test_helpers/lining_up { add, add_rast_and_hijaz_on_paper, rast }
+import ../../test_helpers/listening { FakeSpeaker }
 
 with test_tabs, Speaker = FakeSpeaker {}
 
-test "case 3: the sheet has the keyboard, the tolerance, the pieces and the setups, and no more" {
+test "the sheet has the keyboard, the tolerance, the pieces and the setups, and no more" {
   tab = open_tab("/")
   expect tab.is_disabled("Print the set")
 
   // A browser that can't save has a notice showing, which isn't for the sheet either.
   tab.set_storage_full(each(false, true))
-  add(tab, [rast])
-  press(tab, "#plan", "On paper")
-  add(tab, ["Hijaz + Nahawand (Maqam Hijaz)"])
+  add_rast_and_hijaz_on_paper(tab)
   on_screen = tab.screen()
   tab.click("Print the set")
   expect tab.screen() == on_screen

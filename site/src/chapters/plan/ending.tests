@@ -1,11 +1,11 @@
 // How Figure 7's plan begins and ends.
 import test_tabs { BrowserTab, css, open_tab }
-import ../sound/speaker { Speaker }
-import ../test_helpers/figures { press, shown }
-import ../test_helpers/lining_up {
-  add, around_setups, lines_of, nahawand, rast, set_tolerance, setups,
+import ../../sound/speaker { Speaker }
+import ../../test_helpers/figures { press, shown }
+import ../../test_helpers/lining_up {
+  add, add_rast_and_hijaz_on_paper, around_setups, lines_of, nahawand, rast, set_tolerance, setups,
 }
-import ../test_helpers/listening { FakeSpeaker }
+import ../../test_helpers/listening { FakeSpeaker }
 
 with test_tabs, Speaker = FakeSpeaker {}
 
@@ -32,9 +32,7 @@ test "the plan ends with the keys that are still retuned, even if the last setup
 
 test "the plan's end follows the set's order, and an empty set has neither sentence" {
   tab = open_tab("/")
-  add(tab, [rast])
-  press(tab, "#plan", "On paper")
-  add(tab, ["Hijaz + Nahawand (Maqam Hijaz)"])
+  add_rast_and_hijaz_on_paper(tab)
   expect lines_of(tab, 2).has("Put back E♭4 and B♭4.")
   expect_ending(tab, "After the last piece, the keyboard is untouched.")
   tab.click("Move piece 2 earlier")

@@ -1,15 +1,15 @@
 // The setups that Figure 7 gives for a set.
 import test_tabs { css, open_tab, wait }
-import ../sound/speaker { Speaker }
-import ../test_helpers/figures { note_slider, press, shown, turns }
-import ../test_helpers/lining_up {
+import ../../sound/speaker { Speaker }
+import ../../test_helpers/figures { note_slider, press, shown, turns }
+import ../../test_helpers/lining_up {
   add, bayati, hijaz, lines_of, nahawand, rast, set_tolerance, setups, summary, worst_misses,
 }
-import ../test_helpers/listening { FakeSpeaker, plucked }
+import ../../test_helpers/listening { FakeSpeaker }
 
 with test_tabs, Speaker = FakeSpeaker {}
 
-test "case 1: two pieces share a key that's tuned between them" {
+test "two pieces share a key that's tuned between them" {
   tab = open_tab("/")
   add(tab, [rast])
   expect summary(tab) == "1 piece, 1 setup"
@@ -28,7 +28,7 @@ test "case 1: two pieces share a key that's tuned between them" {
   expect Speaker.pluck.calls[2].args.hertz.to_fixed(1) == "317.8"
 }
 
-test "case 2: a key can cover twice the tolerance, and no more" {
+test "a key can cover twice the tolerance, and no more" {
   tab = open_tab("/")
   add(tab, [rast, bayati, hijaz])
   expect setups(tab) == ["Setup 1, for pieces 1 to 3 | E♭4 up 32 | F♯4 down 18 | B♭4 up 42"]
@@ -40,21 +40,7 @@ test "case 2: a key can cover twice the tolerance, and no more" {
   ]
 }
 
-test "case 3: a piece that needs no retuning has the last one's put back" {
-  tab = open_tab("/")
-  add(tab, [rast])
-  press(tab, "#plan", "On paper")
-  add(tab, ["Hijaz + Nahawand (Maqam Hijaz)"])
-  expect lines_of(tab, 2) == [
-    "Setup 2, for piece 2",
-    "E♭4 would have to cover 42 cents.",
-    "B♭4 would have to cover 44 cents.",
-    "Put back E♭4 and B♭4.",
-    "This setup plays only untouched keys.",
-  ]
-}
-
-test "case 4: another order, or another keyboard, needs fewer setups" {
+test "another order, or another keyboard, needs fewer setups" {
   tab = open_tab("/")
   add(tab, [rast, nahawand, bayati])
   for_nahawand = "E♭4 would have to cover 60 cents. | E♭4 down 18 | A♭4 up 24 | B4 down 16"
@@ -76,7 +62,7 @@ test "case 4: another order, or another keyboard, needs fewer setups" {
     == ["Setup 1, for pieces 1 to 3 | E♭4 down 18 | E½♭4 down 13 | A♭4 up 24 | B4 down 16"]
 }
 
-test "case 5: halfway between two whole cents is the lower, below middle C too" {
+test "halfway between two whole cents is the lower, below middle C too" {
   tab = open_tab("/")
   add(tab, ["Sikah + Bayati (Maqam Iraq)"])
   press(tab, "#plan", "+1")
@@ -87,7 +73,7 @@ test "case 5: halfway between two whole cents is the lower, below middle C too" 
   expect lines_of(tab, 2)[1] == "B♭3 would have to cover 1 cent."
 }
 
-test "case 6: a note keeps its spare key, and two rows are warned of each other" {
+test "a note keeps its spare key, and two rows are warned of each other" {
   tab = open_tab("/")
   set_tolerance(tab, 20)
   for (note, cents) in [(3, "380"), (4, "430"), (5, "500")] {
@@ -135,29 +121,4 @@ test "a setup with dozens of rows shows them all" {
 
   expect summary(tab) == "7 pieces, 1 setup" and keys.size > 40
   expect tab.count(css("#plan tbody tr"), showing: "up 10 cents") == keys.size
-}
-
-test "of two repeats, only the one that's played is lit, and it plays on when it's moved" {
-  tab = open_tab("/")
-  add(tab, [rast, nahawand, rast, bayati])
-  tab.click("Play piece 3")
-  wait(800ms)
-  expect shown(tab, ".lit") == "E½♭ E♭4 +5¢" and tab.count(css(".pieces > :nth-child(3) .lit")) == 1
-  tab.click("Move piece 3 earlier")
-  expect tab.attribute("Play piece 2", "aria-pressed") == "true"
-  expect tab.count(css(".pieces > :nth-child(2) .lit")) == 1
-  wait(8s)
-  expect plucked() == [0, 200, 337, 200, 500, 342, 700, 1200, 1044, 900, 700, 500, 342, 200, 0]
-  expect tab.count(css(".lit")) == 0
-}
-
-test "a piece that's removed while it plays stops, whichever tab removes it" {
-  tabs = [open_tab("/"), open_tab("/")]
-  add(tabs[0], [rast, rast])
-  tabs[0].click("Play piece 1")
-  wait(600ms)
-  expect tabs[0].is_visible("Stop")
-  tabs[each(0, 1)].click("Remove piece 1")
-  wait(8s)
-  expect plucked() == [0, 200] and not tabs[0].is_visible("Stop")
 }

@@ -1,21 +1,18 @@
 // Which keys Figure 7's setups put back.
 import test_tabs { open_tab }
-import ../sound/speaker { Speaker }
-import ../test_helpers/figures { press, shown }
-import ../test_helpers/lining_up {
-  add, bayati, lines_of, nahawand, rast, set_tolerance, setups, summary,
+import ../../sound/speaker { Speaker }
+import ../../test_helpers/figures { press, shown }
+import ../../test_helpers/lining_up {
+  add, add_rast_and_hijaz_on_paper, bayati, lines_of, nahawand, other_hijaz, rast, set_tolerance,
+  setups, summary, two_nahawands,
 }
-import ../test_helpers/listening { FakeSpeaker }
+import ../../test_helpers/listening { FakeSpeaker }
 
 with test_tabs, Speaker = FakeSpeaker {}
 
 const untouched = "This setup plays only untouched keys."
 
-// These have Nahawand as their upper jins, so they play B♭4 from their usual homes.
-const other_hijaz = "Hijaz + Nahawand (Maqam Hijaz)"
-const two_nahawands = "Nahawand + Nahawand"
-
-test "case 1: keys that nobody plays aren't put back" {
+test "keys that nobody plays aren't put back" {
   tab = open_tab("/")
   add(tab, [rast, nahawand, bayati])
   expect summary(tab) == "3 pieces, 3 setups"
@@ -26,12 +23,11 @@ test "case 1: keys that nobody plays aren't put back" {
   ]
 }
 
-test "case 2: both keys are put back for a piece that plays both" {
+test "both keys are put back for a piece that plays both" {
   tab = open_tab("/")
-  add(tab, [rast])
-  press(tab, "#plan", "On paper")
-  add(tab, [other_hijaz])
-  expect lines_of(tab, 2)[1..] == [
+  add_rast_and_hijaz_on_paper(tab)
+  expect lines_of(tab, 2) == [
+    "Setup 2, for piece 2",
     "E♭4 would have to cover 42 cents.",
     "B♭4 would have to cover 44 cents.",
     "Put back E♭4 and B♭4.",
@@ -39,7 +35,7 @@ test "case 2: both keys are put back for a piece that plays both" {
   ]
 }
 
-test "case 3: only the key that's played is put back, on the sheet too" {
+test "only the key that's played is put back, on the sheet too" {
   tab = open_tab("/")
   add(tab, [rast])
   press(tab, "#plan", "On paper")
@@ -56,7 +52,7 @@ test "case 3: only the key that's played is put back, on the sheet too" {
   expect lines_of(tab, 2, parent: ".sheet") == said
 }
 
-test "case 4: a key is put back if any of the setup's pieces plays it" {
+test "a key is put back if any of the setup's pieces plays it" {
   tab = open_tab("/")
   add(tab, [rast])
   press(tab, "#plan", "On paper")
@@ -68,7 +64,7 @@ test "case 4: a key is put back if any of the setup's pieces plays it" {
   expect lines_of(tab, 2)[1..] == ["E♭4 would have to cover 42 cents.", "Put back E♭4.", untouched]
 }
 
-test "case 5: each octave of a key is a different key" {
+test "each octave of a key is a different key" {
   tab = open_tab("/")
   add(tab, ["Sikah + Bayati (Maqam Iraq)"])
   press(tab, "#plan", "On paper")
@@ -82,7 +78,7 @@ test "case 5: each octave of a key is a different key" {
   ]
 }
 
-test "case 6: on 24 steps, a key is put back until the pieces can share it" {
+test "on 24 steps, a key is put back until the pieces can share it" {
   tab = open_tab("/")
   press(tab, "#plan", "24 steps")
   set_tolerance(tab, 8)
@@ -98,7 +94,7 @@ test "case 6: on 24 steps, a key is put back until the pieces can share it" {
   expect setups(tab) == ["Setup 1, for pieces 1 and 2 | E♭4 down 9 | A♭4 up 24 | B4 down 16"]
 }
 
-test "case 7: a first setup with no rows says only that its keys are untouched" {
+test "a first setup with no rows says only that its keys are untouched" {
   tab = open_tab("/")
   press(tab, "#plan", "On paper")
   add(tab, [nahawand])

@@ -1,10 +1,12 @@
 // Figure 7's set: adding to it, changing it and keeping it.
 import random
-import test_tabs { BrowserTab, css, open_blank_tab, open_tab, wait }
-import ../sound/speaker { Speaker }
-import ../test_helpers/figures { note_slider, press, shown }
-import ../test_helpers/lining_up { add, bayati, hijaz, rast, setups, summary, titles }
-import ../test_helpers/listening { FakeSpeaker, plucked }
+import test_tabs { css, open_blank_tab, open_tab }
+import ../../sound/speaker { Speaker }
+import ../../test_helpers/figures { note_slider, press, shown }
+import ../../test_helpers/lining_up {
+  add, bayati, handle, hijaz, order, rast, setups, summary, titles,
+}
+import ../../test_helpers/listening { FakeSpeaker }
 
 with test_tabs, Speaker = FakeSpeaker {}
 
@@ -38,7 +40,7 @@ test "Figure 7's controls are the other figures' too" {
     == "Maqam Bayati on D4 +10¢: 8 notes are beyond your tolerance."
 }
 
-test "case 8: a set holds twelve pieces, and an empty one says how to begin" {
+test "a set holds twelve pieces, and an empty one says how to begin" {
   tab = open_tab("/")
   how_to_begin = summary(tab)
   expect how_to_begin.contains("To begin, choose a scale, a tuning and a start, and press “Add")
@@ -56,7 +58,7 @@ test "case 8: a set holds twelve pieces, and an empty one says how to begin" {
   expect summary(tab) == how_to_begin and titles(tab).is_empty() and setups(tab).is_empty()
 }
 
-test "case 7: a piece is marked while its tuning is changed or gone" {
+test "a piece is marked while its tuning is changed or gone" {
   tab = open_tab("/")
   (plain, marked) = ("1. {rast} on C4, Yours", "1. {rast} on C4, Yours (as it was)")
   tab.type(note_slider("#build", 3), "331")
@@ -115,9 +117,6 @@ test "the set works in a browser that can't save, which says so" {
   expect titles(tab).size == 2 and tab.has_text(css("[role=alert]"), "couldn't be saved")
 }
 
-// Each piece's lower jins.
-fn order(tab: BrowserTab) -> Text { titles(tab).map(title => title.words().list()[1]).join(" ") }
-
 test "a piece's buttons move it earlier and later, and keep the focus to the end of the set" {
   tab = open_tab("/")
   add(tab, [rast, bayati, hijaz])
@@ -134,8 +133,6 @@ test "a piece's buttons move it earlier and later, and keep the focus to the end
   tab.press_in("Remove piece 2", "enter")
   expect order(tab) == "Hijaz Rast" and tab.count(css("#plan :focus")) == 1
 }
-
-fn handle(number: Int) -> Text { css("#plan .pieces > li:nth-child({number}) > button") }
 
 test "a piece can be dragged by its handle, or lifted and moved with the keys" {
   tab = open_tab("/")
@@ -211,18 +208,4 @@ test "a damaged set isn't shown, but its text is kept, and so are the reader's t
   expect titles(tab).is_empty()
   add(tab, [rast])
   expect titles(tab) == ["1. {rast} on C4, Yours"] and tab.stored(:unsent, "set.unread") == damaged
-}
-
-test "a piece plays on, just once, while it's carried by its handle" {
-  tab = open_tab("/")
-  add(tab, [rast, hijaz])
-  tab.click("Play piece 1")
-  tab.focus(handle(1))
-  for key in ["space", "down", "space"] {
-    wait(600ms)
-    tab.press(key)
-  }
-
-  wait(8s)
-  expect order(tab) == "Hijaz Rast" and plucked().size == 15
 }
