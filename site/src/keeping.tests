@@ -3,7 +3,9 @@ import random
 import test_tabs { BrowserTab, css, open_blank_tab, open_tab }
 import ./rules/jins { Example }
 import ./sound/speaker { Speaker }
-import ./test_helpers/figures { build_scale, note_slider, press, shown, tolerance_slider, turns }
+import ./test_helpers/figures {
+  build_scale, note_slider, number, press, shown, slide_notes, tolerance_slider, turns,
+}
 import ./test_helpers/lining_up { setups }
 import ./test_helpers/listening { FakeSpeaker }
 
@@ -11,10 +13,9 @@ with test_tabs, Speaker = FakeSpeaker {}
 
 fn cents(tab: BrowserTab) -> Text { shown(tab, "#build .bead small") }
 
-test "nudging an example doesn't replace the tuning that the reader made" {
+test "sliding an example doesn't replace the tuning that the reader made" {
   tab = open_tab("/")
-  tab.type(note_slider("#build", 3), "333")
-  tab.type(note_slider("#build", 7), "1033")
+  slide_notes(tab, [(3, 333), (7, 1033)])
   press(tab, "#build", "Our singer")
   tab.type(note_slider("#build", 2), "205")
   expect cents(tab) == "0 | 205 | 362 | 498 | 702 | 906 | 1064 | 1200"
@@ -112,15 +113,16 @@ test "a tab whose tuning another tab deletes goes back to its last example" {
 // A tuning that the reader has made, and the lower jins of its scale.
 data Made { lower: Text, cents: Text }
 
-// Slides a note by a few cents. Only a tuning of the reader's that's showing may change.
-fn nudge(tab: BrowserTab, note: Int, distance: Int, edit made: List<Made>) {
+// Slides a note by a few cents, and brings `made` up to date. Only a tuning of the reader's that's
+// showing may change.
+fn slide_and_record(tab: BrowserTab, note: Int, distance: Int, edit made: List<Made>) {
   [lower, _, chosen] = tab.texts(css("#build [aria-pressed=true]")) else panic("three choices")
   if chosen.starts_with("Yours") {
     _ = made.remove(made.find(Made { lower, cents: cents(tab) }) else panic("nobody made that"))
   }
 
   slider = note_slider("#build", note)
-  wanted = (tab.value(slider).to_int() else panic("that's no number")) + distance
+  wanted = number(tab.value(slider)) + distance
   tab.type(slider, "{wanted}")
   expect tab.texts(css("#build .bead small"))[note - 1] == "{wanted}"
   made.push(Made { lower, cents: cents(tab) })
@@ -140,7 +142,7 @@ fn take_step(tab: BrowserTab, edit dice: random.Rng, edit made: List<Made>) {
     3 => tab.type("Starting pitch", "{dice.below(1201) - 500}")
     4 => tab.type(tolerance_slider(), "{dice.below(51)}")
     5 => tab.click(css("#retune [aria-label='Keyboard'] [aria-pressed=false]"))
-    else => nudge(tab, 2 + dice.below(6), 1 + dice.below(3), edit made)
+    else => slide_and_record(tab, 2 + dice.below(6), 1 + dice.below(3), edit made)
   }
 }
 
@@ -240,8 +242,7 @@ test "however tabs are opened, used and reloaded, each keeps its choices and a n
 test "the figures work in a browser that can't save" {
   tab = open_tab("/")
   tab.set_storage_full(true)
-  tab.type(note_slider("#build", 3), "333")
-  tab.type(note_slider("#build", 7), "1033")
+  slide_notes(tab, [(3, 333), (7, 1033)])
   tab.type(tolerance_slider(), "33")
   expect cents(tab) == "0 | 204 | 333 | 498 | 702 | 906 | 1033 | 1200"
   expect tab.is_visible("Nothing to retune.")

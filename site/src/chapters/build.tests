@@ -1,7 +1,8 @@
 import test_tabs { css, open_tab, wait }
 import ../sound/speaker { Speaker }
-import ../test_helpers/figures { build_scale, centers, is_same_pixel, note_slider, press, shown }
+import ../test_helpers/figures { build_scale, note_slider, press, shown }
 import ../test_helpers/listening { FakeSpeaker, held, plucked }
+import ../test_helpers/measuring { bead_point, centers, is_same_pixel }
 
 with test_tabs, Speaker = FakeSpeaker {}
 
@@ -63,11 +64,11 @@ test "a drag takes the bead that's under the pointer, and stops short of its nei
 
   string = css("#build .string")
   box = tab.bounding_box(string)
-  x = centers(tab, "#build .bead")[2]
-  tab.point_at(string, x - box.x, box.height - 2.0)
+  (x, y) = bead_point(tab, "#build", 3)
+  tab.point_at(string, x, y)
   tab.pointer_down()
-  tab.point_at(string, x - box.x - 30.0, 5.0)
-  expect is_same_pixel(centers(tab, "#build .bead")[2], x - 30.0)
+  tab.point_at(string, x - 30.0, 5.0)
+  expect is_same_pixel(centers(tab, "#build .bead")[2], box.x + x - 30.0)
   tab.point_at(string, box.width, 5.0)
   tab.pointer_up()
   expect shown(tab, "#build .bead small") == "0 | 156 | 432 | 482 | 742 | 858 | 1062 | 1200"

@@ -1,7 +1,8 @@
 import test_tabs { css, open_tab, wait }
 import ../sound/speaker { Speaker }
-import ../test_helpers/figures { build_scale, centers, is_same_pixel, note_slider, press, shown }
+import ../test_helpers/figures { build_scale, note_slider, press, shown }
 import ../test_helpers/listening { FakeSpeaker, plucked }
+import ../test_helpers/measuring { centers, is_same_pixel, middle_x }
 
 with test_tabs, Speaker = FakeSpeaker {}
 
@@ -52,7 +53,7 @@ test "a thread runs from its bead to the middle of its key" {
   bead = centers(tab, "#compare .bead")[2]
   for (parent, name) in [("#twelve", "E♭"), ("#twenty-four", "E½♭")] {
     key = tab.bounding_box(css("{parent} .key", text: name))
-    middle = (bead + key.x + key.width / 2.0) / 2.0
+    middle = (bead + middle_x(key)) / 2.0
     expect centers(tab, "{parent} .threads .bent").any(x => is_same_pixel(x, middle))
   }
 }

@@ -6,7 +6,9 @@ import ../rules/jins { Example }
 import ../rules/maqam
 import ../rules/musician { write_out }
 import ../sound/speaker { Speaker }
-import ../test_helpers/figures { build_scale, note_slider, number, press, tolerance_slider, tune }
+import ../test_helpers/figures {
+  build_scale, note_slider, number, pack_notes_high, pack_notes_low, press, tolerance_slider, tune,
+}
 import ../test_helpers/lining_up { around_setups, lines_of, set_tolerance, worst_misses }
 import ../test_helpers/listening { FakeSpeaker, plucked }
 
@@ -137,7 +139,7 @@ test "the list can be followed with seven notes as close as they go" {
   (start, tolerance, steps) =
     each((0, 0, 12), (-480, 0, 12), (670, 25, 12), (-137, 12, 24), (13, 13, 24))
   tab = open_tab("/")
-  for note in 2..=7 { tab.type(note_slider("#build", note), "{50 * (note - 1)}") }
+  pack_notes_low(tab, 50)
   expect_list_to_work(tab, start, tolerance, steps)
 }
 
@@ -145,7 +147,7 @@ test "the list can be followed, and springs no surprise, wherever notes are pack
   set_time_limit(120s)
   var dice = random.new(u64(each(0..12)))
   tab = open_tab("/")
-  for note in reverse 2..=7 { tab.press_in(note_slider("#build", note), "end") }
+  pack_notes_high(tab)
   var cents = dice.below(700)
   for note in 2..=7 {
     cents += 50 + dice.below(25)

@@ -5,18 +5,15 @@ import ../rules/maqam { Maqam }
 import ../rules/phrase { Start }
 import ../sound/speaker { Speaker }
 import ../test_helpers/figures {
-  build_scale, centers, is_same_pixel, note_slider, press, shown, tune,
+  build_scale, note_slider, pack_notes_high, press, shown, slide_notes, tune,
 }
 import ../test_helpers/listening { FakeSpeaker }
+import ../test_helpers/measuring { bottom, centers, is_same_pixel, middle_x, right }
 
 with test_tabs, Speaker = FakeSpeaker {}
 
 // In pixels. It's about the space between two words at these sizes.
 const visible_space = 4.0
-
-fn right(box: BoundingBox) -> F64 { box.x + box.width }
-fn middle(box: BoundingBox) -> F64 { box.x + box.width / 2.0 }
-fn bottom(box: BoundingBox) -> F64 { box.y + box.height }
 
 // The labels in a row that are cut off, or aren't clearly to the right of the one before.
 fn unreadable(tab: BrowserTab, row: Str) -> List<Text> {
@@ -91,8 +88,8 @@ fn expect_roll_readable(tab: BrowserTab, figure: Str, scale: [Text], has_bead: B
 
     // It's just over or under its own bar, and if it's off center, a line points to that bar.
     expect max(min(note.y, key.y) - bottom(box), box.y - max(bottom(note), bottom(key))) < 10.0
-    expect box.x < middle(note) < right(box)
-    expect is_same_pixel(middle(box), middle(note)) or pointed.has(name)
+    expect box.x < middle_x(note) < right(box)
+    expect is_same_pixel(middle_x(box), middle_x(note)) or pointed.has(name)
   }
 }
 
@@ -109,8 +106,7 @@ fn open_at(width: Int) -> BrowserTab {
 
 test "on a phone, notes that are slid up to their neighbors can be read" {
   tab = open_at(390)
-  tab.type(note_slider("#build", 3), "254")
-  tab.type(note_slider("#build", 7), "1150")
+  slide_notes(tab, [(3, 254), (7, 1150)])
   for figure in ["#build", "#compare"] {
     expect shown(tab, "{figure} .tag")
       == "C 0 | D 204 | D½♯ 254 | F 498 | G 702 | A 906 | B½♯ 1150 | C 1200"
@@ -121,10 +117,7 @@ test "on a phone, notes that are slid up to their neighbors can be read" {
 
 test "on a phone, close notes don't hide each other's misses" {
   tab = open_at(390)
-  for (note, cents) in [(2, "50"), (3, "125"), (4, "175")] {
-    tab.type(note_slider("#compare", note), cents)
-  }
-
+  slide_notes(tab, [(2, 50), (3, 125), (4, 175)], figure: "#compare")
   expect shown(tab, "#twelve .threads text") == "50¢ | 25¢ | 25¢ | 2¢ | 6¢ | 44¢"
   expect shown(tab, "#twenty-four .threads text") == "25¢ | 25¢ | 2¢ | 6¢ | 6¢"
   expect_readable(tab)
@@ -132,7 +125,7 @@ test "on a phone, close notes don't hide each other's misses" {
 
 test "on a small phone, every note can be read with all of them slid to the top" {
   tab = open_at(340)
-  for note in reverse 2..=7 { tab.press_in(note_slider("#build", note), "end") }
+  pack_notes_high(tab)
   for figure in ["#build", "#compare"] {
     expect shown(tab, "{figure} .tag small") == "0 | 900 | 950 | 1000 | 1050 | 1100 | 1150 | 1200"
   }
@@ -163,7 +156,7 @@ type Screen = phone(PhoneWidth) | other(AnyWidth)
 
 // Each step says how much more than 50 cents a note is above the one before, if there's room.
 fn slide_to(tab: BrowserTab, steps: Steps) {
-  for note in reverse 2..=7 { tab.press_in(note_slider("#build", note), "end") }
+  pack_notes_high(tab)
   var used = 0
   for i, step in steps {
     extra: Int = match step {
@@ -247,7 +240,7 @@ test "a tag that has room is right over its bead" {
 
 test "on a phone, the rolls name eight notes that are packed together, and no name collides" {
   tab = open_at(each(340, 390))
-  for note in reverse 2..=7 { tab.press_in(note_slider("#build", note), "end") }
+  pack_notes_high(tab)
   for figure in ["#melody", "#move"] {
     names = tab.texts(css("{figure} .name"))
     expect ["C", "A", "A½♯", "B♭", "B½♭", "B", "B½♯"].all(name => names.has(name))
@@ -278,7 +271,7 @@ test "in a wide window, each bar has its name right over it" {
     names = tab.bounding_boxes(css("{figure} .name"))
     expect names.size == 15
     for i, bar in tab.bounding_boxes(css("{figure} .slot .note")) {
-      expect is_same_pixel(middle(names[i]), middle(bar)) and bottom(names[i]) < bar.y
+      expect is_same_pixel(middle_x(names[i]), middle_x(bar)) and bottom(names[i]) < bar.y
     }
   }
 }

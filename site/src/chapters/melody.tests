@@ -1,7 +1,8 @@
 import test_tabs { BrowserTab, css, open_tab, wait }
 import ../sound/speaker { Speaker }
-import ../test_helpers/figures { build_scale, is_same_pixel, press, shown }
+import ../test_helpers/figures { build_scale, press, shown }
 import ../test_helpers/listening { FakeSpeaker, plucked }
+import ../test_helpers/measuring { is_same_pixel, middle_y }
 
 with test_tabs, Speaker = FakeSpeaker {}
 
@@ -44,9 +45,7 @@ test "the verdict names the piano's worst miss" {
   expect tab.is_visible("In this tuning every note is on a key, so the piano loses nothing.")
 }
 
-fn heights(tab: BrowserTab, target: Str) -> List<F64> {
-  tab.bounding_boxes(target).map(box => box.y + box.height / 2.0)
-}
+fn heights(tab: BrowserTab, target: Str) -> List<F64> { tab.bounding_boxes(target).map(middle_y) }
 
 test "each note and each key is drawn at its own height among the stripes" {
   tab = open_tab("/")

@@ -1,7 +1,8 @@
 import test_tabs { css, open_tab, wait }
 import ../sound/speaker { Speaker }
-import ../test_helpers/figures { build_scale, is_same_pixel, note_slider, press, shown }
+import ../test_helpers/figures { build_scale, note_slider, press, shown }
 import ../test_helpers/listening { FakeSpeaker, plucked }
+import ../test_helpers/measuring { is_same_pixel, middle_y }
 
 with test_tabs, Speaker = FakeSpeaker {}
 
@@ -80,8 +81,8 @@ test "the first note follows the pointer, and its outline stays behind" {
   tab.pointer_up()
 
   note = tab.bounding_boxes(css("#move .slot .note"))[0]
-  expect is_same_pixel(note.y + note.height / 2.0, tab.bounding_box("Starting pitch").y + 40.0)
+  expect is_same_pixel(middle_y(note), tab.bounding_box("Starting pitch").y + 40.0)
   ghost = tab.bounding_boxes(css("#move .slot .ghost-note"))[0]
   home = tab.bounding_box(css("#move .stripe", text: "C4"))
-  expect is_same_pixel(ghost.y + ghost.height / 2.0, home.y + home.height / 2.0)
+  expect is_same_pixel(middle_y(ghost), middle_y(home))
 }

@@ -6,7 +6,7 @@ import ../rules/maqam
 import ../rules/musician { Written, write_out }
 import ../sound/speaker { Speaker }
 import ../test_helpers/figures {
-  build_scale, note_slider, number, press, shown, tolerance_slider, tune,
+  build_scale, note_slider, number, press, shown, slide_notes, tolerance_slider, tune,
 }
 import ../test_helpers/listening { FakeSpeaker }
 
@@ -36,10 +36,7 @@ test "an octave's number follows the letter" {
 
 test "a note that's too far from its due letter has its plain name" {
   tab = open_tab("/")
-  for (note, cents) in [(3, "380"), (4, "430"), (5, "500")] {
-    tab.type(note_slider("#build", note), cents)
-  }
-
+  slide_notes(tab, [(3, 380), (4, 430), (5, 500)])
   expect shown(tab, "#build .tag b") == "C | D | E | F½♭ | F | A | B½♭ | C"
 }
 
@@ -93,7 +90,7 @@ fn pitches_from_start(tab: BrowserTab) -> List<Int> {
 }
 
 // Moves a slider this far, or to its end.
-fn nudge(tab: BrowserTab, slider: Str, distance: Int) {
+fn slide_by(tab: BrowserTab, slider: Str, distance: Int) {
   lowest = number(tab.attribute(slider, "min") else panic("no min"))
   highest = number(tab.attribute(slider, "max") else panic("no max"))
   tab.type(slider, "{(number(tab.value(slider)) + distance).clamp(lowest, highest)}")
@@ -109,7 +106,7 @@ test "every figure spells any tuning as a musician would, from any start" {
   press(tab, "#build", Example.all[dice.below(3)].label)
   tab.type(tolerance_slider(), "0")
   for note in 2..=7 {
-    nudge(tab, note_slider("#build", note), dice.below(201) - 100)
+    slide_by(tab, note_slider("#build", note), dice.below(201) - 100)
   }
 
   expect_named_at_home(tab, pitches_from_start(tab), pairing.groups().map(group => group.first))

@@ -1,9 +1,10 @@
 import test_tabs { BrowserTab, css, open_tab, wait }
 import ../sound/speaker { Speaker }
 import ../test_helpers/figures {
-  build_scale, is_same_pixel, note_slider, press, shown, tolerance_slider, turns,
+  build_scale, note_slider, press, shown, slide_notes, tolerance_slider, turns,
 }
 import ../test_helpers/listening { FakeSpeaker, plucked }
+import ../test_helpers/measuring { is_same_pixel, middle_y }
 
 with test_tabs, Speaker = FakeSpeaker {}
 
@@ -58,16 +59,14 @@ test "the list and the gauges follow the scale, a slid note and the start" {
 test "two notes that want one key are both listed, with a warning" {
   tab = open_tab("/")
   expect tab.count(css(".crowded")) == 0
-  tab.type(note_slider("#build", 3), "370")
-  tab.type(note_slider("#build", 4), "430")
+  slide_notes(tab, [(3, 370), (4, 430)])
   expect listed_keys(tab) == "E4 | F4 (spare) | B♭4"
   expect tab.has_text(css(".crowded"), "Two different notes fall on E4.")
 }
 
 test "a key that's near enough for one note isn't retuned for another" {
   tab = open_tab("/")
-  tab.type(note_slider("#build", 3), "370")
-  tab.type(note_slider("#build", 4), "420")
+  slide_notes(tab, [(3, 370), (4, 420)])
   tab.type(tolerance_slider(), "25")
   expect rows(tab) == ["E♭4 (spare) up 70 cents E½♭ at 324.0 Hz", "B♭4 up 44 cents B½♭ at 478.2 Hz"]
   expect shown(tab, ".crowded")
@@ -79,8 +78,7 @@ test "a key that's near enough for one note isn't retuned for another" {
 
 test "two notes that are both near enough to a key go on sharing it" {
   tab = open_tab("/")
-  tab.type(note_slider("#build", 3), "370")
-  tab.type(note_slider("#build", 4), "420")
+  slide_notes(tab, [(3, 370), (4, 420)])
   tab.type(tolerance_slider(), "30")
   expect listed_keys(tab) == "B♭4"
   expect shown(tab, ".crowded")
@@ -93,10 +91,7 @@ test "two notes that are both near enough to a key go on sharing it" {
 test "a list with a spare key fits a small phone" {
   tab = open_tab("/")
   tab.resize(340, 700)
-  for (note, cents) in [(3, "380"), (4, "430"), (5, "500")] {
-    tab.type(note_slider("#build", note), cents)
-  }
-
+  slide_notes(tab, [(3, 380), (4, 430), (5, 500)])
   tab.type(tolerance_slider(), "20")
   expect rows(tab)[0] == "E♭4 (spare) up 130 cents F½♭ at 335.4 Hz"
   (table, line) = (tab.bounding_box(css("#retune table")), tab.bounding_box(css(".crowded")))
@@ -119,7 +114,7 @@ test "a note that's exactly at the tolerance is drawn on the band's edge" {
   tab = open_tab("/")
   tab.type(tolerance_slider(), "42")
   tip = tab.bounding_boxes(css(".tip"))[2]
-  expect is_same_pixel(tip.y + tip.height / 2.0, tab.bounding_boxes(css(".band"))[2].y)
+  expect is_same_pixel(middle_y(tip), tab.bounding_boxes(css(".band"))[2].y)
 }
 
 test "the eye can follow a retuning too: what's played moves from the key to the note" {
@@ -128,7 +123,7 @@ test "the eye can follow a retuning too: what's played moves from the key to the
     tab.click(label)
     wait(1s)
     (bar, target) = (tab.bounding_box(css(".sounded")), tab.bounding_box(css(".gauge.lit {mark}")))
-    expect is_same_pixel(bar.y + bar.height / 2.0, target.y + target.height / 2.0)
+    expect is_same_pixel(middle_y(bar), middle_y(target))
   }
 }
 
@@ -138,8 +133,8 @@ test "a note that's below its key hangs down from the middle of its gauge" {
   [dial, stem, tip] = [".dial", ".stem", ".tip"].map(
     part => tab.bounding_boxes(css(".beyond {part}"))[0]
   ) else panic("three parts")
-  expect is_same_pixel(stem.y, dial.y + dial.height / 2.0)
-  expect is_same_pixel(stem.y + stem.height, tip.y + tip.height / 2.0)
+  expect is_same_pixel(stem.y, middle_y(dial))
+  expect is_same_pixel(stem.y + stem.height, middle_y(tip))
 }
 
 fn expect_marks_on_the_dials(tab: BrowserTab) {
@@ -189,10 +184,6 @@ test "the list doesn't put the higher of two notes on the lower key" {
 
 // What's said under the list.
 fn warnings(tab: BrowserTab) -> List<Text> { tab.texts(css("#retune .panel > p:not(.verdict)")) }
-
-fn slide_notes(tab: BrowserTab, notes: [(Int, Int)]) {
-  for (note, cents) in notes { tab.type(note_slider("#build", note), "{cents}") }
-}
 
 test "a key that's turned far, and past its neighbor, is warned of" {
   tab = open_tab("/")

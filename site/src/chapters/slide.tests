@@ -1,7 +1,8 @@
 import test_tabs { css, open_tab }
 import ../sound/speaker { Speaker }
-import ../test_helpers/figures { centers, is_same_pixel, shown }
+import ../test_helpers/figures { shown }
 import ../test_helpers/listening { FakeSpeaker, held }
+import ../test_helpers/measuring { bead_point, centers, is_same_pixel }
 
 with test_tabs, Speaker = FakeSpeaker {}
 
@@ -30,8 +31,8 @@ test "the sliding note falls to whichever key is nearer" {
 test "a bead that's dragged too far stops over the key, and the arrows bring it back" {
   tab = open_tab("/")
   string = css("#slide .string")
-  box = tab.bounding_box(string)
-  tab.point_at(string, centers(tab, "#slide .bead")[2] - box.x, box.height - 2.0)
+  (x, y) = bead_point(tab, "#slide", 3)
+  tab.point_at(string, x, y)
   tab.pointer_down()
   tab.point_at(string, 5.0, 5.0)
   tab.pointer_up()

@@ -2,9 +2,10 @@
 import test_tabs { BrowserTab, css, open_blank_tab, open_tab }
 import ../sound/speaker { Speaker }
 import ../test_helpers/figures {
-  build_scale, centers, is_same_pixel, note_slider, press, shown, tolerance_slider, turns,
+  build_scale, note_slider, pack_notes_low, press, shown, tolerance_slider, turns,
 }
 import ../test_helpers/listening { FakeSpeaker }
+import ../test_helpers/measuring { bead_point, is_same_pixel, middle_y }
 
 with test_tabs, Speaker = FakeSpeaker {}
 
@@ -14,12 +15,6 @@ fn open_touch_screen(width: Int) -> BrowserTab {
   tab.visit("/")
   tab.resize(width, 800)
   tab
-}
-
-// The middle of a bead, measured from its string's corner.
-fn bead_point(tab: BrowserTab, figure: Str, note: Int) -> (F64, F64) {
-  box = tab.bounding_box(css("{figure} .string"))
-  (centers(tab, "{figure} .bead")[note - 1] - box.x, box.height - 2.0)
 }
 
 test "on a phone, a bead can be dragged away from the one above it" {
@@ -38,7 +33,7 @@ test "a press near a bead's middle takes that bead, however close the notes are"
   (figure, width) = each(("#build", 340), ("#compare", 390), ("#build", 641), ("#compare", 1280))
   step = each(50, 70)
   tab = open_touch_screen(width)
-  for note in 2..=7 { tab.type(note_slider(figure, note), "{step * (note - 1)}") }
+  pack_notes_low(tab, step, figure: figure)
   for note in 2..=7 {
     for aside in [-4.0, 4.0] {
       (x, y) = bead_point(tab, figure, note)
@@ -123,7 +118,7 @@ test "a finger can drag the phrase by its bead" {
 fn start_point(tab: BrowserTab) -> (F64, F64) {
   (roll, track) = (tab.bounding_box(css("#move .roll")), tab.bounding_box("Starting pitch"))
   note = tab.bounding_boxes(css("#move .slot .note"))[0]
-  (track.x - roll.x + 13.0, note.y - roll.y + note.height / 2.0)
+  (track.x - roll.x + 13.0, middle_y(note) - roll.y)
 }
 
 type Gesture = pinch | pinch_from_other_finger | scroll
@@ -317,8 +312,7 @@ test "Figure 7's tolerance stays under the pointer while the lists above and bel
 test "a bead stays where it was when a touch is interrupted" {
   tab = open_tab("/")
   string = css("#slide .string")
-  box = tab.bounding_box(string)
-  (x, y) = (centers(tab, "#slide .bead")[2] - box.x, box.height - 2.0)
+  (x, y) = bead_point(tab, "#slide", 3)
   tab.finger_down(string, x, y)
   tab.finger_move(string, x + 150.0, y)
   tab.cancel_touch()

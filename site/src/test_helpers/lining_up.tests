@@ -1,6 +1,6 @@
 // Helpers with which tests line up a set in Figure 7, and read it back.
 import test_tabs { BrowserTab, css }
-import ./figures { note_slider, number, press, shown }
+import ./figures { note_slider, number, pack_notes_low, press, shown }
 
 // Some scales, as Figure 7's menu lists them.
 pub const rast = "Rast + Rast (Maqam Rast)"
@@ -31,7 +31,7 @@ pub fn add_the_hardest_set(tab: BrowserTab, steps: Int) {
   set_tolerance(tab, 0)
   press(tab, "#plan", "{steps} steps")
   tab.type(css("#plan select"), "Nahawand + Bayati (Maqam Ushaq Masri)")
-  for note in 2..=7 { tab.type(note_slider("#build", note), "{51 * (note - 1)}") }
+  pack_notes_low(tab, 51)
   for at in 0..12 {
     tab.type("Starting pitch", "{103 * at - 467}")
     tab.click("Add to the set")

@@ -1,9 +1,10 @@
 // Figure 7's picture of the pieces and their keys.
 import test_tabs { BoundingBox, BrowserTab, css, open_tab }
 import ../../sound/speaker { Speaker }
-import ../../test_helpers/figures { centers, is_same_pixel, press, shown }
+import ../../test_helpers/figures { press, shown }
 import ../../test_helpers/lining_up { add, around_setups, bayati, nahawand, rast, setups, summary }
 import ../../test_helpers/listening { FakeSpeaker }
+import ../../test_helpers/measuring { centers, is_same_pixel, middle_y }
 
 with test_tabs, Speaker = FakeSpeaker {}
 
@@ -11,15 +12,13 @@ fn boxes(tab: BrowserTab, selector: Str) -> List<BoundingBox> {
   tab.bounding_boxes(css("#plan {selector}"))
 }
 
-fn middle(box: BoundingBox) -> F64 { box.y + box.height / 2.0 }
-
 // The key that's level with each mark, and the piece that it's under or just before, as in "2 E♭4".
 fn marked(tab: BrowserTab, mark: Str) -> Text {
   (names, rows) = (tab.texts(css(".key-name")), boxes(tab, ".key-name"))
   columns = boxes(tab, ".piece-number")
   boxes(tab, ".key-chart .{mark}")
     .map(box => {
-      row = rows.find_where(it => is_same_pixel(middle(it), middle(box))) else panic("no key")
+      row = rows.find_where(it => is_same_pixel(middle_y(it), middle_y(box))) else panic("no key")
       column =
         columns.find_where(it => it.x < box.x + box.width < it.x + it.width) else panic("no piece")
       "{column + 1} {names[row]}"

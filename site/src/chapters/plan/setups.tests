@@ -1,7 +1,7 @@
 // The setups that Figure 7 gives for a set.
 import test_tabs { css, open_tab, wait }
 import ../../sound/speaker { Speaker }
-import ../../test_helpers/figures { note_slider, press, shown, turns }
+import ../../test_helpers/figures { press, shown, slide_notes, turns }
 import ../../test_helpers/lining_up {
   add, bayati, hijaz, lines_of, nahawand, rast, set_tolerance, setups, summary, worst_misses,
 }
@@ -76,10 +76,7 @@ test "halfway between two whole cents is the lower, below middle C too" {
 test "a note keeps its spare key, and two rows are warned of each other" {
   tab = open_tab("/")
   set_tolerance(tab, 20)
-  for (note, cents) in [(3, "380"), (4, "430"), (5, "500")] {
-    tab.type(note_slider("#build", note), cents)
-  }
-
+  slide_notes(tab, [(3, 380), (4, 430), (5, 500)])
   tab.click("Add to the set")
   expect shown(tab, "#plan kbd") == "C4 | D4 | E4 | E♭4 | F4 | A4 | B♭4 | C5"
   press(tab, "#plan", "Our singer")
@@ -96,7 +93,7 @@ test "a note keeps its spare key, and two rows are warned of each other" {
 
 test "one piece's setup has Figure 6's warnings, but doesn't mark its keys as spare" {
   tab = open_tab("/")
-  for note in reverse 2..=7 { tab.type(note_slider("#build", note), "{800 + 50 * note}") }
+  slide_notes(tab, [(7, 1150), (6, 1100), (5, 1050), (4, 1000), (3, 950), (2, 900)])
   tab.click("Add to the set")
   expect shown(tab, "#plan kbd") == "C4 | A4 | A♭4 | B♭4 | C♯5 | B4 | D5 | C5"
 
