@@ -22,15 +22,28 @@ fn key_called(name: Str) -> Int {
   1200 * (number(name[name.size - 1..]) - 4) + 100 * semitones + direction * sign
 }
 
+// The keys in words such as "A4, B4 and C5."
+fn read_keys(words: [Str]) -> List<Int> {
+  words
+    .filter(word => word != "and")
+    .map(word => key_called(word.replace(",", "").replace(".", "")))
+}
+
+// The key of a row such as "E♭4 up 42 cents", and its pitch once it has been turned.
+fn read_row(words: [Str]) -> (Int, Int) {
+  [name, way, cents, ..] = words else panic("a row is cut short")
+  key = key_called(name)
+  (key, key + if way == "up" { number(cents) } else { -number(cents) })
+}
+
 // Each listed key, and its pitch once it has been turned as its row says.
 fn follow_the_list(tab: BrowserTab) -> Map<Int, Int> {
   var retuned = Map<Int, Int>()
   for row in tab.texts(css("#retune tbody tr", showing: "Hz")) {
     plain = row.replace(" (spare)", "")
-    [name, way, cents, ..] = plain.words().list() else panic("a row is cut short")
-    key = key_called(name)
+    (key, pitch) = read_row(plain.words().list())
     expect not retuned.has(key)
-    retuned[key] = key + if way == "up" { number(cents) } else { -number(cents) }
+    retuned[key] = pitch
   }
 
   retuned
@@ -45,14 +58,13 @@ fn warned_keys(tab: BrowserTab) -> List<Int> {
 data Surprise { key: Int, how: Text, others: List<Int> = [] }
 
 fn read_surprise(sentence: Str) -> Surprise {
-  plain = sentence.replace(",", "").replace(" and", "").replace(".", "")
-  words = plain.words().list()
+  words = sentence.words().list()
   match words {
-    ["Your", "instrument", "may", "not", "turn", key, "this", "far"] => {
+    ["Your", "instrument", "may", "not", "turn", key, "this", "far."] => {
       Surprise { key: key_called(key), how: "far" }
     }
     [key, "will", "sound", how, "than", ..] => {
-      Surprise { key: key_called(key), how, others: words[5..].map(key_called) }
+      Surprise { key: key_called(key), how, others: read_keys(words[5..]) }
     }
     else => panic("that's no warning")
   }
@@ -79,6 +91,10 @@ fn listen_to(tab: BrowserTab, label: Str) -> List<Int> {
   plucked()[earlier..].list()
 }
 
+fn three_octaves(steps: Int) -> List<Int> {
+  List.filled_by(3 * steps, i => i * 1200 / steps - 1200)
+}
+
 fn nearest(keys: [Int], pitch: Int) -> Int {
   keys.min_by(key => (pitch - key).abs()) else panic("there are keys")
 }
@@ -87,7 +103,7 @@ fn expect_list_to_work(tab: BrowserTab, start: Int, tolerance: Int, steps: Int) 
   tab.type("Starting pitch", "{start}")
   tab.type(tolerance_slider(), "{tolerance}")
   press(tab, "#retune", "{steps} steps")
-  keys = List.filled_by(3 * steps, i => i * 1200 / steps - 1200)
+  keys = three_octaves(steps)
   scale = tab.texts(css("#build .bead small")).map(cents => start + number(cents))
 
   gauges = tab.texts(css(".gauge small")).map(gap => number(gap.replace("−", "-").replace("¢", "")))
@@ -118,6 +134,12 @@ fn expect_list_to_work(tab: BrowserTab, start: Int, tolerance: Int, steps: Int) 
   }
 }
 
+// Slides a note down until it's 50 cents above the one before.
+fn squeeze(tab: BrowserTab, note: Int) {
+  below = number(tab.texts(css("#build .bead small"))[note - 2])
+  tab.type(note_slider("#build", note), "{below + 50}")
+}
+
 // Each scale gets one run, since a run takes seconds. Two notes 50 cents apart share a key from
 // half of all starts.
 test "whoever follows the list can play what the page plays, within their tolerance" {
@@ -128,9 +150,7 @@ test "whoever follows the list can play what the page plays, within their tolera
   build_scale(tab, maqam.pairings[place].lower.label, maqam.pairings[place].upper.label)
   press(tab, "#build", Example.all[dice.below(3)].label)
 
-  squeezed = 2 + dice.below(6)
-  below = number(tab.texts(css("#build .bead small"))[squeezed - 2])
-  tab.type(note_slider("#build", squeezed), "{below + 50}")
+  squeeze(tab, 2 + dice.below(6))
   expect_list_to_work(tab, dice.below(1201) - 500, dice.below(51), 12)
 }
 
@@ -163,16 +183,14 @@ data Learned { pitches: List<Int>, keys: List<Int> }
 // Adds a piece that begins near `home`, and has two notes as close as they go.
 fn learn_a_piece(tab: BrowserTab, edit dice: random.Rng, home: Int, steps: Int) -> Learned {
   press(tab, "#plan", Example.all[dice.below(3)].label)
-  squeezed = 2 + dice.below(6)
-  below = number(tab.texts(css("#build .bead small"))[squeezed - 2])
-  tab.type(note_slider("#build", squeezed), "{below + 50}")
+  squeeze(tab, 2 + dice.below(6))
   start = home + dice.below(15)
   tab.type("Starting pitch", "{start}")
   tab.click("Add to the set")
 
   pitches = tab.texts(css("#build .bead small")).map(cents => start + number(cents))
   retuned = follow_the_list(tab)
-  keys = List.filled_by(3 * steps, i => i * 1200 / steps - 1200)
+  keys = three_octaves(steps)
   Learned {
     pitches,
     keys: pitches.map(pitch => {
@@ -185,18 +203,17 @@ fn learn_a_piece(tab: BrowserTab, edit dice: random.Rng, home: Int, steps: Int) 
 fn follow_a_setup(lines: [Text], pressed: [Int], edit retuned: Map<Int, Int>) -> List<Surprise> {
   var told = List<Surprise>()
   for line in lines {
-    plain = line.replace(",", "").replace(" and", "").strip_suffix(".").map(it => "{it}") else line
-    words = plain.words().list()
+    words = line.words().list()
     match words {
-      ["Put", "back", ..] => for name in words[2..] {
-        expect pressed.has(key_called(name))
-        expect retuned.swap_remove(key_called(name)) is not none
+      ["Put", "back", ..] => for key in read_keys(words[2..]) {
+        expect pressed.has(key)
+        expect retuned.swap_remove(key) is not none
       }
-      [name, way, cents, _, _, "Hz"] => {
-        key = key_called(name)
-        retuned[key] = key + if way == "up" { number(cents) } else { -number(cents) }
+      [_, _, _, _, _, "Hz"] => {
+        (key, pitch) = read_row(words)
+        retuned[key] = pitch
       }
-      ["This", "setup", "plays", "only", "untouched", "keys"] =>
+      ["This", "setup", "plays", "only", "untouched", "keys."] =>
         expect not pressed.any(key => retuned.has(key))
       [_, "would", "have", "to", "cover", _, _] => {}
       else => told.push(read_surprise(line))
@@ -208,8 +225,7 @@ fn follow_a_setup(lines: [Text], pressed: [Int], edit retuned: Map<Int, Int>) ->
 
 fn follow_the_ending(sentence: Str, edit retuned: Map<Int, Int>) {
   names = sentence.strip_prefix("After the last piece, put back ") else return
-  plain = names.replace(",", "").replace(" and", "").replace(".", "")
-  keys = plain.words().list().map(key_called)
+  keys = read_keys(names.words().list())
   expect keys == keys.sorted()
   for key in keys { expect retuned.swap_remove(key) is not none }
 }

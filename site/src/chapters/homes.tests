@@ -1,10 +1,11 @@
 // Each scale begins where a musician would look for it.
-import test_tabs { BrowserTab, open_blank_tab, open_tab }
+import test_tabs { BrowserTab, open_tab }
 import ../rules/jins { Example, Jins }
 import ../rules/maqam
 import ../sound/speaker { Speaker }
 import ../test_helpers/figures { build_scale, note_slider, press, shown, turns }
 import ../test_helpers/listening { FakeSpeaker }
+import ../test_helpers/old_saves { open_saved }
 
 with test_tabs, Speaker = FakeSpeaker {}
 
@@ -32,24 +33,6 @@ test "Ushaq Masri's home is D" {
   expect shown(tab, "#build .tag b") == "D | E | F | G | A | B½♭ | C | D"
   expect whereabouts(tab) == "Maqam Ushaq Masri on D4, its usual home"
   expect turns(tab) == ["F4 down 18", "B♭4 up 34"]
-}
-
-// Opens the page on one saved tuning, in the form that an earlier version of the page wrote.
-fn open_saved(lower: Str, upper: Str, home: Int, offsets: Str) -> BrowserTab {
-  pairing = `{"lower":"` + "{lower}" + `","upper":"` + "{upper}" + `"}`
-  tunings = `{"tunings":[[{"maqam":MAQAM,"number":1},{"home":HOME,"scale":{"offsets":[CENTS]}}]]}`
-  place = `{"maqam":MAQAM,"last_example":"oud","last_own":[[MAQAM,1]],"prefers_own":true,`
-    + `"tolerance":10,"keyboard":"twelve"}`
-
-  tab = open_blank_tab()
-  tab.store(
-    :local,
-    "tunings",
-    tunings.replace("MAQAM", pairing).replace("HOME", "{home}").replace("CENTS", offsets),
-  )
-  tab.store(:local, "latest-place", place.replace("MAQAM", pairing))
-  tab.visit("/")
-  tab
 }
 
 test "a tuning that was saved on C keeps its pitches, and its home isn't called usual" {

@@ -1,18 +1,15 @@
 // Figure 7's set: adding to it, changing it and keeping it.
 import random
-import test_tabs { css, open_blank_tab, open_tab }
+import test_tabs { css, open_tab }
 import ../../sound/speaker { Speaker }
 import ../../test_helpers/figures { note_slider, press, shown }
 import ../../test_helpers/lining_up {
   add, bayati, handle, hijaz, order, rast, setups, summary, titles,
 }
 import ../../test_helpers/listening { FakeSpeaker }
+import ../../test_helpers/old_saves { open_saved }
 
 with test_tabs, Speaker = FakeSpeaker {}
-
-const old_tunings = `{"tunings":[[{"maqam":{"lower":"bayati","upper":"rast"},"number":1},{"home":200,"scale":{"offsets":[0,145,294,498,702,840,996,1200]}}]]}`
-
-const old_place = `{"maqam":{"lower":"bayati","upper":"rast"},"last_example":"oud","last_own":[[{"lower":"bayati","upper":"rast"},1]],"prefers_own":true,"start":-308,"tolerance":30,"keyboard":"twenty_four"}`
 
 test "a piece has the scale, the tuning and the start that were showing" {
   tab = open_tab("/")
@@ -99,10 +96,8 @@ test "the mark goes by the tuning's name and intervals, and by its own scale" {
 }
 
 test "what the page saved before it had a set still opens" {
-  tab = open_blank_tab()
-  tab.store(:local, "tunings", old_tunings)
-  tab.store(:local, "latest-place", old_place)
-  tab.visit("/")
+  rest = `"start":-308,"tolerance":30,"keyboard":"twenty_four"`
+  tab = open_saved("bayati", "rast", 200, "0,145,294,498,702,840,996,1200", rest: rest)
   expect shown(tab, "#build .bead small") == "0 | 145 | 294 | 498 | 702 | 840 | 996 | 1200"
   expect shown(tab, "#plan [aria-pressed=true], #plan .tolerance")
     == "Yours | 24 steps | Tolerance: 30 cents"
