@@ -3,6 +3,7 @@
 // back what the PDF paints.
 import { inflateSync } from "node:zlib";
 import { withPage } from "./support/chromium.mjs";
+import { expect } from "./support/expect.mjs";
 
 // How many there are of each kind of mark, with Rast in the set. Only some notes have a gap.
 const marks = [
@@ -57,12 +58,6 @@ await withPage(async (page) => {
 
 function everyFigure() {
   return [...document.querySelectorAll("figure")].map((figure) => `#${figure.closest("section").id} figure`);
-}
-
-function expect(isTrue, complaint) {
-  if (isTrue) return;
-  console.error(complaint);
-  process.exitCode = 1;
 }
 
 // Everything else keeps its place, but paints nothing. Nor does a mere border or shadow of a mark

@@ -3,11 +3,16 @@
 // is dark on white in both themes, and goes afterward.
 import assert from "node:assert/strict";
 import { withPage } from "./support/chromium.mjs";
+import { setSlider } from "./support/sliders.mjs";
+
+// These turn a key past its neighbor, so that the sheet has warnings.
+const crowding = [["Note 3 of the scale", 380], ["Note 4 of the scale", 430], ["Note 5 of the scale", 500], ["Tolerance in cents", 20]];
 
 await withPage(async (page) => {
   for (const theme of ["light", "dark"]) {
     await page.open(700, theme);
-    assert.match(await page.run(printASetWithWarnings), /will sound higher/);
+    for (const [label, value] of crowding) await page.run(setSlider, `[aria-label='${label}']`, value);
+    assert.match(await page.run(printTwoPieces), /will sound higher/);
     await page.usePrintStyles(theme);
     await page.picture();
     const { inks, papers } = await page.run(colors);
@@ -20,18 +25,11 @@ await withPage(async (page) => {
 // The rest run in the page.
 
 // Returns what the sheet said at the moment that the browser was asked to print.
-async function printASetWithWarnings() {
+async function printTwoPieces() {
   const press = async (label) => {
     [...document.querySelectorAll("#plan button")].find((button) => button.textContent === label).click();
     await new Promise(requestAnimationFrame);
   };
-
-  for (const [label, value] of [["Note 3 of the scale", 380], ["Note 4 of the scale", 430], ["Note 5 of the scale", 500], ["Tolerance in cents", 20]]) {
-    const input = document.querySelector(`[aria-label='${label}']`);
-    input.value = value;
-    input.dispatchEvent(new Event("input", { bubbles: true }));
-    await new Promise(requestAnimationFrame);
-  }
 
   const printed = new Promise((resolve) => (window.print = () => resolve(document.querySelector(".sheet")?.textContent)));
   for (const label of ["Add to the set", "On paper", "Add to the set", "Print the set"]) await press(label);

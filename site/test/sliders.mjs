@@ -1,6 +1,8 @@
 #!/usr/bin/env node
 // Checks where the sliders paint, by comparing pictures of the page with and without each one.
 import { withPage } from "./support/chromium.mjs";
+import { expect } from "./support/expect.mjs";
+import { everySlider, setSlider } from "./support/sliders.mjs";
 
 const tolerance = "[aria-label='Tolerance in cents']";
 
@@ -23,12 +25,6 @@ await withPage(async (page) => {
     }
   }
 });
-
-function expect(isTrue, complaint) {
-  if (isTrue) return;
-  console.error(complaint);
-  process.exitCode = 1;
-}
 
 async function checkStaysInPlace(page, slider, end, where) {
   const paint = await paintAt(page, slider, end);
@@ -57,14 +53,13 @@ async function checkToleranceEnds(page, where) {
 
 // What a slider paints when it has the focus, and is at its "min" or its "max".
 async function paintAt(page, slider, end) {
-  await page.run(async (slider, end) => {
+  const value = await page.run((slider, end) => {
     const input = document.querySelector(slider);
     input.focus({ focusVisible: true, preventScroll: true });
-    input.value = input[end];
-    input.dispatchEvent(new Event("input", { bubbles: true }));
-    await new Promise(requestAnimationFrame);
-    input.scrollIntoView({ block: "center", behavior: "instant" });
+    return input[end];
   }, slider, end);
+  await page.run(setSlider, slider, value);
+  await page.run((slider) => document.querySelector(slider).scrollIntoView({ block: "center", behavior: "instant" }), slider);
   return paintOf(page, slider);
 }
 
@@ -90,13 +85,6 @@ function isSamePixel(one, other) {
 }
 
 // The rest run in the page.
-
-function everySlider() {
-  return [...document.querySelectorAll("input[type=range]")].map((input, number) => {
-    input.dataset.slider = number;
-    return `[data-slider='${number}']`;
-  });
-}
 
 // A slider on a string is invisible, and the bead after it is its handle.
 function setOpacity(slider, opacity) {

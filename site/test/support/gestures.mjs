@@ -1,5 +1,7 @@
 // Drawn gestures on Chromium's simulated touch screen, which are the same on every run.
 import { withPage } from "./chromium.mjs";
+import { expect } from "./expect.mjs";
+import { everySlider, setSlider } from "./sliders.mjs";
 
 const steps = 5;
 
@@ -19,12 +21,8 @@ export async function checkEverySlider(checks) {
         for (const check of checks) {
           const slider = await page.run(bringToMiddle, selector);
           const complaint = await check(page, slider);
-          if (complaint) {
-            console.error(`${device}, ${selector}, ${check.name}: ${complaint}`);
-            process.exitCode = 1;
-          }
-
-          await page.run(setValue, selector, slider.value);
+          expect(!complaint, `${device}, ${selector}, ${check.name}: ${complaint}`);
+          await page.run(setSlider, selector, slider.value);
           await page.zoomOut();
         }
       }
@@ -79,10 +77,6 @@ export function either(one, other) {
 
 // The rest run in the page.
 
-function everySlider() {
-  return [...document.querySelectorAll("input[type=range]")].map((input) => `#${input.closest("section").id} [aria-label='${input.ariaLabel}']`);
-}
-
 // `along` is a drag toward the slider's farther end.
 async function bringToMiddle(selector) {
   const input = document.querySelector(selector);
@@ -98,13 +92,6 @@ async function bringToMiddle(selector) {
     ? { x: box.left + box.width / 2, y: box.bottom - box.width / 2 - part * (box.height - box.width) }
     : { x: drawn ? drawn.left + drawn.width / 2 : box.left + 8 + part * (box.width - 16), y: box.top + box.height / 2 };
   return { selector, value: input.value, box, bead, isUpright, along: isUpright ? { x: 0, y: -distance } : { x: distance, y: 0 } };
-}
-
-function setValue(selector, value) {
-  const input = document.querySelector(selector);
-  if (input.value === value) return;
-  input.value = value;
-  input.dispatchEvent(new Event("input", { bubbles: true }));
 }
 
 export async function state() {
