@@ -3,6 +3,7 @@ import ./keyboard { Keyboard, has_key }
 import ./phrase { Phrase }
 import ./pitch { semitone }
 import ./retuning { Change, Tolerance, is_beyond, retuning_list, serves_as_it_is, sound_of }
+import ./rising { is_rising, low_to_high }
 
 // A listed key, and the keys that it will sound out of order with.
 pub data Caution { key: Int, is_turned_far: Bool, higher_than: List<Int>, lower_than: List<Int> }
@@ -47,17 +48,8 @@ fn untouched_keys(phrase: Phrase, keyboard: Keyboard, tolerance: Tolerance) -> L
 
   claim is_rising(result)
 
-  var keys = List<Int>()
-  for note in phrase.notes {
-    invariant every i in 0..keys.size {
-      every j in 0..i { keys[j] != keys[i] }
-    }
-
-    key = keyboard.nearest_key(note.pitch)
-    if not is_beyond(note.pitch, keyboard, tolerance) and not keys.has(key) { keys.push(key) }
-  }
-
-  keys.sorted()
+  near_enough = phrase.pitches().filter(pitch => not is_beyond(pitch, keyboard, tolerance))
+  low_to_high(near_enough.map(pitch => keyboard.nearest_key(pitch)))
 }
 
 fn between(keys: [Int], low: Int, high: Int) -> List<Int> {
@@ -65,12 +57,6 @@ fn between(keys: [Int], low: Int, high: Int) -> List<Int> {
   claim if is_rising(keys) { is_rising(result) }
 
   keys.filter(key => low < key < high)
-}
-
-pub spec fn is_rising(keys: [Int]) -> Bool {
-  every i in 0..keys.size {
-    every j in 0..i { keys[j] < keys[i] }
-  }
 }
 
 // Of any two keys that the phrase uses, the one on the right sounds higher, or the pianist is told.

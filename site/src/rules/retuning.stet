@@ -1,6 +1,7 @@
 // Which of a phrase's notes a keyboard would have to be retuned for.
 import ./keyboard { Keyboard, falls_on, has_key }
 import ./phrase { Note, Phrase, has_same_rhythm }
+import ./rising { is_rising, low_to_high }
 import ./scale { Scale }
 
 // No note is more than 50 cents from a key, so a larger tolerance would change nothing.
@@ -27,20 +28,9 @@ pub fn pitches_to_retune(phrase: Phrase, keyboard: Keyboard, tolerance: Toleranc
     any note in phrase.notes { note.pitch == pitch }
   }
 
-  claim every i in 1..result.size { result[i - 1] < result[i] }
+  claim is_rising(result)
 
-  var found = List<Int>()
-  for note in phrase.notes {
-    invariant every i in 0..found.size {
-      every j in 0..i { found[j] != found[i] }
-    }
-
-    if is_beyond(note.pitch, keyboard, tolerance) and not found.has(note.pitch) {
-      found.push(note.pitch)
-    }
-  }
-
-  found.sorted()
+  low_to_high(phrase.pitches().filter(pitch => is_beyond(pitch, keyboard, tolerance)))
 }
 
 // A row of the retuning list. A key is known by the pitch that it had before it was retuned.
@@ -83,18 +73,13 @@ fn in_key_order(picks: [Change]) -> List<Change> {
   claim if has_rising_keys(picks) { result == picks }
 
   keys = picks.map(change => change.key).sorted()
-  prove every i in 0..keys.size {
-    every j in 0..i { keys[j] < keys[i] }
-  }
-
+  prove is_rising(keys)
   prove if has_rising_keys(picks) { keys == picks.map(change => change.key) }
   List.filled_by(picks.size, i => Change { key: keys[i], pitch: picks[i].pitch })
 }
 
 pub spec fn has_rising_keys(changes: [Change]) -> Bool {
-  every i in 0..changes.size {
-    every j in 0..i { changes[j].key < changes[i].key }
-  }
+  is_rising(changes.map(change => change.key))
 }
 
 // Each listed pitch picks its nearest key, or the nearest spare one if another note is using that.
@@ -268,7 +253,7 @@ spec fn is_crowded(key: Int, phrase: Phrase, keyboard: Keyboard) -> Bool {
 // The keys that are nearest to two different notes, which no retuning of that one key can serve.
 pub fn crowded_keys(phrase: Phrase, keyboard: Keyboard) -> List<Int> {
   claim every key: Int { result.has(key) == is_crowded(key, phrase, keyboard) }
-  claim every i in 1..result.size { result[i - 1] < result[i] }
+  claim is_rising(result)
 
   pitches = phrase.pitches().sorted()
   var keys = List<Int>()

@@ -1,8 +1,8 @@
 // How a set is cut into runs of pieces, each of which is played with no retuning in between.
-import ./cautions { is_rising }
 import ./keyboard { Keyboard }
 import ./phrase { Note, Phrase, has_same_rhythm }
 import ./retuning { Change, Tolerance, key_for, retuning_list, sound_of }
+import ./rising { is_rising, low_to_high }
 import ./set_list { Piece }
 import ./sharing { Press, Reach, can_share }
 
@@ -248,8 +248,7 @@ pub fn Plan.left_retuned(self) -> List<Int> {
   claim is_rising(result)
 
   rows = @setups.flat_map(setup => setup.rows)
-  turned = sharing.keys_of(rows.map(row => Press { key: row.key, pitch: row.pitch }))
-  turned.filter(key => is_still_retuned(key, @setups))
+  low_to_high(rows.map(row => row.key)).filter(key => is_still_retuned(key, @setups))
 }
 
 // The position of the setup that a piece is played in.

@@ -1,5 +1,6 @@
 // Whether some notes can share their keys, and how to tune the keys if they can.
 import ./retuning { Change, Tolerance, has_rising_keys, sound_of }
+import ./rising { is_rising, low_to_high }
 
 // A note, and the key that it's played on.
 pub data Press { key: Int, pitch: Int }
@@ -29,20 +30,9 @@ pub spec fn is_reach(reach: Reach, presses: [Press]) -> Bool {
 // The keys that are played, once each, from low to high.
 pub fn keys_of(presses: [Press]) -> List<Int> {
   claim every key: Int { result.has(key) == presses.any(press => press.key == key) }
-  claim every i in 0..result.size {
-    every j in 0..i { result[j] < result[i] }
-  }
+  claim is_rising(result)
 
-  var keys = List<Int>()
-  for press in presses {
-    invariant every i in 0..keys.size {
-      every j in 0..i { keys[j] != keys[i] }
-    }
-
-    if not keys.has(press.key) { keys.push(press.key) }
-  }
-
-  keys.sorted()
+  low_to_high(presses.map(press => press.key))
 }
 
 fn reach_of(key: Int, presses: [Press]) -> Reach {
@@ -57,9 +47,7 @@ fn reach_of(key: Int, presses: [Press]) -> Reach {
 fn reaches(presses: [Press]) -> List<Reach> {
   claim every reach in result { is_reach(reach, presses) }
   claim every press in presses { result.any(reach => reach.key == press.key) }
-  claim every i in 0..result.size {
-    every j in 0..i { result[j].key < result[i].key }
-  }
+  claim is_rising(result.map(reach => reach.key))
 
   keys = keys_of(presses)
   found = keys.map(key => reach_of(key, presses))
@@ -82,9 +70,7 @@ pub fn clashes(presses: [Press], tolerance: Tolerance) -> List<Reach> {
     }
   }
 
-  claim every i in 0..result.size {
-    every j in 0..i { result[j].key < result[i].key }
-  }
+  claim is_rising(result.map(reach => reach.key))
 
   reaches(presses).filter(reach => reach.span() > 2 * tolerance)
 }
