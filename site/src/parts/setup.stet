@@ -36,7 +36,7 @@ pub view Setups(plan: Plan) {
         } else {
           <Rows label="Setup {at + 1}" changes={setup.rows}/>
         }
-        <Warnings cautions={cautions.for_setup(setup.rows, setup.keys)}/>
+        <Warnings cautions={cautions.for_rows(setup.rows, setup.keys)}/>
       </div>
     }
   </div>
