@@ -11,6 +11,7 @@ import ../parts/settings { Settings }
 import ../parts/setup { Setups }
 import ../parts/sheet { PrintButton }
 import ../rules/set_list { Item }
+import ../rules/sounding
 import ../sound/player { PlayButton }
 
 const figure = 7
@@ -117,7 +118,7 @@ pub view PieceRow(at: Size, item: Item) {
         row={item.id}
         label="Play"
         aria-label="Play piece {@number}"
-        phrase={@setup.sounding(@phrase, evening.plan.parts[at])}
+        phrase={sounding.played_in(@setup, @phrase, evening.plan.parts[at])}
         is_keyed={true}
       />
       <MoveButton label="Move piece {@number} earlier" id={item.id} to={at - 1}>

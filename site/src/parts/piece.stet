@@ -2,6 +2,7 @@
 import ../rules/pitch { key_name, signed, spell }
 import ../rules/set_list { Piece }
 import ../rules/setups { Plan }
+import ../rules/sounding { miss, worst_miss }
 import ../tuning
 import ./choices { describe }
 
@@ -25,13 +26,13 @@ pub view PieceCard(piece: Piece, at: Size, plan: Plan, playing: Int? = none, chi
         <li class.lit={playing == press.pitch}>
           <b>{@names[degree].short()}</b>" "
           <kbd>{key_name(press.key)}</kbd>" "
-          <small>"{signed(@setup.miss(press))}¢"</small>
+          <small>"{signed(miss(@setup, press))}¢"</small>
         </li>
       }
     </ol>
     <footer>
       <p class="worst">
-        "Worst miss in setup {@position + 1}: {@setup.worst_miss(@part).with_noun("cent", "cents")}"
+        "Worst miss in setup {@position + 1}: {worst_miss(@setup, @part).with_noun("cent", "cents")}"
       </p>
       children()
     </footer>

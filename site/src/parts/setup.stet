@@ -4,7 +4,8 @@ import extra/data_table { Query }
 import ../rules/cautions
 import ../rules/pitch { hertz, key_name }
 import ../rules/retuning { Change }
-import ../rules/setups { Plan, Run }
+import ../rules/runs { Run }
+import ../rules/setups { Plan }
 import ./retuning_list { turn }
 import ./warnings { Warnings, in_words }
 

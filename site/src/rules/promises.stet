@@ -1,9 +1,11 @@
 // What a plan promises the pianist. These are worded from the pianist's side, and not the
 // planner's.
+import ./fingering { Part }
 import ./keyboard { Keyboard }
 import ./retuning { Tolerance, sound_of }
+import ./runs { Run, are_runs }
 import ./set_list { Piece }
-import ./setups { Part, Run, Setup, are_runs, has_row, is_left_retuned, plan, puts_keys_back }
+import ./setups { Setup, has_row, is_left_retuned, plan, puts_keys_back }
 
 // A key's pitch, for someone who began with an untouched keyboard and has followed `count` setups.
 spec fn pitch_after(setups: [Setup], count: Int, key: Int) -> Int {

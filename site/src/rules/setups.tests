@@ -2,6 +2,7 @@
 import random
 import ./jins { Example }
 import ./maqam
+import ./retuning { retuning_list }
 
 // Half of the sets keep to one home and a few scales, so that their pieces can often share.
 fn draw_set(edit dice: random.Rng) -> List<Piece> {
