@@ -41,7 +41,7 @@ pub view Setups(plan: Plan) {
       </div>
     }
   </div>
-  <p class="bookend">"After the last piece, {ending(plan.left_retuned())}."</p>
+  <p class="bookend">"After the last piece, {ending(plan.put_back_at_end())}."</p>
 }
 
 fn ending(retuned: [Int]) -> Text {

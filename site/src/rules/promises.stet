@@ -5,7 +5,8 @@ import ./keyboard { Keyboard }
 import ./retuning { Tolerance, sound_of }
 import ./runs { Run, are_runs }
 import ./set_list { Piece }
-import ./setups { Setup, has_row, is_left_retuned, plan, puts_keys_back }
+import ./setups { Setup, has_row, is_left_retuned_spec, plan, puts_keys_back }
+import ./sharing { turns_each_key }
 
 // A key's pitch, for someone who began with an untouched keyboard and has followed `count` setups.
 spec fn pitch_after(setups: [Setup], count: Int, key: Int) -> Int {
@@ -20,7 +21,7 @@ spec fn pitch_after(setups: [Setup], count: Int, key: Int) -> Int {
 proof fn nothing_is_left_in_the_way(setups: [Setup], count: Int) {
   require puts_keys_back(setups) and 0 <= count <= setups.size
   claim every key: Int {
-    is_left_retuned(setups, count, key) or pitch_after(setups, count, key) == key
+    is_left_retuned_spec(setups, count, key) or pitch_after(setups, count, key) == key
   }
 
   claim every i in 0..count {
@@ -64,9 +65,9 @@ pub proof fn every_note_is_near_enough(pieces: [Piece], keyboard: Keyboard, tole
 // A key that was left retuned is off its own pitch, so long as every row really turns its key.
 proof fn what_is_left_is_off_pitch(setups: [Setup], count: Int) {
   require puts_keys_back(setups) and 0 <= count <= setups.size
-  require every setup in setups { setup.rows.all(row => row.pitch != row.key) }
+  require every setup in setups { turns_each_key(setup.rows) }
   claim every key: Int {
-    if is_left_retuned(setups, count, key) { pitch_after(setups, count, key) != key }
+    if is_left_retuned_spec(setups, count, key) { pitch_after(setups, count, key) != key }
   }
 
   if count > 0 { what_is_left_is_off_pitch(setups, count - 1) }
@@ -77,7 +78,7 @@ proof fn what_is_left_is_off_pitch(setups: [Setup], count: Int) {
 pub proof fn keyboard_ends_untouched(pieces: [Piece], keyboard: Keyboard, tolerance: Tolerance) {
   claim if plan(pieces, keyboard, tolerance) returns made {
     every key: Int {
-      made.left_retuned().has(key) == (pitch_after(made.setups, made.setups.size, key) != key)
+      made.put_back_at_end().has(key) == (pitch_after(made.setups, made.setups.size, key) != key)
     }
   }
 
@@ -122,7 +123,7 @@ spec fn waiting(setups: [Setup], count: Int) -> [Int] {
 proof fn putting_back_is_only_put_off(setups: [Setup], count: Int) {
   require puts_keys_back(setups) and 0 <= count <= setups.size
   claim every key: Int {
-    if is_left_retuned(setups, count, key) {
+    if is_left_retuned_spec(setups, count, key) {
       has_row(setups[count - 1].rows, key) or waiting(setups, count).has(key)
     }
   }

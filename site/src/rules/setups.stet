@@ -5,7 +5,7 @@ import ./retuning { Change, Tolerance, sound_of }
 import ./rising { is_rising, low_to_high }
 import ./runs { Run, are_runs, can_join, plays, runs_of }
 import ./set_list { Piece }
-import ./sharing { Reach, can_share }
+import ./sharing { Reach, can_share, turns_each_key }
 
 // `clashes` has the keys that kept its first piece out of the setup before, and `keys` has all that
 // it plays. Every list goes from the lowest key to the highest.
@@ -22,7 +22,7 @@ pub type Setup {
 pub spec fn has_row(rows: [Change], key: Int) -> Bool { rows.any(row => row.key == key) }
 
 // One of the first `count` setups has a row for the key, and none of them has played it since.
-pub spec fn is_left_retuned(setups: [Setup], count: Int, key: Int) -> Bool {
+pub spec fn is_left_retuned_spec(setups: [Setup], count: Int, key: Int) -> Bool {
   any turned in 0..count {
     has_row(setups[turned].rows, key)
       and every later in turned + 1..count { not setups[later].keys.has(key) }
@@ -30,8 +30,8 @@ pub spec fn is_left_retuned(setups: [Setup], count: Int, key: Int) -> Bool {
 }
 
 // A setup leaves alone the keys that it doesn't play, so a key is as its last player left it.
-fn is_still_retuned(key: Int, earlier: [Setup]) -> Bool {
-  claim result == is_left_retuned(earlier, earlier.size, key)
+fn is_left_retuned(key: Int, earlier: [Setup]) -> Bool {
+  claim result == is_left_retuned_spec(earlier, earlier.size, key)
 
   earlier.last_where(setup => setup.keys.has(key)) is some(latest)
     and latest.rows.any(row => row.key == key)
@@ -44,11 +44,11 @@ fn setup_for(run: Run, earlier: [Setup], parts: [Part], tolerance: Tolerance) ->
     result.put_back.has(key)
       == (result.keys.has(key)
         and not has_row(result.rows, key)
-        and is_left_retuned(earlier, earlier.size, key))
+        and is_left_retuned_spec(earlier, earlier.size, key))
   }
 
   claim if can_join(parts, run.first, run.end, tolerance) {
-    serves(result, parts, tolerance) and result.rows.all(row => row.pitch != row.key)
+    serves(result, parts, tolerance) and turns_each_key(result.rows)
   }
 
   rows = sharing.rows(run.presses(parts), tolerance)
@@ -57,13 +57,16 @@ fn setup_for(run: Run, earlier: [Setup], parts: [Part], tolerance: Tolerance) ->
   }
 
   keys = sharing.keys_of(run.presses(parts))
-  previous = earlier.last()?.run else Run { first: 0, end: 0 }
+  clashes: List<Reach> = if earlier.last() is some(previous) {
+    sharing.clashes(previous.run.extended().presses(parts), tolerance)
+  } else {
+    []  // The first setup has none before it to clash with.
+  }
+
   Setup {
     run,
-    clashes: sharing.clashes(previous.extended().presses(parts), tolerance),
-    put_back: keys.filter(
-      key => rows.all(row => row.key != key) and is_still_retuned(key, earlier)
-    ),
+    clashes,
+    put_back: keys.filter(key => rows.all(row => row.key != key) and is_left_retuned(key, earlier)),
     rows,
     keys,
   }
@@ -85,7 +88,7 @@ pub spec fn puts_keys_back(setups: [Setup]) -> Bool {
       setup.put_back.has(key)
         == (setup.keys.has(key)
           and not has_row(setup.rows, key)
-          and is_left_retuned(setups, i, key))
+          and is_left_retuned_spec(setups, i, key))
     }
   }
 }
@@ -103,7 +106,7 @@ pub fn plan(pieces: [Piece], keyboard: Keyboard, tolerance: Tolerance) -> Plan {
 
   claim are_runs(result.setups.map(setup => setup.run), result.parts, pieces.size, tolerance)
   claim every setup in result.setups { serves(setup, result.parts, tolerance) }
-  claim every setup in result.setups { setup.rows.all(row => row.pitch != row.key) }
+  claim every setup in result.setups { turns_each_key(setup.rows) }
   claim puts_keys_back(result.setups)
   claim every setup in result.setups {
     every key: Int { setup.keys.has(key) == plays(setup.run, result.parts, key) }
@@ -135,16 +138,16 @@ pub fn plan(pieces: [Piece], keyboard: Keyboard, tolerance: Tolerance) -> Plan {
   Plan { parts, setups }
 }
 
-// The keys to put back after the last piece, from low to high.
-pub fn Plan.left_retuned(self) -> List<Int> {
+// The keys that are left retuned after the last piece, from low to high.
+pub fn Plan.put_back_at_end(self) -> List<Int> {
   claim every key: Int {
-    result.has(key) == is_left_retuned(@setups, @setups.size, key)
+    result.has(key) == is_left_retuned_spec(@setups, @setups.size, key)
   }
 
   claim is_rising(result)
 
   rows = @setups.flat_map(setup => setup.rows)
-  low_to_high(rows.map(row => row.key)).filter(key => is_still_retuned(key, @setups))
+  low_to_high(rows.map(row => row.key)).filter(key => is_left_retuned(key, @setups))
 }
 
 // The position of the setup that a piece is played in.

@@ -99,6 +99,6 @@ test "a plan can be followed from an untouched keyboard, and no search finds a s
   }
 
   expect played == pieces.size
-  expect made.left_retuned() == turned.keys().filter(key => turned[key] != key).sorted()
+  expect made.put_back_at_end() == turned.keys().filter(key => turned[key] != key).sorted()
   expect setups.sum(setup => setup.put_back.size) <= rows_lost(setups)
 }

@@ -75,6 +75,11 @@ pub fn clashes(presses: [Press], tolerance: Tolerance) -> List<Reach> {
   reaches(presses).filter(reach => reach.span() > 2 * tolerance)
 }
 
+// No row leaves its key at the untouched pitch, so a key that has had one needs putting back.
+pub spec fn turns_each_key(changes: [Change]) -> Bool {
+  changes.all(change => change.pitch != change.key)
+}
+
 // The keys that have to be retuned, from low to high.
 pub fn rows(presses: [Press], tolerance: Tolerance) -> List<Change> {
   claim has_rising_keys(result)
@@ -98,7 +103,7 @@ pub fn rows(presses: [Press], tolerance: Tolerance) -> List<Change> {
     }
   }
 
-  claim if can_share(presses, tolerance) { result.all(row => row.pitch != row.key) }
+  claim if can_share(presses, tolerance) { turns_each_key(result) }
 
   reaches(presses)
     .filter(reach => reach.key - reach.lowest > tolerance or reach.highest - reach.key > tolerance)
