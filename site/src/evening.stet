@@ -1,8 +1,8 @@
 // The reader's set, which the browser keeps for all its tabs, and its plan.
 import storage
-import ./parts/settings
 import ./rules/set_list { Piece, SetList }
 import ./rules/setups
+import ./settings
 import ./tuning
 
 // This area outlasts a crash of the browser.
@@ -10,7 +10,7 @@ live saved = storage.slot("set", SetList(), area: :unsent)
 
 pub live items = @saved.value.items
 pub live is_full = @saved.value.is_full()
-pub live plan = setups.plan(@items.map(item => item.piece), settings.instrument, settings.tolerance)
+pub live plan = setups.plan(@items.map(item => item.piece), settings.keyboard, settings.tolerance)
 
 // Adds the scale, the tuning and the start that are showing.
 pub fn add() {

@@ -7,7 +7,7 @@ import ../parts/essay { Chapter, Figure }
 import ../parts/key_chart { KeyChart }
 import ../parts/nudges { Nudges }
 import ../parts/piece { PieceCard, title }
-import ../parts/settings { Settings }
+import ../parts/settings_bar { SettingsBar }
 import ../parts/setup { Setups }
 import ../parts/sheet { PrintButton }
 import ../rules/set_list { Item }
@@ -37,7 +37,7 @@ pub view PlanChapter() {
     >
       <ScaleChoices/>
       <Nudges/>
-      <Settings/>
+      <SettingsBar/>
       <div class="buttons">
         <button class="add" disabled={evening.is_full} on.click={evening.add()}>
           <Icon name={icons.plus}/>

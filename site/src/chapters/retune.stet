@@ -1,24 +1,21 @@
 // The notes that a keyboard would need retuned, at the reader's tolerance.
-import ../bookmark
 import ../parts/choices { ScaleChoices }
 import ../parts/essay { Chapter, Figure }
 import ../parts/gauges { Gauges, Playing }
 import ../parts/retuning_list { RetuningList }
-import ../parts/settings { Settings }
+import ../parts/settings_bar { SettingsBar }
 import ../parts/warnings { Warnings }
 import ../rules/cautions
 import ../rules/pitch { key_name }
 import ../rules/retuning
+import ../settings
 import ../sound/player { PlayButton }
 import ../tuning
 
 const figure = 6
 
-live tolerance = bookmark.place.tolerance
-live instrument = bookmark.place.keyboard
-
 live phrase = tuning.moved_melody
-live changes = retuning.retuning_list(@phrase, @instrument, @tolerance)
+live changes = retuning.retuning_list(@phrase, settings.keyboard, settings.tolerance)
 live listed = @changes.map(change => change.pitch)
 
 live playing = player.playhead(figure)
@@ -36,12 +33,12 @@ pub view RetuneChapter() {
       caption="Your phrase, from the start that you chose. A note in the blue band, or right on its edge, is left alone. Each key is retuned by itself, so its other octaves are left alone too."
     >
       <ScaleChoices/>
-      <Settings/>
+      <SettingsBar/>
       <Gauges
         names={tuning.moved_names}
         listed={@listed}
-        keyboard={@instrument}
-        tolerance={@tolerance}
+        keyboard={settings.keyboard}
+        tolerance={settings.tolerance}
         playing={@playing}
       />
       <Versions/>
@@ -55,14 +52,14 @@ pub view RetuneChapter() {
 }
 
 view Versions() {
-  live retuned = retuning.after_retuning(@phrase, @instrument, @tolerance)
+  live retuned = retuning.after_retuning(@phrase, settings.keyboard, settings.tolerance)
 
   <div class="buttons">
     <PlayButton figure={figure} label="Play the ensemble’s notes" phrase={@phrase}/>
     <PlayButton
       figure={figure}
       label="Play before retuning"
-      phrase={@phrase.played_on(@instrument)}
+      phrase={@phrase.played_on(settings.keyboard)}
       is_keyed={true}
     />
     <PlayButton figure={figure} label="Play after retuning" phrase={@retuned} is_keyed={true}/>
@@ -72,17 +69,17 @@ view Versions() {
 view Outcome() {
   <div class="panel">
     <p class="verdict" role="status">{verdict()}</p>
-    <RetuningList changes={@changes} names={tuning.moved_names} keyboard={@instrument}/>
-    for crowded in retuning.crowded_keys(@phrase, @instrument) {
+    <RetuningList changes={@changes} names={tuning.moved_names} keyboard={settings.keyboard}/>
+    for crowded in retuning.crowded_keys(@phrase, settings.keyboard) {
       <p class="crowded">"Two different notes fall on {key_name(crowded)}. {remedy(crowded)}"</p>
     }
-    <Warnings cautions={cautions.for_list(@phrase, @instrument, @tolerance)}/>
+    <Warnings cautions={cautions.for_list(@phrase, settings.keyboard, settings.tolerance)}/>
   </div>
 }
 
 // Two notes that are both within the tolerance go on sharing their key.
 fn remedy(crowded: Int) -> Str {
-  if @listed.any(pitch => @instrument.nearest_key(pitch) == crowded) {
+  if @listed.any(pitch => settings.keyboard.nearest_key(pitch) == crowded) {
     "To tell them apart, the list lends one a spare key."
   } else {
     "To tell them apart, you’d have to lend one a spare key."

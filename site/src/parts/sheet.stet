@@ -2,8 +2,8 @@
 // still gives the essay.
 import icons { Icon }
 import ../evening
+import ../settings
 import ./piece { PieceCard }
-import ./settings
 import ./setup { Setups }
 
 var is_printing = false
@@ -38,7 +38,7 @@ pub view Sheet() {
   if @is_printing {
     <article class="sheet light">
       <p class="verdict">
-        "Keyboard: {settings.instrument.label}. "
+        "Keyboard: {settings.keyboard.label}. "
         "Tolerance: {settings.tolerance.with_noun("cent", "cents")}."
       </p>
       <h2>"The pieces"</h2>
