@@ -15,7 +15,7 @@ pub live plan = setups.plan(@items.map(item => item.piece), settings.keyboard, s
 // Adds the scale, the tuning and the start that are showing.
 pub fn add() {
   piece = Piece {
-    maqam: tuning.chosen,
+    maqam: tuning.maqam,
     source: tuning.source,
     scale: tuning.notes,
     start: tuning.start,

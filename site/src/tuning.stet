@@ -9,49 +9,43 @@ import ./rules/pitch { spell }
 import ./rules/scale { InnerDegree }
 import ./rules/set_list { Source }
 
-pub live chosen = bookmark.place.maqam
+pub live maqam = bookmark.place.maqam
 
 // The reader's own tunings are kept, so that they can be compared with the examples.
 live own = storage.slot("tunings", Notebook())
 pub live notebook = @own.value
-pub live own_entries = @notebook.entries(@chosen)
+pub live own_entries = @notebook.entries(@maqam)
 
-// Just one of these two is in use, and the other is none.
-pub live own_entry = @own_entries.first_where(entry => {
-  bookmark.place.prefers_own and bookmark.place.last_own.get(@chosen) == entry.number
-})
-
-pub live example: Example? = if @own_entry is none { bookmark.place.last_example } else { none }
-
-pub live source: Source = if @own_entry is some(entry) {
-  :own(entry.number)
+// The tuning that's showing. The reader's own may have been deleted, in this tab or another.
+pub live source: Source = if bookmark.place.prefers_own
+    and bookmark.place.last_own.get(@maqam) is some(number)
+    and @notebook.tunings.has(own_entry(number)) {
+  :own(number)
 } else {
   :example(bookmark.place.last_example)
 }
 
-live current = if @own_entry is some(entry) {
-  @notebook.tunings.get(entry) else panic("every entry has its tuning")
-} else {
-  Tuning {
-    home: @chosen.usual_home(bookmark.place.last_example),
-    scale: @chosen.scale(bookmark.place.last_example),
-  }
+live current = match @source {
+  :own(number) => @notebook.tunings.get(own_entry(number)) else panic("the source has its tuning")
+  :example(example) => Tuning { home: @maqam.usual_home(example), scale: @maqam.scale(example) }
 }
+
+pub fn own_entry(number: Int) -> Entry { Entry { maqam: @maqam, number } }
 
 pub live home: Int = @current.home
 
 // A saved tuning keeps the home that it was made on, even if no example begins there any longer.
-pub live is_home_usual = Example.all.any(choice => @chosen.usual_home(choice) == @home)
+pub live is_home_usual = Example.all.any(choice => @maqam.usual_home(choice) == @home)
 
 pub live notes = @current.scale
 pub live pitches = @notes.pitches(@home)
 pub live names = spell(@pitches)
 pub live melody = Phrase.in_scale(@notes, @home)
-pub live title = if @chosen.name() is some(name) { "Maqam {name}" } else { "Your pairing" }
+pub live title = if @maqam.name() is some(name) { "Maqam {name}" } else { "Your pairing" }
 
 pub fn choose(pairing: Maqam) { bookmark.change(it => it.maqam = pairing) }
-pub fn choose_lower(lower: Jins) { choose(Maqam { ..@chosen, lower }) }
-pub fn choose_upper(upper: Jins) { choose(Maqam { ..@chosen, upper }) }
+pub fn choose_lower(lower: Jins) { choose(Maqam { ..@maqam, lower }) }
+pub fn choose_upper(upper: Jins) { choose(Maqam { ..@maqam, upper }) }
 
 pub fn choose_example(choice: Example) {
   bookmark.change(it => {
@@ -71,7 +65,8 @@ pub fn choose_own(entry: Entry) {
 pub fn slide(degree: InnerDegree, offset: Int) {
   var changed = copy @current
   changed.scale.slide(degree, offset)
-  (pairing, being_tuned) = (@chosen, @own_entry)
+  pairing = @maqam
+  being_tuned = if @source is :own(number) { own_entry(number) } else { none }
   choose_own(@own.change(it => it.keep(changed, pairing, being_tuned)))
 }
 

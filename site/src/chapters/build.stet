@@ -19,7 +19,7 @@ const figure = 2
 // A group's outline reaches this many cents past its end notes, so that two enclose the shared one.
 const overhang = 42
 
-live groups = tuning.chosen.groups()
+live groups = tuning.maqam.groups()
 
 pub view BuildChapter() {
   <Chapter id="build" title="A scale is a chain of small groups">
@@ -41,7 +41,8 @@ pub view BuildChapter() {
       <div class="controls" tabindex="-1">
         <PlayButton figure={figure} label="Play the scale" phrase={Phrase.walk(tuning.pitches)}/>
         <TuningChoices/>
-        if tuning.own_entry is some(entry) {
+        if tuning.source is :own(number) {
+          entry = tuning.own_entry(number)
           <button on.click={ask_to_delete(entry)}>"Delete “{entry.label()}”"</button>
         }
       </div>
@@ -69,14 +70,14 @@ view GroupChoices() {
   <div class="controls">
     <Choices title="Lower jins">
       for choice in Jins.all {
-        <button aria-pressed={tuning.chosen.lower == choice} on.click={tuning.choose_lower(choice)}>
+        <button aria-pressed={tuning.maqam.lower == choice} on.click={tuning.choose_lower(choice)}>
           {choice.label}
         </button>
       }
     </Choices>
     <Choices title="Upper jins">
       for choice in maqam.upper_choices {
-        <button aria-pressed={tuning.chosen.upper == choice} on.click={tuning.choose_upper(choice)}>
+        <button aria-pressed={tuning.maqam.upper == choice} on.click={tuning.choose_upper(choice)}>
           {choice.label}
         </button>
       }
@@ -140,7 +141,7 @@ table character(kind: Jins) -> Str {
 
 fn verdict() -> Text {
   shared = @groups[1..].map(group => tuning.names[group.first].short()).join(" and ")
-  if tuning.chosen.name() is some(name) {
+  if tuning.maqam.name() is some(name) {
     "The groups overlap on {shared}, and make a scale of Maqam {name}."
   } else {
     "The groups overlap on {shared}. We have no name for this pairing, but do try it."

@@ -14,13 +14,19 @@ pub view Choices(title: Str, children: view()) {
 pub view TuningChoices() {
   <Choices title="{tuning.title}: example tunings">
     for example in Example.all {
-      <button aria-pressed={tuning.example == example} on.click={tuning.choose_example(example)}>
+      <button
+        aria-pressed={tuning.source == :example(example)}
+        on.click={tuning.choose_example(example)}
+      >
         {example.label}
       </button>
     }
     if tuning.own_entries.is_empty() { <button disabled>"Yours"</button> }
     for entry in tuning.own_entries key entry.number {
-      <button aria-pressed={tuning.own_entry == entry} on.click={tuning.choose_own(entry)}>
+      <button
+        aria-pressed={tuning.source == :own(entry.number)}
+        on.click={tuning.choose_own(entry)}
+      >
         {entry.label()}
       </button>
     }
@@ -29,7 +35,7 @@ pub view TuningChoices() {
 
 // The later figures begin with these, so that nobody has to scroll back to try another scale.
 pub view ScaleChoices() {
-  live place = maqam.pairings.find(tuning.chosen) else panic("every pairing is listed")
+  live place = maqam.pairings.find(tuning.maqam) else panic("every pairing is listed")
 
   <div class="controls">
     <label class="choices">
