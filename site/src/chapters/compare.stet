@@ -10,6 +10,7 @@ import ../rules/pitch { intervals }
 import ../rules/western
 import ../sound/player { PlayButton }
 import ../tuning
+import ../words
 
 const figure = 4
 
@@ -69,11 +70,7 @@ view Attempt(keyboard: Keyboard) {
 
 fn verdict(keyboard: Keyboard) -> Text {
   miss = keyboard.gap(keyboard.worst_served(tuning.pitches)).abs()
-  fit = if miss == 0 {
-    "every note has a key"
-  } else {
-    "the worst miss is {miss.with_noun("cent", "cents")}"
-  }
+  fit = if miss == 0 { "every note has a key" } else { "the worst miss is {words.cents(miss)}" }
 
   if keyboard is :twelve and western.scale_name(@walk.played_on(keyboard).pitches()) is some(name) {
     "{fit}, and you get {name}."

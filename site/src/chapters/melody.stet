@@ -7,6 +7,7 @@ import ../rules/keyboard { Keyboard }
 import ../rules/pitch { name_among, octave }
 import ../sound/player { PlayButton }
 import ../tuning
+import ../words
 
 const figure = 3
 
@@ -60,5 +61,5 @@ fn verdict() -> Text {
   }
 
   name = name_among(tuning.names, worst).short()
-  "The piano misses {name} the most, by {gap.with_noun("cent", "cents")}."
+  "The piano misses {name} the most, by {words.cents(gap)}."
 }

@@ -8,6 +8,7 @@ import ../rules/keyboard { Keyboard }
 import ../rules/phrase { Phrase }
 import ../rules/pitch { note_name }
 import ../sound/player { PlayButton }
+import ../words
 
 const figure = 1
 const e_flat = 300
@@ -109,7 +110,7 @@ fn verdict(pitch: Int) -> Text {
     50 => "Exactly halfway. Our piano takes the lower key, {key}, 50 cents away."
     else => {
       side = if gap > 0 { "below" } else { "above" }
-      "The nearest a piano can get is {key}, {gap.abs().with_noun("cent", "cents")} {side} your note."
+      "The nearest a piano can get is {key}, {words.cents(gap.abs())} {side} your note."
     }
   }
 }

@@ -1,6 +1,7 @@
 import ../rules/jins { Example }
-import ../rules/maqam { Maqam }
+import ../rules/maqam
 import ../tuning
+import ../words
 
 // A titled row of buttons, of which the chosen one is pressed.
 pub view Choices(title: Str, children: view()) {
@@ -42,15 +43,10 @@ pub view ScaleChoices() {
       <span class="small-title">"Scale"</span>
       <select value={@place} on.change={tuning.choose(maqam.pairings[value])}>
         for index, pairing in maqam.pairings key index {
-          <option value={index}>{describe(pairing)}</option>
+          <option value={index}>{words.scale_label(pairing)}</option>
         }
       </select>
     </label>
     <TuningChoices/>
   </div>
-}
-
-pub fn describe(pairing: Maqam) -> Text {
-  groups = "{pairing.lower.label} + {pairing.upper.label}"
-  if pairing.name() is some(name) { "{groups} (Maqam {name})" } else { groups }
 }

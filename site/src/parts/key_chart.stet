@@ -3,8 +3,7 @@ import ../rules/pitch { key_name }
 import ../rules/retuning { sound_of }
 import ../rules/setups { Plan, Setup }
 import ../rules/sharing { keys_of }
-import ./setup { heading }
-import ./warnings { in_words }
+import ../words
 
 // Each has its own shape, for a reader who can't tell the colors apart.
 table Mark  | meaning: Str       | path: Literal {
@@ -86,12 +85,12 @@ fn description(plan: Plan) -> Text {
     retuned = if setup.rows.is_empty() {
       "no key"
     } else {
-      in_words(setup.rows.map(row => row.key))
+      words.key_list(setup.rows.map(row => row.key))
     }
 
-    said.add(" {heading(at + 1, setup.run)}, retunes {retuned}")
+    said.add(" {words.setup_heading(at + 1, setup.run)}, retunes {retuned}")
     if not setup.clashes.is_empty() {
-      said.add(", after a fight over {in_words(setup.clashes.map(clash => clash.key))}")
+      said.add(", after a fight over {words.key_list(setup.clashes.map(clash => clash.key))}")
     }
 
     said.add(".")

@@ -3,6 +3,7 @@ import ../rules/phrase { highest_start, lowest_start }
 import ../rules/pitch { signed }
 import ../sound/player
 import ../tuning
+import ../words
 import ./choices { Choices }
 
 pub fn move_to(start: Int) {
@@ -31,7 +32,7 @@ pub view Nudges() {
 
 fn whereabouts() -> Text {
   distance = tuning.start - tuning.home
-  cents = distance.abs().with_noun("cent", "cents")
+  cents = words.cents(distance.abs())
   moved = if distance == 0 {
     if tuning.is_home_usual { "its usual home" } else { "its home" }
   } else if distance > 0 {

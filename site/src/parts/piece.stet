@@ -4,12 +4,13 @@ import ../rules/set_list { Piece }
 import ../rules/setups { Plan }
 import ../rules/sounding { miss, worst_miss }
 import ../tuning
-import ./choices { describe }
+import ../words
 
 // Such as "Rast + Rast (Maqam Rast) on C4, Our oud player".
 pub fn title(piece: Piece) -> Text {
   mark = if piece.is_as_it_was(tuning.notebook) { " (as it was)" } else { "" }
-  "{describe(piece.maqam)} on {spell(piece.pitches())[0].exact()}, {piece.tuning_label()}{mark}"
+  start = spell(piece.pitches())[0].exact()
+  "{words.scale_label(piece.maqam)} on {start}, {piece.tuning_label()}{mark}"
 }
 
 // `at` is its position in the plan, and `playing` is the pitch of the note that it has reached.
@@ -32,7 +33,7 @@ pub view PieceCard(piece: Piece, at: Size, plan: Plan, playing: Int? = none, chi
     </ol>
     <footer>
       <p class="worst">
-        "Worst miss in setup {@position + 1}: {worst_miss(@setup, @part).with_noun("cent", "cents")}"
+        "Worst miss in setup {@position + 1}: {words.cents(worst_miss(@setup, @part))}"
       </p>
       children()
     </footer>

@@ -3,6 +3,7 @@ import extra/data_table
 import ../rules/keyboard { Keyboard }
 import ../rules/pitch { Name, hertz, key_name, name_among }
 import ../rules/retuning { Change }
+import ../words
 
 data Row { pitch: Int, key: Text, change: Text, target: Text }
 pub Row is Fields
@@ -25,14 +26,7 @@ fn row_for(change: Change, names: [Name], keyboard: Keyboard) -> Row {
   Row {
     pitch,
     key: if key == keyboard.nearest_key(pitch) { key_name(key) } else { "{key_name(key)} (spare)" },
-    change: turn(change),
+    change: words.turn(change),
     target: "{name_among(names, pitch).short()} at {hertz(pitch).to_fixed(1)} Hz",
   }
-}
-
-// Such as "up 42 cents".
-pub fn turn(change: Change) -> Text {
-  gap = change.pitch - change.key
-  direction = if gap > 0 { "up" } else { "down" }
-  "{direction} {gap.abs().with_noun("cent", "cents")}"
 }

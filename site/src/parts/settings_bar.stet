@@ -1,6 +1,7 @@
 // The controls for the keyboard and the tolerance.
 import ../rules/keyboard { Keyboard }
 import ../settings
+import ../words
 import ./choices { Choices }
 import ./slider { Slider }
 import ./span { Span }
@@ -20,7 +21,7 @@ pub view SettingsBar() {
       }
     </Choices>
     <label class="tolerance">
-      <span class="small-title">"Tolerance: {settings.tolerance.with_noun("cent", "cents")}"</span>
+      <span class="small-title">"Tolerance: {words.cents(settings.tolerance)}"</span>
       <Slider
         class="slider"
         aria-label="Tolerance in cents"

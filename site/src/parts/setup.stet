@@ -4,34 +4,22 @@ import extra/data_table { Query }
 import ../rules/cautions
 import ../rules/pitch { hertz, key_name }
 import ../rules/retuning { Change }
-import ../rules/runs { Run }
 import ../rules/setups { Plan }
-import ./retuning_list { turn }
-import ./warnings { Warnings, in_words }
-
-// Such as "Setup 2, for pieces 3 to 5".
-pub fn heading(number: Int, run: Run) -> Text {
-  pieces = match run.end - run.first {
-    1 => "piece {run.end}"
-    2 => "pieces {run.first + 1} and {run.end}"
-    else => "pieces {run.first + 1} to {run.end}"
-  }
-
-  "Setup {number}, for {pieces}"
-}
+import ../words
+import ./warnings { Warnings }
 
 pub view Setups(plan: Plan) {
   <p class="bookend">"Begin with an untouched keyboard."</p>
   <div class="panels setups">
     for at, setup in plan.setups key at {
       <div class="panel setup">
-        <h3 class="verdict">{heading(at + 1, setup.run)}</h3>
+        <h3 class="verdict">{words.setup_heading(at + 1, setup.run)}</h3>
         for clash in setup.clashes key clash.key {
-          <p>
-            "{key_name(clash.key)} would have to cover {clash.span().with_noun("cent", "cents")}."
-          </p>
+          <p>"{key_name(clash.key)} would have to cover {words.cents(clash.span())}."</p>
         }
-        if not setup.put_back.is_empty() { <p><b>"Put back {in_words(setup.put_back)}."</b></p> }
+        if not setup.put_back.is_empty() {
+          <p><b>"Put back {words.key_list(setup.put_back)}."</b></p>
+        }
         if setup.rows.is_empty() {
           <p>"This setup plays only untouched keys."</p>
         } else {
@@ -45,7 +33,11 @@ pub view Setups(plan: Plan) {
 }
 
 fn ending(retuned: [Int]) -> Text {
-  if retuned.is_empty() { "the keyboard is untouched" } else { "put back {in_words(retuned)}" }
+  if retuned.is_empty() {
+    "the keyboard is untouched"
+  } else {
+    "put back {words.key_list(retuned)}"
+  }
 }
 
 data Row { key: Text, turn: Text, frequency: Text }
@@ -54,7 +46,7 @@ pub Row is Fields
 view Rows(label: Str, changes: List<Change>) {
   live rows = changes.map(change => Row {
     key: key_name(change.key),
-    turn: turn(change),
+    turn: words.turn(change),
     frequency: "{hertz(change.pitch).to_fixed(1)} Hz",
   })
 

@@ -3,6 +3,7 @@
 import icons { Icon }
 import ../evening
 import ../settings
+import ../words
 import ./piece { PieceCard }
 import ./setup { Setups }
 
@@ -39,7 +40,7 @@ pub view Sheet() {
     <article class="sheet light">
       <p class="verdict">
         "Keyboard: {settings.keyboard.label}. "
-        "Tolerance: {settings.tolerance.with_noun("cent", "cents")}."
+        "Tolerance: {words.cents(settings.tolerance)}."
       </p>
       <h2>"The pieces"</h2>
       for at, item in evening.items {
