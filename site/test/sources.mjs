@@ -29,7 +29,7 @@ assert(hasVerdict('<p>"its " <i>"true"</i> " home"</p>'));
 assert(!hasVerdict('<Play label="Play it" aria-hidden="true" is_keyed={true}/>'));
 assert.deepEqual(lines.filter(({ text }) => hasVerdict(text)), []);
 
-// Web Audio comes with the browser's own API, which only the synthesizer and the count of fingers
+// Web Audio comes with the browser's own API, which only the synthesizer and parts/fingers.stet
 // have a use for. package.stet keeps its sound to the synthesizer.
 assert.deepEqual(
   lines.filter(({ text }) => /^import (browser|sound)\b|<(audio|video)\b/.test(text)).map(({ path, text }) => `${path}: ${text}`).sort(),

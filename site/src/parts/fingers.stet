@@ -11,15 +11,18 @@ type Landing { x: F64, y: F64, has_stopped_a_scroll: Bool }
 
 // One finger lands, and may go on to slide or to scroll. Once a second has landed, the gesture is
 // the browser's until all have lifted.
-type Gesture = landed(Landing) | sliding(Axis) | scrolling | several_fingers
+type Gesture = none_yet | landed(Landing) | sliding(Axis) | scrolling | several_fingers
 
-var gesture = Gesture.scrolling
+// This is the latest one, even after its fingers have lifted.
+var gesture = Gesture.none_yet
+
+// The elements that have a finger on them now.
 var touched = List<Element>()
 var has_been_touched = false
 var is_page_moving = false
 
 // Whether the slider with this id may move now, be it by a finger, a mouse or a key.
-pub fn let_slide(id: Str, axis: Axis) -> Bool {
+pub fn may_slide(id: Str, axis: Axis) -> Bool {
   match @gesture {
     // The window never hears a finger lift from an element that has left the page.
     :several_fingers => not @touched.any(element => element.is_connected)
@@ -35,8 +38,8 @@ pub fn are_tapping() -> Bool {
 task listen {
   window.on_touchstart(event => land(event), capture: true)
   window.on_touchmove(event => move(event), capture: true)
-  window.on_touchend(event => count(event), capture: true)
-  window.on_touchcancel(event => count(event), capture: true)
+  window.on_touchend(event => update_touched(event), capture: true)
+  window.on_touchcancel(event => update_touched(event), capture: true)
   window.on_pointercancel(_ => give_way(), capture: true)
 }
 
@@ -50,12 +53,12 @@ task watch_scrolling {
   }
 }
 
-fn count(event: TouchEvent) {
+fn update_touched(event: TouchEvent) {
   @touched = event.touches.filter_map(finger => finger.target.as<Element>())
 }
 
 fn land(event: TouchEvent) {
-  count(event)
+  update_touched(event)
   @has_been_touched = true
   @gesture = if event.touches is [finger] {
     :landed(Landing {

@@ -4,16 +4,18 @@ import ./fingers { Axis }
 // The browser moves a slider under any finger that lands on it, even one that's scrolling or
 // zooming the page. So this one follows only a lone finger that slides along it, or taps it.
 pub view Slider(at: Int, on.slide: Int, axis: Axis = :level, ...input) {
-  var id = page.uuid()
-  var is_held = false
-  var held_back: Int? = none
+  var id: HtmlName = "slider-{page.uuid()}"
+  var is_pressed = false
+
+  // Where a finger would have moved it. That counts only if the touch turns out to be a tap.
+  var pending_tap: Int? = none
 
   fn move(to: Int) {
-    if fingers.let_slide("slider-{@id}", axis) { slide(to) } else { @held_back = to }
+    if fingers.may_slide(@id, axis) { slide(to) } else { @pending_tap = to }
   }
 
   fn slide(to: Int) {
-    if @is_held { stay_in_place() }
+    if @is_pressed { stay_in_place() }
     on.slide(to)
   }
 
@@ -22,9 +24,9 @@ pub view Slider(at: Int, on.slide: Int, axis: Axis = :level, ...input) {
   action stay_in_place() {
     skip if running
 
-    before = page.rect("#slider-{@id}") else return
+    before = page.rect("#{@id}") else return
     await next_draw()
-    after = page.rect("#slider-{@id}") else return
+    after = page.rect("#{@id}") else return
     whole = page.rect("html") else return
     drop = pixels(after.y - before.y)
     if drop != 0 {
@@ -33,24 +35,24 @@ pub view Slider(at: Int, on.slide: Int, axis: Axis = :level, ...input) {
   }
 
   fn press() {
-    @is_held = true
-    @held_back = none
+    @is_pressed = true
+    @pending_tap = none
   }
 
   fn let_go() {
-    if fingers.are_tapping() and @held_back is some(tapped) { slide(tapped) }
-    @is_held = false
+    if fingers.are_tapping() and @pending_tap is some(tapped) { slide(tapped) }
+    @is_pressed = false
   }
 
   <input
     type="range"
-    id="slider-{@id}"
+    id={@id}
     aria-orientation={if axis is :upright { "vertical" } else { none }}
     value={at}
     on.pointerdown={press()}
     on.input={move(value)}
     on.pointerup={let_go()}
-    on.pointercancel={@is_held = false}
+    on.pointercancel={@is_pressed = false}
     ...
   />
 }
