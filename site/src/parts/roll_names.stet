@@ -10,6 +10,8 @@ import ./span { Span }
 // Where a name is, next to its bar. One that has moved `over` or `under` it gets a pointer.
 pub type Position = usual | over | under
 
+const roll_height_rems = 27.0
+const line_height = 1.2
 const bar_thickness = 8.0
 const bead_size = 26.0
 const clearance = 0.75
@@ -19,11 +21,23 @@ const usual_lift = 5.0
 const moved_lift = 7.0
 const moved_inset = 2.0
 
+// The margins are what the plot leaves of the roll's width: the keys' names, which take 2 rems on a
+// phone and 3 elsewhere, then 1.4 rems on its left and 0.5 on its right.
+table Screen | margin_rems: F64 | text_rems: F64 {
+  phone      | 3.9              | 0.6
+  wide       | 4.9              | 0.8
+}
+
 type Plot { span: Span, rem: F64, width: F64, text_size: F64 }
 
 fn Plot.new(span: Span, rem: F64, figure_rems: F64, is_phone: Bool) -> Plot {
-  (margins, text_rems) = if is_phone { (3.9, 0.6) } else { (4.9, 0.8) }
-  Plot { span, rem, width: rem * (figure_rems - margins), text_size: rem * text_rems }
+  screen = if is_phone { Screen.phone } else { Screen.wide }
+  Plot {
+    span,
+    rem,
+    width: rem * (figure_rems - screen.margin_rems),
+    text_size: rem * screen.text_rems,
+  }
 }
 
 // `named` has each note's name. The position is none for a repeat that there's no room for.
@@ -35,7 +49,7 @@ pub fn positions(span: Span, phrase: Phrase, named: [Name], has_bead: Bool) -> L
   places = fitting.settle(plot.spots(phrase, named), obstacles)
   List.filled_by(named.size, i => match places[i] {
     :usual => some(Position.usual)
-    :refuge => refuge(phrase, i)
+    :fallback => fallback_position(phrase, i)
     :left_out => none
   })
 }
@@ -44,19 +58,22 @@ fn Plot.spots(self, phrase: Phrase, named: [Name]) -> List<Spots> {
   List.filled_by(named.size, i => Spots {
     pitch: named[i].pitch,
     usual: @name_area(@slot(phrase, i), named[i], :usual),
-    refuge: refuge(phrase, i).map(position => @name_area(@slot(phrase, i), named[i], position)),
+    fallback: fallback_position(phrase, i)
+      .map(position => @name_area(@slot(phrase, i), named[i], position)),
   })
 }
 
 // The phrase ends by coming down through all eight notes, so there's no bar above and to the right
 // of those, or just below and to the left. If their names take turns at the two sides, each has
 // three beats to itself, which is enough on the narrowest phone.
-fn refuge(phrase: Phrase, index: Int) -> Position? {
+fn fallback_position(phrase: Phrase, index: Int) -> Position? {
   step = index - (phrase.notes.size - 8)
   if step < 0 { none } else if step % 2 == 0 { Position.over } else { Position.under }
 }
 
-fn Plot.height_of(self, pitch: Int) -> F64 { 27.0 * @rem * @span.percent(pitch) / 100.0 }
+fn Plot.height_of(self, pitch: Int) -> F64 {
+  roll_height_rems * @rem * @span.percent(pitch) / 100.0
+}
 
 // It runs the length of a note, and from its pitch to its nearest key.
 fn Plot.slot(self, phrase: Phrase, index: Int) -> Area {
@@ -81,7 +98,7 @@ fn Plot.bead_on(self, pitch: Int) -> Area {
 }
 
 fn Plot.name_area(self, slot: Area, name: Name, position: Position) -> Area {
-  (width, height) = (@text_size * ems(name), @text_size * 1.2)
+  (width, height) = (@text_size * ems(name), @text_size * line_height)
   inner = grown(slot, -moved_inset, moved_lift)
   moved_width = max(width, inner.right - inner.left)
   (left, right, bottom) = match position {

@@ -13,7 +13,7 @@ fn drawn_scale(edit dice: random.Rng, room: Int) -> Scale {
 
 // The proofs in rules/fitting take this for granted. The rolls cover 1500 and 2700 cents, and are
 // tightest in windows of 340 and 641 pixels, less a scroll bar.
-test "every note's refuge is inside the roll, and clear of the bars and the other refuges" {
+test "every note's fallback spot is inside the roll, and clear of the bars and the other such spots" {
   set_time_limit(120s)
   (figure_rems, is_phone) = each((18.45, true), (33.06, false))
   is_moved = each(false, true)
@@ -33,11 +33,11 @@ test "every note's refuge is inside the roll, and clear of the bars and the othe
     phrase = Phrase.in_scale(scale, start)
     names = spell(scale.pitches(start))
     spots = plot.spots(phrase, phrase.notes.map(note => name_among(names, note.pitch)))
-    expect names.all(name => spots.any(bar => bar.pitch == name.pitch and bar.refuge is not none))
+    expect names.all(name => spots.any(bar => bar.pitch == name.pitch and bar.fallback is not none))
 
     var taken = plot.bars(phrase)
     taken.push(plot.bead_on(start))
-    for area in spots.filter_map(bar => bar.refuge) {
+    for area in spots.filter_map(bar => bar.fallback) {
       expect taken.all(other => are_apart(area, other))
       expect 0.0 < area.left and area.right < plot.width and 0.0 < area.bottom and area.top < 432.0
       taken.push(area)

@@ -2,12 +2,13 @@
 
 pub data Area { left: F64, right: F64, bottom: F64, top: F64 }
 
-// Where a bar's name could go. A `refuge` is known to be clear of the bars and the other refuges.
-pub data Spots { pitch: Int, usual: Area, refuge: Area? }
+// Where a bar's name could go. A `fallback` spot is known to be clear of the bars and of the other
+// fallback spots.
+pub data Spots { pitch: Int, usual: Area, fallback: Area? }
 
-pub type Place = usual | refuge | left_out
+pub type Place = usual | fallback | left_out
 
-// Names begin in their refuges, and take their usual spots one at a time as long as there's room.
+// Names begin in their fallback spots, and take their usual ones in turn as long as there's room.
 pub fn settle(bars: [Spots], obstacles: [Area]) -> List<Place> {
   claim result.size == bars.size
   claim names_each_pitch(bars, result)
@@ -18,7 +19,7 @@ pub fn settle(bars: [Spots], obstacles: [Area]) -> List<Place> {
     result[at] is :usual or not has_room(at, bars, obstacles, result)
   }
 
-  var places = bars.map(bar => if bar.refuge is none { Place.left_out } else { Place.refuge })
+  var places = bars.map(bar => if bar.fallback is none { Place.left_out } else { Place.fallback })
   while next_to_settle(bars, obstacles, places) is some(at) {
     invariant places.size == bars.size
     invariant names_each_pitch(bars, places) and has_no_collision(bars, obstacles, places)
@@ -37,7 +38,7 @@ pub fn settle(bars: [Spots], obstacles: [Area]) -> List<Place> {
   places
 }
 
-// A pitch that's still in its refuge goes first, so that another's repeat can't take its room.
+// A pitch that's still in its fallback spot goes first, so another's repeat can't take its room.
 fn next_to_settle(bars: [Spots], obstacles: [Area], places: [Place]) -> Int? {
   waiting = List
     .filled_by(bars.size, at => at)
@@ -46,9 +47,9 @@ fn next_to_settle(bars: [Spots], obstacles: [Area], places: [Place]) -> Int? {
     else waiting.first()
 }
 
-// A name leaves its refuge as soon as any bar of the same pitch is named in the usual spot.
+// A name leaves its fallback spot as soon as any bar of the same pitch is named in the usual one.
 fn gives_way(other: Int, at: Int, bars: [Spots], places: [Place]) -> Bool {
-  places[other] == :refuge and bars[other].pitch == bars[at].pitch
+  places[other] == :fallback and bars[other].pitch == bars[at].pitch
 }
 
 fn has_room(at: Int, bars: [Spots], obstacles: [Area], places: [Place]) -> Bool {
@@ -61,9 +62,9 @@ fn has_room(at: Int, bars: [Spots], obstacles: [Area], places: [Place]) -> Bool 
 }
 
 fn is_clear_of(area: Area, bar: Spots, place: Place) -> Bool {
-  match (place, bar.refuge) {
+  match (place, bar.fallback) {
     (:usual, _) => are_apart(area, bar.usual)
-    (:refuge, some(refuge)) => are_apart(area, refuge)
+    (:fallback, some(fallback)) => are_apart(area, fallback)
     else => true
   }
 }
@@ -75,20 +76,20 @@ pub fn are_apart(one: Area, other: Area) -> Bool {
     or other.top <= one.bottom
 }
 
-// Every pitch that has a refuge is named somewhere.
+// Every pitch that has a fallback spot is named somewhere.
 spec fn names_each_pitch(bars: [Spots], places: [Place]) -> Bool {
   every bar in bars {
-    bar.refuge is none
+    bar.fallback is none
       or any at in 0..bars.size { bars[at].pitch == bar.pitch and places[at] != :left_out }
   }
 }
 
-// A name is in a refuge that it was given, or else it's clear of the obstacles and all other names.
+// A name is in a fallback spot that it was given, or is clear of the obstacles and all other names.
 spec fn has_no_collision(bars: [Spots], obstacles: [Area], places: [Place]) -> Bool {
   every at in 0..bars.size {
     match places[at] {
       :left_out => true
-      :refuge => bars[at].refuge is not none
+      :fallback => bars[at].fallback is not none
       :usual => (every obstacle in obstacles { are_apart(bars[at].usual, obstacle) })
         and every other in 0..bars.size {
           other == at or is_clear_of(bars[at].usual, bars[other], places[other])
