@@ -105,16 +105,4 @@ body { background: var(--paper); color: var(--ink); }
 /* A figure's marks are backgrounds, which the browser's own Print would leave out. A page may end
    between a figure's parts, but not across a drawing. */
 .figure { print-color-adjust: exact; }
-.figure > :not(.set), .figure :is(.key-chart, .piece) { break-inside: avoid; }
-
-/* When a grid runs over several pages, Chromium can print it on top of what comes next. */
-@media print {
-  #plan :is(.figure, .set, .pieces, .setups, .setup) { display: block; }
-  #plan :is(.figure, .set, .pieces, .setups, .setup) > :not(:last-child) { margin-bottom: 0.75rem; }
-}
-
-/* While the set's sheet is there, it comes first, and is all that's printed. */
-@media print {
-  html:has(.sheet), body:has(.sheet) { background: #fff; color-scheme: light; }
-  .sheet ~ * { display: none; }
-}
+.figure > * { break-inside: avoid; }

@@ -6,6 +6,7 @@
   font-size: 0.8rem;
   line-height: 1;
   text-align: center;
+  break-inside: avoid;
 }
 
 .edge { grid-column: 1; padding-right: 0.35rem; color: var(--haze); text-align: right; }

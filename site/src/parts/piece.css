@@ -1,4 +1,4 @@
-.piece { display: grid; flex: 1; grid-template-columns: minmax(0, 1fr); gap: 0.5rem; min-width: 0; }
+.piece { display: grid; flex: 1; grid-template-columns: minmax(0, 1fr); gap: 0.5rem; min-width: 0; break-inside: avoid; }
 .piece-title { font: 1.1rem/1.35 var(--font-serif); }
 footer { display: flex; flex-wrap: wrap; align-items: center; justify-content: space-between; gap: 0.5rem 1rem; }
 .worst, small { color: var(--haze); }

@@ -15,11 +15,17 @@
 
 .sheet :global(:is(p, h3)) { margin: 0; }
 h2 { margin: 1.25rem 0 0.5rem; break-after: avoid; }
-.sheet :global(.piece) { gap: 0; margin-bottom: 0.75rem; break-inside: avoid; }
+.sheet :global(.piece) { gap: 0; margin-bottom: 0.75rem; }
 .sheet :global(.setup) { border: 1px solid var(--hairline); break-inside: avoid; }
 .sheet :global(.setups) { margin-block: 0.5rem; break-before: avoid; break-after: avoid; }
 .sheet :global(:is(th, td)) { height: auto; padding-block: 0.2rem; }
 
 @media screen {
   .sheet { display: none; }
+}
+
+/* While the sheet is there, it comes first, and is all that's printed. */
+@media print {
+  :global(html:has(.sheet)), :global(body:has(.sheet)) { background: #fff; color-scheme: light; }
+  :global(.sheet ~ *) { display: none; }
 }
