@@ -1,6 +1,6 @@
 // Which key each of a piece's notes is played on.
 import ./keyboard { Keyboard }
-import ./retuning { Change, Tolerance, key_for, retuning_list }
+import ./retuning { Change, Tolerance, key_for, retuning_list, sound_of }
 import ./set_list { Piece }
 import ./sharing { Press, can_share }
 
@@ -28,6 +28,11 @@ pub fn part_for(piece: Piece, keyboard: Keyboard, tolerance: Tolerance) -> Part 
     changes.has(Change { key: press.key, pitch: press.pitch })
       or (retuning.serves_as_it_is(press.key, piece.phrase(), keyboard, tolerance)
         and (press.pitch - press.key).abs() <= tolerance)
+  }
+
+  // So one pitch serves all of a key's notes.
+  prove every press in presses {
+    (sound_of(press.key, changes) - press.pitch).abs() <= tolerance
   }
 
   Part { presses }
