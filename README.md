@@ -1,138 +1,236 @@
 # Between the Piano Keys
 
-An interactive essay for pianists who have never met maqam, the Arabic system of melodic modes. It's a letter from a made-up Cairo ensemble, with seven figures:
+This is an interactive essay for pianists who have never met maqam, the Arabic system of melodic modes. It shows what's lost when a fixed keyboard plays notes that lie between its keys, and works out which keys to retune. Pitches are counted in cents, and a semitone has a hundred of them.
+
+The essay is a letter from a made-up Cairo ensemble, with seven figures:
 
 1. Slide one note between E♭ and E, and see it beat against each key.
-2. Build a scale from overlapping note groups, and slide its notes.
+2. Build a scale from overlapping groups of notes, each called a jins, and slide its notes.
 3. Play a made-up phrase, and then a piano's version of it.
 4. Compare twelve equal steps with twenty-four.
-5. Move the phrase to a new starting pitch.
-6. Choose a tolerance, and get the list of keys to retune.
-7. Line up an evening's pieces, get the fewest setups that play them, and print the plan.
+5. Move the phrase from its home note to a new start.
+6. Choose a tolerance, which is the largest miss that you'll accept, and get the list of keys to retune.
+7. Line up an evening's pieces, get the fewest setups of the keyboard that play them, and print the plan.
 
-Drag the large beads, or give one the focus and use the arrow keys. Figures 2 to 7 share one scale. The sound switch stays in the window's corner.
+To slide a note, drag its large bead, or give the bead the focus and use the arrow keys. The sound switch stays in the window's corner.
 
-    stet run --watch    # serves the page, and needs Node 22.15 or later
-    stet test           # some tests need Chromium
-    stet test --scripts # also checks the sliders' paint, touch gestures, printing, the real sound and the source's words
-    stet prove
+## Running it
+
+It's a web page with no server, written in Stet. You need Node 22.15 or later, and some of the tests need Chromium.
+
+    stet run --watch    # serves the page at http://127.0.0.1:8080
+    stet test           # runs the tests
+    stet test --scripts # also checks paint, touch gestures, printing, real sound and the source's words
+    stet prove          # proves the claims
     stet release        # writes the site to site/dist, to be served at the top of a site
 
-It's written in Stet, whose pages are experimental. It has no server, and has been tried only in Chromium.
+## An example
 
-## The rules that it keeps
+Open the page for the first time, or in a private window. It begins with Maqam Rast as our oud player tunes it, on a keyboard of 12 steps, with a tolerance of 10 cents.
 
-The proofs are about functions, and say nothing of a call that panics or never ends. That the page gives them the reader's choices, and draws, prints and plays their answers, is only tested, by page tests that read back each figure and the printed sheet.
+Scroll to Figure 6. It says "Maqam Rast on C4: 2 notes are beyond your tolerance." and gives this retuning list:
 
-**Moving a phrase preserves every interval exactly, in whole cents.** It's proved that the moved phrase begins on the chosen pitch, and keeps its rhythm and the distance between every two notes. Moving it back restores it. Figure 5's count of changed intervals is only tested.
+    Key   Retune it     To play
+    E♭4   up 42 cents   E½♭ at 318.8 Hz
+    B♭4   up 44 cents   B½♭ at 478.2 Hz
 
-**The phrase's notes are the scale's.** It's proved that the phrase has all eight and no others, wherever it's moved, that it begins at home, and that it ends by coming down the whole scale. The rest of the tune's order, and its rhythm, are only tested.
+In Figure 7, press "Add to the set". Then choose the scale "Nahawand + Hijaz (Maqam Nahawand)" and the tuning "On paper", and press "Add to the set" again. The figure says "2 pieces, 2 setups", and ends with this plan:
 
-**A note's name stands for its nearest quarter tone, however it's spelled.** That's proved of every name's letter, sign and octave number. It's also proved that a scale's notes take the letters in turn from its first, wherever a sign can spell them that way, and otherwise have their plain spellings, such as E♭ for D♯. Those plain spellings, the cents that each letter and sign stands for, and how a name is written out are only tested, against a model musician. So is that a note has the same name in all figures that show it from the same start, and for a screen reader.
+    Begin with an untouched keyboard.
 
-**A keyboard plays each note on its nearest key.** That's proved for both keyboards, and so is that a tie goes to the lower key and the rhythm is kept. It's also proved that twenty-four steps never miss a note by more than twelve do, and that a move by whole semitones changes none of the piano's misses.
+    Setup 1, for piece 1
+    Key   From untouched   Sounds at
+    E♭4   up 42 cents      318.8 Hz
+    B♭4   up 44 cents      478.2 Hz
 
-**The retuning list has just the notes beyond the tolerance.** It's proved that a note of the phrase is listed exactly when every key is further from it than the tolerance, that nothing else is listed, and that each comes once, from low to high.
+    Setup 2, for piece 2
+    E♭4 would have to cover 42 cents.
+    Put back E♭4.
+    This setup plays only untouched keys.
 
-**Whoever follows the list can play the phrase within the tolerance.** These are proved:
+    After the last piece, put back B♭4.
 
-- Each row names a key that the keyboard has. No key is listed twice, or taken from a note that needed no retuning.
-- Each listed note gets its nearest key, or the nearest spare one if another note is using that. Listed notes then trade those keys only if they'd be out of order.
-- Of two listed notes, the higher is on the higher key. A spare key may still pass a note that isn't listed, and be turned any distance.
-- "Play after retuning" has only pitches that the retuned keyboard can sound. Listed notes are exact, the rest are on their nearest keys, and none is further out than the tolerance.
-- A key is reported as shared exactly when two different notes fall on it. A scale never puts three on one.
+The two pieces want E♭4 at pitches that are too far apart, so each has its own setup. The second never plays B♭4, so that key can wait until the end. A test in site/src/app.tests follows this example.
 
-**Figure 6 warns of a key exactly when it's turned more than 100 cents or will sound out of order.** That's proved of each row, and so is that the warning names just the keys that it passes, from low to high. Only keys that the phrase plays without retuning count. It's also proved that no two of the phrase's keys can sound out of order without a warning.
+## What's proved and what's only tested
 
-The wording of the rows and the warnings, and the order of the sentences, are only tested, by a model pianist who turns keys as the printed rows say, in 37 tunings. It's also only tested that no example tuning needs a piano key turned by a whole semitone, or played out of order, at any start and tolerance.
+The brief, SPEC.md, has four rules.
 
-**Whoever begins with an untouched keyboard and follows Figure 7's setups in turn plays every note of every piece within the tolerance.** That's proved, for a pianist who does only what the rows and "Put back" say. So are these:
+| The brief's rule | What's proved | What's only tested |
+|-|-|-|
+| **Moving a phrase preserves every interval exactly, in whole cents.** | The moved phrase begins on the chosen pitch, and keeps its rhythm and the distance between every two notes. Moving it back restores it. | Figure 5 counts the changed intervals rightly. |
+| **The retuning list has just the notes beyond the tolerance.** | A note of the phrase is listed exactly when every key is further from it than the tolerance, so one that's right at the tolerance isn't. Nothing else is listed, and each comes once, from low to high. | Figure 6 prints that list. |
+| **No example tuning is marked as the only correct one.** | There's no proof. | In every scale and tuning, the rows of tunings are titled as examples, and only the reader's choice is marked. Neither the page nor its source has a word from site/src/verdicts.txt, such as "authentic". A verdict in other words would get past. |
+| **Every figure works with the sound off.** | There's no proof. | A tour of every figure and Play button shows the same with the sound on and off. |
 
-- Each note is on the key that Figure 6's list gives it, or else on its nearest.
-- The setups take all the pieces in turn, and a piece begins a new one only if it can't join the latest. The new setup names just the keys that would have had to cover more than twice the tolerance.
-- A setup has rows for just the keys that would miss a note by more than the tolerance if untouched, from low to high. Each is tuned halfway between its lowest and highest notes.
-- A setup puts back just the keys that it plays without a row, and that had a row when they were last played, from low to high.
-- A row's warnings say whether it's turned more than 100 cents, and which keys it passes. That it's compared with every key that the setup plays is only tested.
-- Play sounds each note at its key's pitch in the setup, and the worst miss is the largest of the eight.
+The other rules are in the next section. Those that aren't marked **Proved** rely on tests.
 
-The wording, the picture, and the printed frequencies and cents of each turn, miss and "would have to cover" are only tested: by worked examples, and by a model pianist who follows the setups on the page.
+| Subject | What's proved | What's only tested, and how |
+|-|-|-|
+| [Scales](#scales-and-the-phrase) | Proofs cover sliding, the phrase's notes and the nearest keys. | Tests cover all sixty example tunings, their homes, frequencies, and the rest of the tune and its rhythm. |
+| [Names](#the-names-of-notes) | Proofs cover the letter, the sign and the octave. | The plain spellings, the cents of each letter and sign, and the written names are compared with a model musician's. |
+| [Figure 6](#the-retuning-list-in-figure-6) | Proofs cover the keys, the warnings and the pitches to play. | A model pianist turns keys as the printed rows say, in 37 tunings, which checks the wording and its order. |
+| [Figure 7](#the-evenings-plan-in-figure-7) | Proofs cover changes to the set, the setups and the keys to put back. | Worked examples and the model pianist check the wording, the picture and the printed numbers. |
+| [Saving](#saving) | Proofs cover changes to the list of tunings. | All of the saving is tested by random steps and reloads, in one tab and several. So is that the page keeps, adds or deletes the thing that it showed. |
+| [Sound](#sound) | Proofs cover what the speaker is asked to do. | The checkbox and the pitches asked for are tested. A recording measures one key's pitch, and real silence. |
+| [Sliders](#sliders-and-touch) | There's no proof. | Scripts make gestures from every slider on a simulated phone and laptop, and compare pictures at three widths. |
+| [Labels](#labels) | Proofs cover the placing of labels whose sizes are given. | The sizes are estimates, so Chromium measures the real text. The proof for Figures 3 and 5 uses the code's own checks for overlap and room, which are only tested, and relies on clear fallback spots, which 8,000 random cases check. |
+| [Printing](#printing) | There's no proof. | Tests read the sheet in Chromium's print styles. A script reads back the essay's PDF in both themes, with one piece in the set. |
 
-**No fewer setups could do that, with the pieces in that order and on those keys.** That's proved against any other plan, whatever pitches it gives the keys. A different order, or other keys, might need fewer setups, and the page doesn't search for them.
+The proofs are about functions, and say nothing of a call that panics or never ends. It's only tested that the page gives them the reader's choices, and draws, prints and plays their answers. The proofs about the sound switch also rest on Stet's experimental model of a page's state.
 
-**No setup asks the pianist to put back a key that none of its pieces plays.** That's proved. So is that waiting adds no work: an evening never has more keys to put back than if each were put back at the first setup with no row for it.
+## The rules
 
-**Whoever follows a plan to its end has an untouched keyboard again.** It's proved that the keys to put back after the last piece are exactly those that are then off their own pitches, once each and from low to high. That the figure and the sheet name those keys is only tested.
+### Scales and the phrase
 
-**A piece stays in the set, with the pitches that it was added with, until the reader removes it.** It's proved that adding and moving lose or change no piece, that a move leaves the others in order, that a removal takes only the piece that it names, and that a set never has more than twelve. The compiler checks that only a piece's row calls for a removal. That the page adds the piece that's showing, the mark "(as it was)" and all of the saving are only tested, in one tab and two. The set is kept in the storage that Stet restores after a crash, though no test here crashes a browser. If two tabs change it within a few milliseconds, one change may be lost. If its saved text is damaged, the set is shown as empty, with no warning, and that text is put aside under "set.unread".
+- Figures 2 to 7 share one scale. Each of the twenty scales has three different example tunings, whose six inner notes have room to slide both ways. The oud player's and the singer's are invented, and the page says so.
+- A scale's notes stay in order, and its home and octave stay 1200 cents apart. An inner note goes where it's put, or stops 50 cents short of its neighbor. **Proved,** though an example's order is checked each time its scale is built.
+- Sliding one of an example's notes adds a tuning to that scale's row, with the first free name of "Yours", "Yours 2" and so on. Sliding one of the reader's own changes it in place, and Figure 2 can delete it. A tab that was showing a deleted tuning goes back to its last example.
+- A scale's usual home is its lower jins's: C4 for Rast and Nahawand, D4 for Bayati and Hijaz, and Rast's third note for Sikah. But Ushaq Masri's is D4, and Iraq's is an octave below Rast's seventh note.
+- The reader's tuning keeps the home that it was made on. If no example of its scale begins there, Figure 5 says "its home" without "usual".
+- Home and its octave move only with the whole phrase, which can start from G3 to G4.
+- A phrase that's at home follows each scale's usual home, but a chosen start outlasts a change of scale. One that merely matches a scale's home is called home, and stays chosen until the reader moves the phrase onto that home.
+- Wherever it's moved, the phrase has the scale's eight notes and no others. It begins on the first, and ends by coming down all eight. **Proved.**
+- Either keyboard plays each note on its nearest key, or the lower of two, and keeps the rhythm. Twenty-four steps never miss a note by more than twelve do, and a move by whole semitones changes none of the piano's misses. **Proved.**
 
-**Twelve pieces can be read from 340 to 1280 pixels wide, and the printed sheet has only the plan, dark on white.** These are only tested, in Chromium, with its print styles and not on paper.
+### The names of notes
 
-**The browser's own Print gives every figure its marks and text, even with background graphics off.** This is only tested, by site/test/print.mjs, which reads back Chromium's PDF in both themes, with one piece in the set. The figures print dark, as on the screen, so they take a lot of ink. A page may end inside a figure, but not across a drawing that fits on one.
+- A name stands for its note's nearest quarter tone, however it's spelled. The octave's number follows the letter, so C♭4 sounds as B3. **Proved.**
+- Each quarter tone has one plain spelling, which keys and Figure 1 use. The black keys' are C♯, E♭, F♯, A♭ and B♭. So a note and its key may have different names, as when G♯ is played on A♭4.
+- A scale's first note has its plain spelling, and the others are due the letters that follow, in turn. A note takes its due letter if that spells it, alone or with ♭, ½♭, ½♯ or ♯, and otherwise has its plain spelling. **Proved.**
+- A note has the same name in all figures that show it from the same start, and for a screen reader.
 
-**A reload never changes a tab's scale, tuning, start, keyboard or tolerance.** This is only tested, with tabs that are opened, used and reloaded at random. It needs a browser that can save.
+### The retuning list in Figure 6
 
-**The reader's tunings are kept until they delete one.** It's proved that keeping or deleting a tuning changes no other, that a scale's list of them leaves none out, and that a deletion comes only after a yes. It's only tested that the page keeps the tuning that's showing, and deletes the one that it asked about. So is all of the saving: after random steps, in one tab or two, every figure reads the same after a reload and every tuning is in its row. If the browser can't save, the page says so and goes on working. If one saved tuning is damaged, none is shown, with no warning. A browser that's killed may lose its last minute.
+- Whoever follows the list can play the phrase within the tolerance, as "Play after retuning" does. That has only pitches that the retuned keyboard can sound: listed notes are exact, and the rest are on their nearest keys. **Proved.**
+- The instrument tunes each key by itself, so a row leaves that key's other octaves alone, and home and its octave each get their own row.
+- Each row names a key that the keyboard has. No key is listed twice, or taken from a note that needs no retuning. **Proved.**
+- A listed note gets its nearest key, or the nearest spare one if another note is using that. Listed notes then trade those keys only if they'd be out of order, so the higher of two is always on the higher key. **Proved.**
+- A spare key is one that no other note needs, and of two that are as near, the lower is taken. It may be turned any distance, and pass a note that isn't listed. A row is marked "spare" whenever its key isn't its note's nearest.
+- A key is reported as shared exactly when two different notes fall on it, and a scale never puts three on one. **Proved.** If both notes are within the tolerance, they go on sharing it.
+- A row has a warning exactly when its key is turned more than 100 cents, or will sound out of order with keys that the phrase plays untouched. It names just those keys, from low to high, and no two of the phrase's keys can change places without one. **Proved.**
+- No example tuning needs a piano key turned by a whole semitone, or played out of order, at any start and tolerance.
 
-**No example tuning is marked as the only correct one.** This is only tested. All twenty scales have three different examples, each with room for its six inner notes to slide both ways. For each of those, and a tuning of the reader's own in each scale, every row of tunings is titled as examples, only the reader's choice is marked, and the page has no word from site/src/verdicts.txt, such as "correct" or "authentic". site/test/sources.mjs searches the source for the same words, which covers text that no test brings up. A verdict in other words would get past both.
+### The evening's plan in Figure 7
 
-**Every figure works with the sound off.** This is only tested: a tour of every figure and Play button shows the same with the sound on and off.
+The set is the reader's list of pieces, each of which is a scale, a tuning and a start.
 
-**With the sound off, nothing is heard.** It's proved that the switch keeps the choice that it's given, that each tone goes to the speaker exactly when the switch is on and the browser has sound, and that turning it off asks for silence. The compiler checks that nothing else asks the speaker for a tone, that only the sound bar calls the switch, and that only the synthesizer uses the browser's media. These proofs rest on Stet's experimental model of a page's state. Both ends are only tested: that the checkbox passes on the reader's choice, that no figure has an audio or video element, and, by a recording in site/test/sound.mjs, that it really falls silent.
-
-**No slider draws outside its figure or over another control.** This is only tested, by site/test/sliders.mjs, which compares pictures of the page with and without each slider, at both its ends and at three widths. It also checks that the tolerance's track runs from 0 to 50, and that its handle and focus ring are whole. It doesn't count a neighboring bead as another control, since on a phone two that are 50 cents apart overlap.
-
-**Scrolling or zooming never changes a note, a tuning, the start or the tolerance.** Once a second finger is down, no slider moves until all have lifted, and what one finger had already dragged stays. Nor does a finger move a slider by landing on it to stop a gliding page. This is only tested, by site/test/one_finger.mjs and two_fingers.mjs, which make gestures from every slider on Chromium's simulated phone and laptop, and not on a real device.
-
-The page zooms and scrolls from a slider as it does elsewhere, with these limits. Once one finger has begun a drag, Chromium lets a second zoom but not scroll, until both have lifted. One finger on Figure 5's bead always drags it, and one that goes sideways on another slider drags that, even on a zoomed page. Zooming from a slider relies on a style that's Chromium's own, so another browser may refuse it. A piece's handle in Figure 7 neither zooms nor scrolls.
-
-**A press takes the nearest bead, and a string stays where it is in the window throughout a drag.** This is only tested, with Chromium's pointer and its simulated touch screen.
-
-**In Figures 2 and 4, every note's name, cents and miss can be read, wherever it's slid.** It's proved that labels of given widths come out in order with none over another, that they stay inside their row if together they fit it, and that none moves if all have room. The widths are estimates, so that the real text fits is only tested: Chromium measures it for generated and extreme tunings, in windows from 340 to 1280 pixels wide. The lines that join a label to its bead are only tested too.
-
-**In Figures 3 and 5, each of the eight notes is named, and no name prints over another or over a bar.** A name's usual spot is over its bar, and each note has a fallback spot on the phrase's last descent. Given those spots and the names' sizes, it's proved that every note is named, and that a name in its usual spot overlaps no bar and no other name. The proof uses the code's own checks for overlap and for room, so it's only tested that those are right, and that a name with room stays over its bar. That every note has a clear fallback spot is only tested too, in 8,000 random cases. The sizes are estimates, so Chromium also measures the real text, from 340 to 1280 pixels wide. With enlarged text in a narrow window, names in their fallback spots may touch.
-
-It's also proved that a scale's notes stay in order however they're slid, and that a note goes where it's put or stops 50 cents short of its neighbor. That an example's notes are in order is checked each time its scale is built, and tested for all sixty. Homes, frequencies and the chaining of the groups' tunings are only tested. The tests check the pitches that the synthesizer is asked for, and measure the one that it makes for a single key.
-
-## Where the brief was silent
-
-- A note that's exactly halfway between two keys goes to the lower one. A note that's exactly at the tolerance isn't listed.
-- When two notes fall on one key and either is listed, the list lends one a spare key: the nearest that no other note needs, or the lower of two. A note that's within the tolerance keeps the shared key, and the listed notes take their keys from low to high. If both are within it, they go on sharing. A row is marked "spare" whenever its key isn't its note's nearest.
-- The pianist's instrument tunes each key by itself, so a row leaves that key's other octaves alone.
-- Home and its octave stay 1200 cents apart, and move only with the whole phrase, which can start from G3 to G4. They're two keys, so each gets its own row in the list. The other notes stop 50 cents short of their neighbors.
-- Crowded labels move sideways, and a bead never does. A line leads from each name to its bead, and a miss that moves takes the middle of its thread along. Figure 2's group names move too, and keep their outlines' colors.
-- In Figures 3 and 5, a name is centered over its bar if there's room, and otherwise left out. If that would leave a note unnamed, its name goes over or under its bar on the last descent, with a short line to the bar. Names keep clear of Figure 5's bead too. The dashed outline of where the phrase began doesn't count as a bar, and a name is drawn on top of it.
-- Sliding one of an example's notes adds a tuning to that scale's row: "Yours", then "Yours 2". Sliding one of the reader's own changes it in place, and Figure 2 can delete it. If a drag changes the height of anything above its string, as when the row needs another line, the page scrolls by as much.
-- The browser keeps those tunings, for all its tabs. Each tab keeps its own scale, tuning, start, keyboard and tolerance, even if it has never changed one. A new tab begins with the choices of the tab that last changed one, so merely opening or reloading a tab doesn't count. Figure 1's note and the sound switch start afresh.
-- A scale's usual home is its lower jins's: C4 for Rast and Nahawand, D4 for Bayati and Hijaz, and Rast's third note for Sikah. But Ushaq Masri's is D4, and Iraq's is an octave below Rast's seventh note. A saved tuning keeps the home that it was made on, and if no example of its scale begins there, Figure 5 says "its home" without "usual".
-- A chosen start outlasts a change of scale. A phrase that's at home follows each scale's usual home. A chosen start that merely matches a scale's home stays chosen, until the reader moves the phrase onto that home, though the page calls it home meanwhile.
-- Each quarter tone has one plain spelling, which keys, Figure 1 and a scale's first note use: C♯, E♭, F♯, A♭ and B♭ for the black keys. The scale's other notes are due the letters that follow, in turn. A note takes its due letter if that spells its quarter tone, alone or with ♭, ½♭, ½♯ or ♯, and otherwise has its plain spelling. An octave's number follows the letter, so C♭4 sounds as B3.
-- That rule has limits. It has no double or three-quarter signs, and never respells the first note, so some scales still repeat or skip a letter: Hijaz on A♭ begins A♭, A, C. So can a note that's slid far. A note and its key may have different names, as when G♯ is played on A♭4.
-- The oud player's and the singer's tunings are invented, and the page says so. No maqam musician has checked the essay.
-
-## The evening's set
-
-- A set holds up to twelve pieces, each of which is a scale, a tuning and a start. It's marked "(as it was)" while its scale has no tuning with that name and those intervals. The browser keeps the set for all its tabs, and each tab plans it for its own keyboard and tolerance.
-- Each note is played on the key that Figure 6 gives it for its piece alone. A piece joins the latest setup unless some key's notes would then span more than twice the tolerance.
-- A setup has a row for each key that plays a note beyond the tolerance from its untouched pitch. The key is tuned halfway between its lowest and highest notes, or to the lower of two whole cents. Its turn is counted from the untouched pitch, and not from the setup before.
-- A setup puts back the keys that it plays without a row, if they're still retuned. A key that it doesn't play is left as it is, so it's put back by the next setup that plays it, unless that one has a row for it.
-- "Begin with an untouched keyboard." comes before the first setup. After the last comes a sentence such as "After the last piece, put back B♭4.", or else "After the last piece, the keyboard is untouched." These belong to no setup, and an empty set has none of them.
-- A setup with no rows says "This setup plays only untouched keys.", after any that it puts back.
-- Each row gets Figure 6's "this far" and "will sound" warnings, against every other key that the setup plays, as the setup tunes it. Two keys that are tuned to the very same pitch get no warning, since neither sounds higher.
-- Under each note are its key, and how far the note is above or below that key as it's set up. The picture has only the keys that are played, with the highest on top, and a cross between two setups for each key that parted them.
+- A set holds up to twelve pieces. The list keeps each, with the pitches that it was added with, until it's removed. A move leaves the others in order, and a removal takes only the piece that it names. **Proved,** and the compiler checks that only a piece's own row removes it.
+- A piece is marked "(as it was)" while its scale has no tuning with that name and those intervals.
 - A piece is removed without a question, and stops if it was playing. One that's moved plays on, in its new setup.
-- "Print the set" prints only the keyboard, the tolerance, the pieces and the setups, with those two sentences. The browser's own Print still prints the essay. On a touch screen it gives the sheet again until the page is next touched, since a phone may say that it has printed before it has read the page.
 
-## Other limits
+The plan divides the set among setups, for the tab's own keyboard and tolerance.
 
-- The page has no way to get back a damaged set or tuning that was put aside.
-- A piece can outlast a crash that loses its tuning, and can't be opened as a tuning again.
+- Whoever begins with an untouched keyboard, and does only what the rows and "Put back" say, plays every note of every piece within the tolerance. **Proved.**
+- Each note is on the key that Figure 6's list gives it for its piece alone, or else on its nearest. **Proved.**
+- The setups take the pieces in turn. A piece joins the latest one unless some key's notes would then span more than twice the tolerance, and the new setup names just those keys. **Proved.**
+- No plan has fewer setups with the pieces in that order and on those keys, whatever pitches it gives the keys. **Proved.**
+- A setup has rows for just the keys that would miss a note by more than the tolerance if untouched, from low to high. Each is tuned halfway between its lowest and highest notes, or to the lower of two whole cents. **Proved.** Its turn is counted from the untouched pitch, and not from the setup before.
+- A setup puts back just the keys that it plays without a row, and that had a row when they were last played, from low to high. So a key that it doesn't play waits, and an evening never has more keys to put back than if none waited. **Proved.**
+- The keys to put back after the last piece are exactly those that are then off their own pitches, once each and from low to high. **Proved.**
+- Each row has Figure 6's two kinds of warning, against the setup's other keys as it tunes them. Two keys at the very same pitch get none, since neither sounds higher. **Proved,** but it's only tested that every key that the setup plays is compared.
+- Play sounds each note at its key's pitch in the setup, and a piece's worst miss is the largest of its eight. **Proved.**
+
+The figure shows the plan in this way.
+
+- It opens with "Begin with an untouched keyboard." It closes with the keys to put back, or else with "After the last piece, the keyboard is untouched." These sentences belong to no setup, and an empty set has neither.
+- A setup with no rows says "This setup plays only untouched keys.", after any that it puts back.
+- Under each note are its key, and how far the note is above or below that key as it's set up.
+- The picture has only the keys that are played, with the highest on top, and a cross between two setups for each key that parted them.
+
+### Saving
+
+- The browser keeps the set, and each of the reader's tunings until they delete it, for all its tabs. The set is in the storage that Stet restores after a crash.
+- A tuning is deleted only after a yes. Keeping or deleting one changes no other, and a scale's list of them leaves none out. **Proved.**
+- Each tab keeps its own scale, tuning, start, keyboard and tolerance through a reload, even if it has never changed one. Figure 1's note and the sound switch start afresh.
+- A new tab begins with the choices of the tab that last changed one. Merely opening or reloading a tab isn't a change.
+- If the browser can't save, the page says so and goes on working.
+
+### Sound
+
+- The switch keeps the choice that it's given. Each tone goes to the speaker exactly when the switch is on and the browser has sound, and turning it off asks for silence. **Proved.**
+- Nothing else asks the speaker for a tone, only the sound bar moves the switch, and only the synthesizer uses the browser's media. The compiler checks those, and a script checks that no figure has an audio or video element.
+
+### Sliders and touch
+
+- A press takes the nearest bead.
+- A string stays where it is in the window throughout a drag. If the drag changes the height of anything above it, the page scrolls by as much.
+- The page zooms and scrolls from a slider as it does elsewhere, and that never changes a note, a tuning, the start or the tolerance. Nor does a finger that lands on a slider to stop a gliding page.
+- Once a second finger is down, no slider moves until all have lifted. What one finger had already dragged stays.
+- No slider draws outside its figure, or over another control. The tolerance's track runs from 0 to 50, and its handle and focus ring are whole.
+
+### Labels
+
+- In windows from 340 to 1280 pixels wide, every note's name, cents and miss can be read, wherever it's slid, and no name prints over another or over a bar. A set of twelve pieces can be read too.
+- In Figures 2 and 4, labels stay in order with none over another. They stay inside their row if together they fit it, and none moves if all have room. **Proved,** given their widths.
+- A crowded label moves sideways, and a bead never does. A line leads from each name to its bead, and a miss that moves takes the middle of its thread along. Figure 2's group names move too, and keep their outlines' colors.
+- In Figures 3 and 5, a name's usual spot is centered over its bar, and a name that has no room there is left out. If that would leave a note unnamed, the name takes its fallback spot, over or under its bar on the phrase's last descent, with a short line to the bar.
+- Each of the eight notes is named, and a name in its usual spot overlaps no bar and no other name. **Proved,** given the spots and the names' sizes.
+- Names keep clear of Figure 5's bead too. The dashed outline of where the phrase began doesn't count as a bar, and a name is drawn on top of it.
+
+### Printing
+
+- "Print the set" prints only the keyboard, the tolerance, the pieces and the plan, dark on white.
+- The browser's own Print gives the essay, with every figure's marks and text, even with background graphics off. A page may end inside a figure, but not across a drawing that fits on one.
+- On a touch screen, the browser's Print gives the set's sheet again until the page is next touched, since a phone may say that it has printed before it has read the page.
+
+## Limits
+
+**What has been tried**
+
+- No maqam musician has checked the essay.
+- Stet's pages are experimental, and this one has been tried only in Chromium. Touch and high contrast were simulated, nothing was printed on paper, and no test crashes a browser.
+
+**The music**
+
+- Names have no double or three-quarter signs, and a scale's first note is never respelled. So a scale can repeat or skip a letter, as when a note is slid far, and Hijaz on A♭ begins A♭, A, C.
+- Another order of pieces, or other keys, might need fewer setups. The page doesn't search for them.
+
+**Saved work**
+
+- A slide can't be undone.
+- If one saved tuning is damaged, none is shown, and a damaged set is shown as empty. There's no warning of either. The text is put aside, as under "set.unread", but the page has no way to get it back.
+- A browser that's killed may lose its last minute of tunings and choices. A piece can outlast its tuning in that way, and can't be opened as a tuning again.
+- In a browser that can't save, a reload loses the reader's changes.
+- If two tabs change the set within a few milliseconds, one change may be lost, with no warning.
 - A yes to "Delete the tuning “Yours”?" deletes whichever has that name by then, even one that another tab made after the question.
+
+**Touch and the pointer**
+
+- Once one finger has begun a drag, Chromium lets a second zoom but not scroll, until both have lifted.
+- One finger on Figure 5's bead always drags it, and one that goes sideways on another slider drags that, even on a zoomed page.
+- Zooming from a slider relies on a style that's Chromium's own, so another browser may refuse it.
+- A piece's handle in Figure 7 neither zooms nor scrolls.
+- A button in Figure 7 can move from under the pointer, when its press changes the height of Figure 6's list.
+
+**How it looks**
+
+- On a phone, two beads that are 50 cents apart overlap.
+- With enlarged text in a narrow window, names in their fallback spots may touch.
 - In high contrast, Figures 3, 5 and 6 lose their marks, Figure 5's bead can't be seen, and black keys are only names.
-- A button in Figure 7 can move from under the pointer, when its press changes the height of Figure 6's list. Only a drag is kept in place.
+- The figures print dark, as on the screen, so they take a lot of ink.
 - On a touch screen in the dark theme, "Print the set" leaves the essay's background light until the next touch.
 
 ## The code
 
-In site/src, rules/ has the music's arithmetic, the placing of labels and their claims, with no vars or views. rules/promises.stet has the proofs of what a plan promises. tuning.stet has the state that the figures share, bookmark.stet saves the reader's choices, evening.stet saves the set, chapters/ has the text and figures, parts/ has the drawings and controls, of which fingers.stet tells every slider what a touch means, and sound/ has the player and the synthesizer. After changing a type that's saved, run `stet accept` and commit saved/.
+These are in site/src, where a module's styles and tests are beside it.
 
-Of Stet's parts, it uses the look, icons, extra/data_table for the retuning list and the setups, extra/sortable for the set, widgets/dialog to confirm a deletion, and widgets/list_keys for the drawn keyboards. It leaves widgets/range_slider, which is for two thumbs, so each bead is the browser's own slider. It leaves extra/gestures, which is for a picture that takes all touches and zooms itself, since here the browser does the zooming. It leaves widgets/tabs, since the rows of buttons change shared settings and don't switch panels. Figure 7's picture and a piece's eight notes are drawings with no rows to sort or select, so they aren't data tables.
+| Where | What it holds |
+|-|-|
+| rules/ | The music's arithmetic, the placing of labels and their claims are here, with no vars or views. retuning.stet makes Figure 6's list, cautions.stet finds the warnings, and rising.stet puts keys in order. |
+| rules/, for Figure 7 | fingering.stet gives a piece its keys, sharing.stet tunes the keys that notes share, and runs.stet cuts the set. setups.stet builds the plan, sounding.stet plays a piece in it, and promises.stet proves what it promises. |
+| tuning.stet, settings.stet and evening.stet | These hold the state that figures share: the scale and its start, the keyboard and the tolerance, and the set. bookmark.stet saves a tab's choices. |
+| words.stet | This has the wording that several views share. |
+| chapters/ | Each chapter has its text and its figure. Figure 7's tests are in chapters/plan/, by subject, and the model pianist is in following.tests. |
+| parts/ | These are the drawings and controls. fingers.stet tells every slider what a touch means. |
+| sound/ | This has the player, the switch and the synthesizer. |
+| test_helpers/ | These are helpers that the page's tests share, and have no tests of their own. |
+
+Tests of the whole page are at the top of site/src, and the scripts are in site/test. After changing a type that's saved, run `stet accept` and commit saved/.
+
+Of Stet's parts, the page uses the look, icons, extra/data_table for the retuning list and the setups, extra/sortable for the set, widgets/dialog to confirm a deletion, and widgets/list_keys for the drawn keyboards. It leaves these:
+
+- widgets/range_slider is for two thumbs, so each bead is the browser's own slider.
+- extra/gestures is for a picture that takes all touches and zooms itself, and here the browser does the zooming.
+- widgets/tabs switches panels, and these rows of buttons change shared settings.
+- extra/data_table isn't used for Figure 7's picture or a piece's eight notes, which are drawings with no rows to sort or select.
